@@ -1,0 +1,65 @@
+// A fleet, and a series of steps that is known to work on it. The planner only proposes steps, so
+// nothing that it gets wrong can reach the page.
+import ./fleet { Fleet, Step }
+import ./inventory { Inventory }
+import ./safety { is_safe }
+
+pub type Plan { pub readonly fleet: Fleet, pub readonly steps: List<Step> }
+  claim outcome(@fleet, @steps) is not none
+
+pub fn Plan.empty(take start: Fleet) -> Plan { Plan { fleet: start, steps: [] } }
+
+pub fn Plan.checked(start: Fleet, steps: [Step]) -> Plan? {
+  claim (result is none) == (outcome(start, steps) is none)
+  claim if result is some(plan) { identical(plan.fleet, start) and plan.steps == steps }
+
+  _ = try replay(start, steps)
+  Plan { fleet: start, steps }
+}
+
+// Ticks off the first step.
+pub fn Plan.advance(edit self) {
+  require not @steps.is_empty()
+  claim succeeds
+  claim @steps == old @steps[1..]
+  claim identical(some(@fleet), after_step(old @fleet, old @steps[0]))
+
+  @fleet.carry_out(@steps.remove(0))
+}
+
+// The fleet as it will be once this many steps are done.
+pub fn Plan.fleet_after(self, count: Size) -> Fleet {
+  replay(@fleet, @steps[..count]) else panic("a plan's steps can all be carried out")
+}
+
+// The steps that would finish the moves that have been started.
+pub fn moves_under_way(inventory: Inventory) -> List<Step> {
+  inventory.machines.filter_map((id, machine) => machine.moving_to.map(to => Step.move(id, to)))
+}
+
+fn replay(start: Fleet, steps: [Step]) -> Fleet? {
+  claim identical(result, outcome(start, steps))
+
+  var current = start
+  for at, step in steps {
+    invariant identical(outcome(current, steps[at..]), outcome(start, steps))
+
+    current = try after_step(current, step)
+  }
+
+  current
+}
+
+fn after_step(take current: Fleet, step: Step) -> Fleet? {
+  current.carry_out(step) catch _ { return none }
+  current
+}
+
+pub spec fn outcome(start: Fleet, steps: [Step]) -> Fleet? {
+  claim if result is some(end) {
+    is_safe(end.inventory) and fleet.harms_nothing(start.inventory, end.inventory)
+  }
+
+  first = steps.first() else return start
+  outcome(try after_step(start, first), steps[1..])
+}
