@@ -1,0 +1,106 @@
+// Proposes which hosts to empty, and the steps that empty them. It tries the hosts in many orders,
+// empties as many as it can each time, and keeps the best result.
+import random
+import ../rules/demand { peak }
+import ../rules/fleet { Step }
+import ../rules/inventory { Inventory }
+import ../rules/plan { Plan, moves_under_way }
+import ./board { Board, Puzzle }
+import ./ordering { Hop, order_moves }
+import ./packing { Search, repack }
+
+const max_attempts = 40
+const fuel = 2_000_000
+
+// Returns the best steps that it finds from where the plan's fleet is now. Those are the plan's own
+// unless others are better, so that someone who's halfway through isn't sent another way for
+// nothing.
+pub fn propose(current: Plan, seed: Int = 0) -> List<Step> {
+  start = current.fleet.inventory
+  puzzle = Puzzle(start)
+  under_way = moves_under_way(start)
+
+  var best = if current.steps.is_empty() { under_way } else { current.steps }
+  var search = Search { rng: random.new(seed), fuel }
+  for attempt in 0..max_attempts {
+    if search.fuel <= 0 { break }
+    order = hosts_to_try(puzzle, attempt, edit search)
+    steps = under_way + empty_hosts(puzzle, order, edit search)
+    if cost(start, steps) < cost(start, best) { best = steps }
+  }
+
+  best
+}
+
+// What matters most comes first: the hosts that were asked for, then the number of hosts, the
+// number of moves, and the memory that those have to copy.
+fn cost(inventory: Inventory, steps: [Step]) -> (Int, Int, Int, Int) {
+  var retired = 0, emptied = 0, moves = 0, copied = 0
+  for step in steps {
+    match step {
+      :shut_down(host) => {
+        emptied += 1
+        if inventory.hosts[host].wish == :retire { retired += 1 }
+      }
+      :move(machine, _) => {
+        moves += 1
+        copied += peak(inventory.machines[machine].memory)
+      }
+    }
+  }
+
+  (-retired, -emptied, moves, copied)
+}
+
+// The first attempt starts with the smallest hosts, which tends to empty the most, and the second
+// with those that have the fewest machines, which tends to take the fewest moves.
+fn hosts_to_try(puzzle: Puzzle, attempt: Int, edit search: Search) -> List<Size> {
+  var ranked = List<(Bool, F64, Size)>()
+  for host, bin in puzzle.hosts {
+    guests = puzzle.machines.count(piece => piece.home == host)
+    if bin.wish == :keep or puzzle.machines.any(piece => piece.home == host and piece.is_pinned) {
+      continue
+    }
+
+    rank = if attempt % 2 == 0 { bin.bulk } else { F64(guests) }
+    luck = if attempt < 2 { 1.0 } else { 0.25 + search.rng.float() }
+    ranked.push((bin.wish != :retire, rank * luck, host))
+  }
+
+  ranked.sorted().map(entry => entry.2)
+}
+
+// Empties each host in turn, and passes over any whose machines can't be placed or can't get there.
+fn empty_hosts(puzzle: Puzzle, order: [Size], edit search: Search) -> List<Step> {
+  var goal = Board(puzzle), hops = List<Hop>(), is_open = List.filled(puzzle.hosts.size, true)
+  for host in order {
+    is_open[host] = false
+    if repack(puzzle, goal, is_open, edit search) is some(tighter)
+        and order_moves(puzzle, tighter) is some(way) {
+      (goal, hops) = (tighter, way)
+    } else {
+      is_open[host] = true
+    }
+  }
+
+  as_steps(puzzle, hops, is_open)
+}
+
+// Each host is shut down as soon as the last machine to use it has left.
+fn as_steps(puzzle: Puzzle, hops: [Hop], is_open: [Bool]) -> List<Step> {
+  var steps = List<Step>()
+  for host, bin in puzzle.hosts {
+    if not is_open[host] and not hops.any(hop => hop.from == host) {
+      steps.push(:shut_down(bin.id))
+    }
+  }
+
+  for at, hop in hops {
+    steps.push(:move(puzzle.machines[hop.machine].id, puzzle.hosts[hop.to].id))
+    if not is_open[hop.from] and not hops[at + 1..].any(later => later.from == hop.from) {
+      steps.push(:shut_down(puzzle.hosts[hop.from].id))
+    }
+  }
+
+  steps
+}

@@ -1,0 +1,61 @@
+import ../rules/fleet { Fleet }
+import ../rules/inventory { HostId, MachineId }
+import ../rules/samples { sample }
+
+fn move(machine: Int, to: Int) -> Step { :move(MachineId(machine), HostId(to)) }
+fn off(host: Int) -> Step { :shut_down(HostId(host)) }
+
+fn steps_for(inventory: Inventory) -> List<Step> {
+  start = Fleet(inventory)
+  steps = propose(Plan.empty(start))
+  if Plan.checked(start, steps) is none { panic("the planner proposed unsafe steps") }
+  steps
+}
+
+expect steps_for(sample([], [])) == []
+expect steps_for(sample([10, 10], [])) == [off(0), off(1)]
+expect steps_for(sample([10, 10], [(0, 6), (1, 5)])) == []
+expect steps_for(sample([10, 10], [(0, 1), (1, 1)], backups: [(0, 1)])) == []
+
+test "the host with the fewest machines is emptied" {
+  expect steps_for(sample([10, 10], [(0, 2), (0, 2), (1, 6)])) == [move(2, 0), off(1)]
+}
+
+test "a pin or a wish turns the plan round" {
+  var start = sample([10, 10], [(0, 2), (0, 2), (1, 6)])
+  match each(0..3) {
+    0 => start.machines[MachineId(2)].is_pinned = true
+    1 => start.hosts[HostId(1)].wish = :keep
+    else => start.hosts[HostId(0)].wish = :retire
+  }
+
+  expect steps_for(start) == [move(0, 1), move(1, 1), off(0)]
+}
+
+test "machines share a host only if they peak at different hours" {
+  var start = sample([10, 10], [(0, 1), (1, 2)])
+  start.machines[MachineId(0)].processors[2] = 700
+  start.machines[MachineId(1)].processors[14] = 700
+  expect steps_for(start) == [move(0, 1), off(0)]
+  start.machines[MachineId(1)].processors[2] = 101
+  expect steps_for(start) == []
+}
+
+test "the host that's being emptied serves as a temporary stop" {
+  var start = sample([10, 8, 12], [(0, 8), (1, 6), (2, 4)])
+  for host in 0..2 { start.hosts[HostId(host)].wish = :keep }
+  expect steps_for(start) == [move(1, 2), move(0, 1), move(1, 0), move(2, 0), off(2)]
+}
+
+test "a move that's under way is finished first" {
+  var start = sample([10, 10], [(0, 2), (0, 2), (1, 6)])
+  start.machines[MachineId(1)].moving_to = HostId(1)
+  expect steps_for(start) == [move(1, 1), move(0, 1), off(0)]
+}
+
+test "a plan is kept unless a better one is found" {
+  start = Fleet(sample([10, 10], [(0, 2), (1, 2)]))
+  from = each(0, 1)
+  steps = [move(from, 1 - from), off(from)]
+  expect propose(Plan.checked(start, steps) else panic("it's safe")) == steps
+}
