@@ -79,6 +79,10 @@ pub fn Board.host_of(self, machine: Size) -> Size {
   @places[machine] else panic("the machine has been lifted")
 }
 
+pub fn Board.must_run(self, puzzle: Puzzle, host: Size) -> Bool {
+  puzzle.hosts[host].wish == :keep or @guests[host].any(guest => puzzle.machines[guest].is_pinned)
+}
+
 pub fn Board.fits(self, puzzle: Puzzle, machine: Size, host: Size) -> Bool {
   need = puzzle.machines[machine].need
   free = @free[host]

@@ -55,14 +55,11 @@ fn cost(inventory: Inventory, steps: [Step]) -> (Int, Int, Int, Int) {
 // The first attempt starts with the smallest hosts, which tends to empty the most, and the second
 // with those that have the fewest machines, which tends to take the fewest moves.
 fn hosts_to_try(puzzle: Puzzle, attempt: Int, edit search: Search) -> List<Size> {
+  start = Board(puzzle)
   var ranked = List<(Bool, F64, Size)>()
   for host, bin in puzzle.hosts {
-    guests = puzzle.machines.count(piece => piece.home == host)
-    if bin.wish == :keep or puzzle.machines.any(piece => piece.home == host and piece.is_pinned) {
-      continue
-    }
-
-    rank = if attempt % 2 == 0 { bin.bulk } else { F64(guests) }
+    if start.must_run(puzzle, host) { continue }
+    rank = if attempt % 2 == 0 { bin.bulk } else { F64(start.guests[host].size) }
     luck = if attempt < 2 { 1.0 } else { 0.25 + search.rng.float() }
     ranked.push((bin.wish != :retire, rank * luck, host))
   }

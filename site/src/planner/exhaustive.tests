@@ -1,0 +1,78 @@
+// Compares the planner with a search that tries every series of moves, on small and crowded fleets.
+import random { Rng }
+import ../rules/fleet { Fleet }
+import ../rules/inventory { HostId, Inventory, MachineId }
+import ../rules/plan { Plan }
+import ../rules/safety { find_breach }
+import ../rules/samples { sample }
+import ./bound { fewest_hosts }
+import ./planner { propose }
+
+fn random_inventory(edit rng: Rng) -> Inventory {
+  hosts = List.filled_by(4, _ => 8 + rng.below(9))
+  machines = List.filled_by(6, at => (at % 4, 2 + rng.below(7)))
+  var drawn =
+    sample(hosts, machines, List.filled_by(rng.below(3), _ => (rng.below(6), rng.below(6))))
+  for at in 0..6 {
+    edit machine = drawn.machines[MachineId(at)]
+    machine.is_pinned = rng.chance(0.1)
+    machine.processors[rng.below(2) * 23] = 100 + rng.below(400)
+  }
+
+  if rng.chance(0.3) { drawn.hosts[HostId(0)].wish = :keep }
+  if rng.chance(0.3) { drawn.fill_limit = 85 }
+  if find_breach(drawn) is none { drawn } else { random_inventory(edit rng) }
+}
+
+fn places(fleet: Fleet) -> List<HostId> {
+  fleet.inventory.machines.map((_, machine) => machine.host)
+}
+
+fn most_that_can_be_emptied(start: Fleet) -> Int {
+  var seen = Set.of([places(start)]), waiting: List<Fleet> = [start], most = 0
+  while waiting.pop() is some(fleet) {
+    used = places(fleet)
+    most =
+      max(most, fleet.inventory.hosts.count((id, host) => host.wish != :keep and not used.has(id)))
+    for machine, _ in fleet.inventory.machines {
+      for host, _ in fleet.inventory.hosts {
+        var next = copy fleet
+        next.carry_out(:move(machine, host)) catch _ { continue }
+        if seen.add(places(next)) { waiting.push(next) }
+      }
+    }
+  }
+
+  most
+}
+
+test "the planner empties as many hosts as can be, and the bound is never too high" {
+  set_time_limit(5m)
+  var rng = random.new(1), misses = 0
+  for _ in 0..200 {
+    start = Fleet(random_inventory(edit rng))
+    steps = propose(Plan.empty(start))
+    expect Plan.checked(start, steps) is not none
+
+    most = most_that_can_be_emptied(start)
+    expect fewest_hosts(start.inventory) <= 4 - most
+    if steps.count(step => step is :shut_down(_)) < most { misses += 1 }
+  }
+
+  expect misses == 0
+}
+
+test "a fleet of 40 hosts and 400 machines is packed as tightly as it can be" {
+  set_time_limit(2m)
+  var rng = random.new(2)
+  machines = List.filled_by(400, at => (at % 40, 2 + rng.below(20)))
+  var large = sample(List.filled(40, 256), machines, List.filled_by(50, at => (2 * at, 2 * at + 1)))
+  for at in 0..400 {
+    large.machines[MachineId(at)].processors = List.filled_by(24, _ => rng.below(60))
+  }
+
+  start = Fleet(large)
+  steps = propose(Plan.empty(start))
+  expect Plan.checked(start, steps) is not none
+  expect 40 - steps.count(step => step is :shut_down(_)) == fewest_hosts(large)
+}
