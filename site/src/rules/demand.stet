@@ -53,3 +53,9 @@ pub fn day_text(day: Day) -> Text {
   if day.all(amount => amount == day[0]) { return amount_text(day[0]) }
   day.map(amount => amount_text(amount)).join(" ")
 }
+
+pub fn Resource.quantity(self, amount: Int) -> Text {
+  if self == :processors and amount == whole { "1 core" } else { "{amount_text(amount)} {@unit}" }
+}
+
+pub fn hour_text(hour: Int) -> Text { "{hour.zero_pad(2)}:00" }

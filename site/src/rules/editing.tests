@@ -1,0 +1,47 @@
+import ./samples { sample }
+
+const m0 = MachineId(0)
+const m1 = MachineId(1)
+
+test "a breach is explained with names and numbers" {
+  expect approve(sample([10], [(0, 6), (0, 5)])) fails Problem {
+    sentence: "h0 would need 11 GB at 00:00, and has only 10 GB.",
+  }
+
+  expect approve(sample([10], [(0, 1), (0, 1)], [(0, 1)])) fails Problem {
+    sentence: "m0 and m1 back each other up, so they can't both be on h0.",
+  }
+}
+
+test "a machine may keep its own name, but not take another's" {
+  var inventory = sample([10], [(0, 1), (0, 1)])
+  expect put_machine(edit inventory, m0, copy inventory.machines[m0]) == m0
+  renamed = Machine { ..inventory.machines[m0], name: each("M1", " ", "a;b") }
+  expect put_machine(edit inventory, m0, renamed) fails Problem { .. }
+}
+
+test "a moving machine can be renamed, but not put elsewhere" {
+  var inventory = sample([10, 10], [(0, 1)])
+  renamed = Machine { ..inventory.machines[m0], name: "web" }
+  inventory.machines[m0].moving_to = HostId(1)
+  _ = put_machine(edit inventory, m0, renamed)
+  expect inventory.machines[m0].moving_to == HostId(1)
+  expect put_machine(edit inventory, m0, Machine { ..renamed, host: HostId(1) }) fails Problem {
+    ..,
+  }
+}
+
+test "a new machine doesn't inherit the backups of one that was removed" {
+  var inventory = sample([10, 10], [(0, 1), (1, 1)], [(0, 1)])
+  spare = copy inventory.machines[m1]
+  remove_machine(edit inventory, m1)
+  added = put_machine(edit inventory, none, spare)
+  expect inventory.backups_of(added) == []
+}
+
+test "only an empty host can be removed" {
+  var inventory = sample([10, 10], [(0, 1)])
+  expect remove_host(edit inventory, HostId(0)) fails Problem { .. }
+  remove_host(edit inventory, HostId(1))
+  expect inventory == sample([10], [(0, 1)])
+}
