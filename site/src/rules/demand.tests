@@ -14,3 +14,15 @@ test "a day reads back as it was written" (amounts: [Amount; 24]) {
   day: Day = amounts.map(amount => amount)
   expect read_day(day_text(day)) == day
 }
+
+test "a shape reaches its peak at its own time of day" {
+  office = read_day("6 office") else panic("that's a day")
+  expect (office[3], office[10], office[18]) == (120, 600, 240)
+  expect day_text(office) == "6 office"
+  expect read_day("6 lunchtime") is none
+}
+
+test "a shaped day reads back as it was written" (shape: Shape, highest: Amount) {
+  expect peak(shape.day(highest)) == highest
+  expect read_day(day_text(shape.day(highest))) == shape.day(highest)
+}

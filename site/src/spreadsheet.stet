@@ -1,0 +1,143 @@
+// Reads and writes an inventory as CSV, with a row for each host and each machine.
+import csv
+import ./rules/demand { amount_text, day_text, read_capacity, read_day }
+import ./rules/editing { Problem, approve, put_host, put_machine, refuse }
+import ./rules/fleet { Fleet }
+import ./rules/inventory { Host, Inventory, Machine, MachineId, Wish }
+
+const columns: List<Text> = ["kind", "name", "memory_gb", "cores", "host", "backups", "flags"]
+
+data Row { line: Int, cells: Map<Text, Text> }
+
+fn Row.cell(self, column: Str) -> Text { @cells.get(column) else "" }
+
+pub fn read_fleet(text: Str) -> Fleet {
+  rows = read_rows(text) catch csv.ParseError(e) { refuse("That isn't a CSV file: {e}") }
+  if rows.is_empty() { refuse("That file has no hosts or machines in it.") }
+
+  // Hosts are read first and backups last, so a row may name one that comes after it.
+  var inventory = Inventory {}, machine_rows = List<(MachineId, Row)>()
+  for row in rows.sorted_by(it => it.cell("kind").lower_ascii() != "host") {
+    on_line(row, () => match row.cell("kind").lower_ascii() {
+      "host" => put_host(edit inventory, none, read_host(row))
+      "machine" => {
+        machine = read_machine(row, inventory)
+        machine_rows.push((put_machine(edit inventory, none, machine), row))
+      }
+      else => refuse("The kind has to be host or machine.")
+    })
+  }
+
+  for (id, row) in machine_rows { on_line(row, () => read_backups(row, id, edit inventory)) }
+  approve(inventory)
+}
+
+pub fn write(inventory: Inventory) -> Text {
+  var out = csv.Writer.for_people(',')
+  out.write_row(columns)
+  for _, host in inventory.hosts {
+    wish = if host.wish == :either { "" } else { host.wish.name }
+    flags = if host.is_off { "off {wish}" } else { "{wish}" }
+    out.write_row([
+      "host",
+      host.name,
+      amount_text(host.memory),
+      amount_text(host.processors),
+      "",
+      "",
+      flags.trim(),
+    ])
+  }
+
+  for id, machine in inventory.machines {
+    out.write_row([
+      "machine",
+      machine.name,
+      day_text(machine.memory),
+      day_text(machine.processors),
+      inventory.hosts[machine.host].name,
+      inventory.backups_of(id).map(backup => inventory.machines[backup].name).join("; "),
+      if machine.is_pinned { "pinned" } else { "" },
+    ])
+  }
+
+  out.take_text()
+}
+
+fn read_rows(text: Str) -> List<Row> {
+  var reader = csv.named_reader(text, csv.guess_separator(text)), rows = List<Row>()
+  reader.rename_columns(name => name.trim().lower_ascii())
+
+  // Every column is needed, since a misspelled one would lose the backups or the pins without a
+  // word.
+  if columns.first_where(name => not reader.names.has(name)) is some(missing) {
+    refuse("The first row has no column named {missing}.")
+  }
+
+  while reader.next() {
+    cells = Map.of(columns, name => (name, csv.unescape_formula((reader.get(name) else "").trim())))
+    if cells.any((_, cell) => not cell.is_empty()) { rows.push(Row { line: reader.line, cells }) }
+  }
+
+  rows
+}
+
+fn on_line(row: Row, work: fn() fails Problem) {
+  work() catch problem { refuse("Line {row.line}: {problem.sentence}") }
+}
+
+fn read_host(row: Row) -> Host {
+  flags = read_flags(row, ["keep", "retire", "off"])
+  Host {
+    name: row.cell("name"),
+    memory: read_capacity(row.cell("memory_gb"))
+      else refuse("memory_gb has to be a number above 0."),
+    processors: read_capacity(row.cell("cores")) else refuse("cores has to be a number above 0."),
+    wish: if flags.has("keep") {
+      Wish.keep
+    } else if flags.has("retire") {
+      :retire
+    } else {
+      :either
+    },
+    is_off: flags.has("off"),
+  }
+}
+
+fn read_machine(row: Row, inventory: Inventory) -> Machine {
+  host = inventory.hosts.keys()
+      .first_where(id => inventory.hosts[id].name.equals_no_case_ascii(row.cell("host")))
+    else refuse("No host is named \"{row.cell("host")}\".")
+  Machine {
+    name: row.cell("name"),
+    memory: read_day(row.cell("memory_gb")) else refuse("memory_gb has to be 1 or 24 numbers."),
+    processors: read_day(row.cell("cores")) else refuse("cores has to be 1 or 24 numbers."),
+    host,
+    is_pinned: read_flags(row, ["pinned"]).has("pinned"),
+  }
+}
+
+// A misspelled flag is refused, since skipping it could move a machine that was meant to be pinned.
+fn read_flags(row: Row, allowed: [Text]) -> List<Text> {
+  var flags = List<Text>()
+  for flag in row.cell("flags").lower_ascii().words() {
+    if not allowed.has(flag) {
+      refuse("\"{flag}\" isn't a flag. Use {allowed.join(" or ")}.")
+    }
+
+    flags.push(flag)
+  }
+
+  flags
+}
+
+fn read_backups(row: Row, id: MachineId, edit inventory: Inventory) {
+  for name in row.cell("backups").split(';') {
+    if name.is_blank() { continue }
+    backup = inventory.machines.keys()
+        .first_where(other => inventory.machines[other].name.equals_no_case_ascii(name.trim()))
+      else refuse("No machine is named \"{name.trim()}\".")
+    if backup == id { refuse("A machine can't be its own backup.") }
+    if not inventory.backups_of(id).has(backup) { inventory.backups.push((id, backup)) }
+  }
+}

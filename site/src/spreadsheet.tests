@@ -1,0 +1,53 @@
+import ./rules/demand { Shape, steady }
+import ./rules/inventory { HostId }
+
+const sheet = """
+  kind,name,memory_gb,cores,host,backups,flags
+  machine,=db,1.5,4 night,east,web,pinned
+  host,east,64,16,,,keep
+  host,west,32,8,,,
+  host,old,8,2,,,off retire
+  machine,web,2,1,West,=db,
+  """
+
+test "rows may come in any order, and a pair may be named from both ends" {
+  found = read_fleet(sheet).inventory
+  expect found.hosts[HostId(0)]
+    == Host { name: "east", memory: 6400, processors: 1600, wish: :keep }
+  expect found.hosts[HostId(2)].is_off
+  expect found.machines[MachineId(0)] == Machine {
+    name: "=db",
+    memory: steady(150),
+    processors: Shape.night.day(400),
+    host: HostId(0),
+    is_pinned: true,
+  }
+
+  expect found.backups == [(MachineId(0), MachineId(1))]
+}
+
+test "an export reads back, and has no formulas" {
+  found = read_fleet(sheet).inventory
+  expect read_fleet(write(found)).inventory == found
+  expect not write(found).contains(",=db")
+}
+
+test "a mistake is reported with its line" {
+  (right, wrong, expected) = each(
+    ("backups", "backup", "The first row has no column named backups."),
+    ("pinned", "pined", "Line 2: \"pined\" isn't a flag. Use pinned."),
+    ("east,web", "east,www", "Line 2: No machine is named \"www\"."),
+    ("64", "0", "Line 3: memory_gb has to be a number above 0."),
+    ("old", "east", "Line 5: The name east is taken."),
+    ("West", "north", "Line 6: No host is named \"north\"."),
+    ("West", "old", "web has to be on a host that's running."),
+    ("4 night", "17 night", "east would need 17 cores at 01:00, and has only 16 cores."),
+  )
+
+  _ = read_fleet(sheet.replace(right, wrong)) catch problem {
+    expect problem.sentence == expected
+    return
+  }
+
+  panic("the file was accepted")
+}
