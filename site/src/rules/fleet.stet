@@ -5,6 +5,8 @@ import ./safety { asked, find_breach, is_safe }
 
 pub type Step = move(machine: MachineId, to: HostId) | shut_down(host: HostId)
 
+pub fn Step.moves(self, machine: MachineId) -> Bool { self is :move(moved, _) and moved == machine }
+
 pub type Refusal = unknown | pinned | busy | not_running | no_room | meets_backup | not_empty | kept
 
 // Only this file can change the inventory, and each function here is proved to leave it safe.

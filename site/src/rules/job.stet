@@ -1,0 +1,85 @@
+// A consolidation in progress: the steps that have been ticked off, and the plan for the rest.
+import ./editing { approve }
+import ./fleet { Fleet, Step }
+import ./inventory { Inventory }
+import ./plan { Plan, moves_under_way }
+
+// A step in the administrator's terms. It has names and not ids, so that a finished step still
+// reads properly after its machine or host has been removed.
+pub type Instruction = move(Trip) | shut_down(host: Text)
+pub data Trip { machine: Text, from: Text, to: Text, is_temporary: Bool }
+
+pub data Job { plan: Plan, done: List<Instruction> = [], needs_planning: Bool = true }
+
+pub fn Job.new(take start: Fleet) -> Job { Job { plan: Plan.empty(start) } }
+
+// Takes a changed inventory. The remaining steps are kept if they still work, for the planner to
+// improve on, and otherwise only a move that's under way is.
+pub fn Job.revise(edit self, inventory: Inventory) {
+  claim if fails { identical(self, old self) } else { identical(@plan.fleet.inventory, inventory) }
+  claim @done == old @done
+
+  revised = approve(inventory)
+  @plan = Plan.checked(revised, @plan.steps)
+    else Plan.checked(revised, moves_under_way(inventory))
+    else Plan.empty(revised)
+  @needs_planning = true
+}
+
+// Replaces the remaining steps. Returns false, and keeps the old ones, if the new ones don't work.
+pub fn Job.adopt(edit self, steps: [Step]) -> Bool {
+  claim identical(@plan.fleet, old @plan.fleet) and @done == old @done
+
+  @needs_planning = false
+  @plan = Plan.checked(@plan.fleet, steps) else return false
+  true
+}
+
+pub fn Job.tick_off(edit self) {
+  @done.push(@remaining().first() else return)
+  @plan.advance() catch _ { panic("a plan's first step is never refused") }
+}
+
+pub fn Job.start_move(edit self) {
+  some(:move(machine, to)) = @plan.steps.first() else return
+  var started = copy @plan.fleet
+  started.start_move(machine, to) catch _ { return }
+  @plan = Plan.checked(started, @plan.steps) else panic("a started move can be finished")
+}
+
+// The fleet may have been edited since the move began, so that it couldn't begin again.
+pub fn Job.cancel_move(edit self) {
+  some(:move(machine, _)) = @plan.steps.first() else return
+  var canceled = copy @plan.fleet
+  canceled.cancel_move(machine)
+  @plan = Plan.checked(canceled, @plan.steps) else Plan.empty(canceled)
+  @needs_planning = true
+}
+
+pub fn Job.is_moving(self) -> Bool { not moves_under_way(@plan.fleet.inventory).is_empty() }
+
+pub fn Job.remaining(self) -> List<Instruction> {
+  inventory = @plan.fleet.inventory
+  var places = Map.of_pairs(inventory.machines.map((id, machine) => (id, machine.host)))
+  var instructions = List<Instruction>()
+  for at, step in @plan.steps {
+    instructions.push(match step {
+      :shut_down(host) => :shut_down(inventory.hosts[host].name)
+      :move(machine, to) => :move(Trip {
+        machine: inventory.machines[machine].name,
+        from: inventory.hosts[replace(edit places[machine], to)].name,
+        to: inventory.hosts[to].name,
+        is_temporary: @plan.steps[at + 1..].any(later => later.moves(machine)),
+      })
+    })
+  }
+
+  instructions
+}
+
+pub fn Instruction.sentence(self) -> Text {
+  match self {
+    :move(trip) => "Move {trip.machine} from {trip.from} to {trip.to}"
+    :shut_down(host) => "Switch off {host}"
+  }
+}

@@ -1,0 +1,44 @@
+import ./editing { Problem, set_pinned }
+import ./inventory { HostId, MachineId }
+import ./samples { sample }
+
+fn move(machine: Int, to: Int) -> Step { :move(MachineId(machine), HostId(to)) }
+
+fn swap() -> Job {
+  var job = Job(Fleet(sample([10, 10, 10], [(0, 6), (1, 6)])))
+  _ = job.adopt([move(0, 2), move(1, 0), move(0, 1), :shut_down(HostId(2))])
+  job
+}
+
+test "steps read the same before and after they're ticked off" {
+  var job = swap()
+  planned = job.remaining()
+  expect planned.map(it => it.sentence())
+    == ["Move m0 from h0 to h2", "Move m1 from h1 to h0", "Move m0 from h2 to h1", "Switch off h2"]
+  expect planned.map(it => it is :move(trip) and trip.is_temporary) == [true, false, false, false]
+  for _ in 0..5 { job.tick_off() }
+  expect job.done == planned
+}
+
+test "unsafe steps aren't adopted, and an unsafe inventory isn't taken" {
+  var job = swap()
+  is_adopted = job.adopt([move(0, 1)])
+  expect job.revise(sample([1], [(0, 2)])) fails Problem { .. }
+  expect not is_adopted and job == swap()
+}
+
+test "a pin drops the steps that it spoils, but not a move that's under way" {
+  var job = swap()
+  job.start_move()
+  var inventory = copy job.plan.fleet.inventory
+  set_pinned(edit inventory, MachineId(1), true)
+  job.revise(inventory)
+  expect job.plan.steps == [move(0, 2)] and job.is_moving() and job.needs_planning
+}
+
+test "a canceled move stays in the plan" {
+  var job = swap()
+  job.start_move()
+  job.cancel_move()
+  expect job.plan == swap().plan
+}
