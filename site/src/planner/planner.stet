@@ -10,6 +10,7 @@ import ./ordering { Hop, order_moves }
 import ./packing { Search, repack }
 
 const max_attempts = 40
+const fresh_starts = 6
 const fuel = 2_000_000
 
 // Returns the best steps that it finds from where the plan's fleet is now. Those are the plan's own
@@ -80,7 +81,25 @@ fn empty_hosts(puzzle: Puzzle, order: [Size], edit search: Search) -> List<Step>
     }
   }
 
-  as_steps(puzzle, hops, is_open)
+  as_steps(puzzle, shorten(puzzle, hops, is_open, edit search), is_open)
+}
+
+// Emptying hosts one by one stirs up more machines than it has to. Now that the hosts are chosen,
+// this starts again and empties them all at once.
+fn shorten(
+  puzzle: Puzzle,
+  take hops: List<Hop>,
+  is_open: [Bool],
+  edit search: Search,
+) -> List<Hop> {
+  must_move = puzzle.machines.count(piece => not is_open[piece.home])
+  for _ in 0..fresh_starts {
+    if hops.size == must_move { break }
+    goal = repack(puzzle, Board(puzzle), is_open, edit search) else continue
+    if order_moves(puzzle, goal) is some(way) and way.size < hops.size { hops = way }
+  }
+
+  hops
 }
 
 // Each host is shut down as soon as the last machine to use it has left.
