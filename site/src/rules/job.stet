@@ -31,7 +31,7 @@ pub fn Job.adopt(edit self, steps: [Step]) -> Bool {
   claim identical(@plan.fleet, old @plan.fleet) and @done == old @done
 
   @needs_planning = false
-  @plan = Plan.checked(@plan.fleet, steps) else return false
+  @plan = Plan.checked(copy @plan.fleet, steps) else return false
   true
 }
 

@@ -9,7 +9,7 @@ pub type Plan { pub readonly fleet: Fleet, pub readonly steps: List<Step> }
 
 pub fn Plan.empty(take start: Fleet) -> Plan { Plan { fleet: start, steps: [] } }
 
-pub fn Plan.checked(start: Fleet, steps: [Step]) -> Plan? {
+pub fn Plan.checked(take start: Fleet, steps: [Step]) -> Plan? {
   claim (result is none) == (outcome(start, steps) is none)
   claim if result is some(plan) { identical(plan.fleet, start) and plan.steps == steps }
 

@@ -1,0 +1,16 @@
+.bar, main { padding-inline: max(clamp(0.75rem, 2vw, 1.5rem), 50% - 44rem); }
+
+.bar {
+  display: flex;
+  flex-wrap: wrap;
+  align-items: center;
+  gap: 0 2rem;
+  min-height: 3.25rem;
+  border-bottom: 1px solid var(--border);
+  background: var(--card);
+}
+
+.name { display: flex; align-items: center; gap: 0.5rem; font-weight: 650; color: var(--primary-text); }
+.tools { display: flex; gap: 0.25rem; margin-inline-start: auto; }
+main { padding-block: 1.25rem 2rem; }
+.alert { margin-bottom: 1rem; }

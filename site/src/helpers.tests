@@ -1,0 +1,31 @@
+// What the page tests share.
+import json
+import test_tabs { BrowserTab, css, open_blank_tab, wait }
+import ./examples { Example }
+import ./rules/job { Job }
+import ./saving { Saved }
+
+// Waits for the planner's worker.
+pub fn settle() { wait(100ms) }
+
+pub fn open_with(start: Job) -> BrowserTab {
+  tab = open_blank_tab()
+  tab.store(:local, "job", json.encode(Saved(start)))
+  tab.visit("/")
+  settle()
+  tab
+}
+
+// This example has only one shortest plan, which was worked out by hand.
+pub fn open_squeeze() -> BrowserTab { open_with(Example.tight_squeeze.job()) }
+
+pub const squeeze_steps: List<Text> = [
+  "Move shop from south to relic temporary stop",
+  "Move ledger from north to south",
+  "Move shop from relic to north",
+  "Move batch from relic to north",
+  "Switch off relic",
+]
+
+pub fn steps_left(tab: BrowserTab) -> List<Text> { tab.texts(css(".to-do .wording")) }
+pub fn steps_done(tab: BrowserTab) -> List<Text> { tab.texts(css(".done .wording")) }

@@ -1,0 +1,86 @@
+// The job that the page is working on. Every change is saved at once, and can be undone.
+import extra/undo
+import storage
+import widgets/toasts
+import worker
+import ./examples { Example }
+import ./planner/planner
+import ./rules/editing { Problem }
+import ./rules/inventory { Inventory, MachineId }
+import ./rules/job { Job }
+import ./saving { Saved, read_saved }
+
+live store = storage.slot("job", Saved(Example.server_room.job()), from_text: read_saved, on.outside_change: follow_other_tab())
+
+pub var current = saved_job()
+var history = undo.History<Job>.new(max_steps: 100)
+
+// Each press of Replan searches with a new seed, so it may find what an earlier search missed.
+var seed = 0
+var was_asked_to_replan = false
+
+pub live now = @current.plan.fleet.inventory
+pub live remaining = @current.remaining()
+pub live can_undo = @history.can_undo()
+pub live can_redo = @history.can_redo()
+pub live is_save_unreadable = @store.is_unreadable
+
+task keep_planned {
+  run while @current.needs_planning
+  restart on @current.plan
+
+  (before, chosen_seed) = (copy @current.plan, @seed)
+
+  // If the browser has no worker to give, the page waits while the search runs here.
+  steps = await worker.run(() => planner.propose(before, chosen_seed))
+    else planner.propose(before, chosen_seed)
+  was_asked = replace(edit @was_asked_to_replan, false)
+  if not @current.adopt(steps) {
+    toasts.show("The planner's steps failed the safety check, so they weren't used.", kind: :error)
+  } else if was_asked {
+    toasts.show(if steps == before.steps { "No better plan was found." } else { "Found a better plan." })
+  }
+
+  save()
+}
+
+// Changes the inventory, and plans again from there. Fails if the result would break a rule.
+pub fn revise(make_change: fn(edit Inventory) fails Problem) {
+  var revised = copy @now
+  make_change(edit revised)
+  if revised != @now { change(it => it.revise(revised)) }
+}
+
+pub fn set_pinned(id: MachineId, is_pinned: Bool) {
+  revise(it => editing.set_pinned(edit it, id, is_pinned)) catch _ { panic("a pin breaks no rule") }
+}
+
+pub fn tick_off() { change(it => it.tick_off()) }
+pub fn start_move() { change(it => it.start_move()) }
+pub fn cancel_move() { change(it => it.cancel_move()) }
+
+pub fn replan() {
+  @seed += 1
+  @was_asked_to_replan = true
+  @current.needs_planning = true
+}
+
+pub fn step_back() { if @history.undo(edit @current) { save() } }
+pub fn step_forward() { if @history.redo(edit @current) { save() } }
+
+fn change<E>(make_change: fn(edit Job) fails E) fails E {
+  var changed = copy @current
+  make_change(edit changed)
+  @history.record(replace(edit @current, changed))
+  save()
+}
+
+fn save() { @store.set(Saved(@current)) }
+
+fn saved_job() -> Job { @store.value.restore() else panic("it was checked as it was read") }
+
+// Undo would erase the other tab's work, unless all that it did was to plan.
+fn follow_other_tab() {
+  if @store.value.inventory != @now or @store.value.done != @current.done { @history.clear() }
+  @current = saved_job()
+}

@@ -1,0 +1,76 @@
+// The numbered list of steps. Only the first that's left can be started or ticked off, since each
+// is safe only after those before it.
+import icons { Icon }
+import ../rules/fleet { Step }
+import ../rules/job { Instruction }
+import ../state
+
+pub view Steps() {
+  live done = state.current.done
+  live total = @done.size + state.remaining.size
+  live is_planning = state.current.needs_planning
+
+  <section class="card steps" aria-labelledby="steps-title" tabindex="-1">
+    <header>
+      <h2 id="steps-title">"Steps"</h2>
+      if @total > 0 { <span class="muted tally">"{@done.size} of {@total} done"</span> }
+      <button class="small" disabled={@is_planning} on.click={state.replan()}>
+        <Icon name={icons.refresh_cw}/>"Replan from here"
+      </button>
+    </header>
+    <ol class.planning={@is_planning}>
+      for at, instruction in @done key at {
+        <li class="done">
+          <span class="marker">"{at + 1}"</span>
+          <Wording instruction={instruction}/>
+          <span role="img" aria-label="Done"><Icon name={icons.check}/></span>
+        </li>
+      }
+      for at, instruction in state.remaining key at {
+        <li class="to-do" class.next={at == 0} class.shutdown={instruction is :shut_down(_)}>
+          <span class="marker">"{@done.size + at + 1}"</span>
+          <Wording instruction={instruction}/>
+          if at == 0 and state.current.plan.steps.first() is some(step) { <Actions step={step}/> }
+        </li>
+      }
+    </ol>
+    if @total == 0 and not @is_planning { <p class="empty">"There are no steps to take."</p> }
+  </section>
+}
+
+view Wording(instruction: Instruction) {
+  <span class="wording">
+    match instruction {
+      :shut_down(host) => {
+        "Switch off " <b>{host}</b>
+      }
+      :move(trip) => {
+        "Move " <b>{trip.machine}</b> " from {trip.from} to {trip.to}"
+        if trip.is_temporary { " " <span class="stop">"temporary stop"</span> }
+      }
+    }
+  </span>
+}
+
+view Actions(step: Step) {
+  live is_moving = state.current.is_moving()
+
+  // The second click of a double click is ignored, since it would land on the next step's button.
+  <fieldset class="actions" aria-label="Next step" disabled={state.current.needs_planning}>
+    if @is_moving { <p>"It's moving now, and counts against both hosts."</p> }
+    <button class="primary small" on.click={if event.click_count < 2 { state.tick_off() }}>
+      <Icon name={icons.check}/>"Mark done"
+    </button>
+    if step is :move(machine, _) {
+      <button class="small" on.click={
+        if event.click_count > 1 { return }
+        if @is_moving { state.cancel_move() } else { state.start_move() }
+      }>
+        if @is_moving { "Cancel move" } else { "Mark started" }
+      </button>
+      <button class="ghost small" data-tip="Pin it where it is, and plan again" on.click={if event.click_count < 2 { state.set_pinned(machine, true) }}>
+        <Icon name={icons.pin}/>"Can't move"
+      </button>
+    }
+  </fieldset>
+}
