@@ -2,7 +2,7 @@ import icons { Icon }
 import widgets/toasts
 import widgets/tooltips
 import ./state
-import ./views/steps { Steps }
+import ./views/plan_screen { PlanScreen }
 
 view Page() {
   <div>
@@ -35,7 +35,7 @@ view Page() {
           "Your saved fleet couldn't be read, so this is an example."
         </p>
       }
-      <Steps/>
+      <PlanScreen/>
     </main>
     <toasts.ToastList/>
     <tooltips.Tooltips/>

@@ -55,6 +55,16 @@ pub fn set_pinned(id: MachineId, is_pinned: Bool) {
   revise(it => editing.set_pinned(edit it, id, is_pinned)) catch _ { panic("a pin breaks no rule") }
 }
 
+pub fn toggle_pin(id: MachineId) {
+  machine = copy (@now.machines.get(id) else return)
+  if machine.moving_to is not none {
+    return toasts.show("{machine.name} is moving. Finish or cancel its move first.")
+  }
+
+  set_pinned(id, not machine.is_pinned)
+  if not machine.is_pinned { toasts.show("{machine.name} is pinned to {@now.hosts[machine.host].name}.") }
+}
+
 pub fn tick_off() { change(it => it.tick_off()) }
 pub fn start_move() { change(it => it.start_move()) }
 pub fn cancel_move() { change(it => it.cancel_move()) }

@@ -78,3 +78,7 @@ pub fn Inventory.backups_of(self, id: MachineId) -> List<MachineId> {
 
   partners
 }
+
+pub fn Inventory.guests(self, host: HostId) -> List<MachineId> {
+  @machines.keys().filter(id => @machines[id].is_on(host))
+}

@@ -1,5 +1,5 @@
 .steps { display: flex; flex-direction: column; gap: 0.75rem; padding: 1rem; outline: none; }
-header { display: flex; flex-wrap: wrap; align-items: baseline; gap: 0.6rem; }
+header { display: flex; flex-wrap: wrap; align-items: center; margin: 0; gap: 0.6rem; }
 header button { margin-inline-start: auto; }
 
 ol { list-style: none; margin: 0 -0.4rem; padding: 0; overflow-y: auto; }

@@ -1,0 +1,62 @@
+import test_tabs { css }
+import ./helpers { open_squeeze, settle, squeeze_steps, steps_left }
+
+with test_tabs
+
+test "each host shows its peaks" {
+  tab = open_squeeze()
+  expect tab.texts(css(".peak-memory")) == ["80%", "75%", "34%"]
+  expect tab.texts(css(".peak-processors")) == ["50%", "50%", "75%"]
+  expect tab.texts(css(".size")) == ["80 GB", "64 GB", "96 GB"]
+}
+
+test "a block is as wide as its machine's demand in the host's busiest hour" {
+  tab = open_squeeze()
+  tab.click("Mark done")
+  expect (tab.attribute("Pin shop, on relic", "style") else "").contains("width: 50%")
+  expect (tab.attribute("Pin batch, on relic", "style") else "").contains("left: 50%")
+
+  // The host is busiest at 01:00, when shop needs three tenths of its 8 cores.
+  tab.click("Processors")
+  expect tab.attribute("Pin shop, on relic", "data-tip") == "shop: 2.4 cores."
+  expect (tab.attribute("Pin shop, on relic", "style") else "").contains("width: 15%")
+}
+
+test "a moving machine counts against both hosts until it's done or canceled" {
+  tab = open_squeeze()
+  tab.click("Mark started")
+  expect tab.texts(css(".peak-memory")) == ["80%", "75%", "84%"]
+  expect tab.is_visible("Pin shop, on south") and tab.is_visible("Pin shop, arriving on relic")
+  (button, south, relic) = each(("Mark done", "0%", "84%"), ("Cancel move", "75%", "34%"))
+  tab.click(button)
+  expect tab.texts(css(".peak-memory")) == ["80%", south, relic]
+}
+
+test "a host is marked for shutdown only once its last machine has left" {
+  tab = open_squeeze()
+  for _ in 0..3 { tab.click("Mark done") }
+  tab.click("Mark started")
+  expect tab.texts(css(".host small")) == ["Kept running", "Kept running", "To be emptied"]
+  tab.click("Mark done")
+  expect tab.texts(css(".host small"))[2] == "Can switch off"
+  tab.click("Mark done")
+  expect tab.texts(css(".host small"))[2] == "Switched off"
+}
+
+test "a click pins a machine and plans again, and another frees it" {
+  tab = open_squeeze()
+  tab.click("Pin batch, on relic")
+  settle()
+  expect steps_left(tab) == [] and tab.texts(css(".host small"))[2] == "Held by a pin"
+  tab.click("Pin batch, on relic")
+  settle()
+  expect steps_left(tab) == squeeze_steps
+}
+
+test "a stray click doesn't call off a move that's under way" {
+  tab = open_squeeze()
+  tab.click("Mark started")
+  tab.click("Pin shop, on south")
+  expect tab.is_visible("shop is moving. Finish or cancel its move first.")
+  expect tab.is_visible("Pin shop, arriving on relic")
+}

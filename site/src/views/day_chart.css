@@ -1,0 +1,8 @@
+.day {
+  flex: none;
+  width: 3rem;
+  height: 1.6rem;
+  border-radius: 3px;
+  background: var(--muted);
+  fill: var(--staying);
+}

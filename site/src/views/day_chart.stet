@@ -1,0 +1,12 @@
+// A small picture of a day's demand, with midnight at the left and `top` at the top.
+pub view DayChart(hourly: [Int], top: Int) {
+  <svg class="day" viewBox="0 0 24 100" preserveAspectRatio="none" aria-hidden="true">
+    <path d={outline(hourly, top)}/>
+  </svg>
+}
+
+fn outline(hourly: [Int], top: Int) -> Text {
+  "M0 100" + hourly.map(amount => "V{100 - amount * 100 / max(top, 1)}h1").join("") + "V100z"
+}
+
+expect outline([0, 50, 200], 200) == "M0 100V100h1V75h1V0h1V100z"

@@ -1,0 +1,142 @@
+.rack {
+  --shelf: 3.75rem;
+  --tray: 2.1rem;
+  --names: 7.75rem;
+  --usage: 6.75rem;
+  padding: 1rem;
+}
+
+.heads { display: flex; align-items: center; padding-bottom: 0.6rem; color: var(--muted-foreground); }
+.hint { flex: 1; padding-inline: 0.6rem; font-size: 0.8rem; }
+.head { width: var(--usage); padding-left: 1rem; font-size: 0.68rem; line-height: 1.3; white-space: nowrap; }
+.head::first-line { font-weight: 600; color: var(--foreground); }
+
+.shelves { position: relative; }
+
+.shelf {
+  --lamp: #22b981;
+  display: grid;
+  grid-template-columns: var(--names) 1fr var(--usage) var(--usage);
+  align-items: center;
+  height: var(--shelf);
+  border-top: 1px solid var(--border);
+}
+
+.shelf.is-emptying, .shelf.is-ready { --lamp: #f0a11f; }
+.shelf.is-off { --lamp: var(--border); color: var(--muted-foreground); }
+
+.host { position: relative; display: grid; justify-items: start; gap: 0; padding: 0 0.5rem 0 1.1rem; line-height: 1.25; }
+.host > * { max-width: 100%; overflow: hidden; text-overflow: ellipsis; white-space: nowrap; }
+.host small { color: var(--muted-foreground); font-size: 0.75rem; }
+
+.host::before {
+  content: "";
+  position: absolute;
+  inset: 0.35rem auto auto 0.1rem;
+  width: 0.5rem;
+  height: 0.5rem;
+  border-radius: 50%;
+  background: var(--lamp);
+  box-shadow: 0 0 6px var(--lamp);
+  transition: background 0.5s, box-shadow 0.5s;
+}
+
+.tray {
+  position: relative;
+  display: flex;
+  justify-content: end;
+  height: var(--tray);
+  border-radius: 6px;
+  background: var(--muted);
+  outline: 1px solid var(--border);
+  transition: width 0.5s, background 0.5s;
+}
+
+.is-off .tray { background: none; outline-style: dashed; }
+.is-off .reserve, .is-off .usage { visibility: hidden; }
+.size { position: absolute; bottom: 100%; font-size: 0.6rem; line-height: 1.3; color: var(--muted-foreground); }
+.reserve { background: repeating-linear-gradient(135deg, var(--border) 0 2px, transparent 2px 6px); }
+.usage { display: flex; align-items: center; gap: 0.4rem; padding-left: 1rem; font-size: 0.8rem; font-variant-numeric: tabular-nums; }
+
+.blocks { position: absolute; inset: 0 calc(2 * var(--usage)) 0 var(--names); }
+
+.is-staying { --fill: var(--staying); }
+.is-leaving { --fill: var(--leaving); }
+.is-waiting { --fill: var(--waiting); }
+.is-arrived { --fill: var(--arrived); }
+
+.block {
+  position: absolute;
+  display: flex;
+  align-items: center;
+  justify-content: center;
+  gap: 0.2rem;
+  min-width: 3px;
+  min-height: 0;
+  height: var(--tray);
+  margin-top: calc((var(--shelf) - var(--tray) + 1px) / 2);
+  padding: 0;
+  overflow: hidden;
+  border-radius: 6px;
+  background: var(--fill);
+  box-shadow: inset 0 0 0 1px var(--card);
+  color: var(--on-block);
+  font-size: 0.75rem;
+  font-weight: 600;
+  container-type: inline-size;
+  transition: top 0.55s ease-in-out, left 0.55s ease-in-out, width 0.55s, background-color 0.55s;
+}
+
+.block span { overflow: hidden; text-overflow: ellipsis; white-space: nowrap; }
+.block :global(svg) { flex: none; width: 0.8rem; height: 0.8rem; }
+.block:hover { filter: brightness(1.07); }
+.block[aria-pressed="true"] { background: #44546c; color: white; }
+.block.moving { box-shadow: inset 0 0 0 2px var(--foreground); }
+.block.partner { z-index: 1; outline: 2px dashed var(--foreground); }
+
+.block.arriving {
+  background: repeating-linear-gradient(135deg, var(--fill) 0 6px, color-mix(in srgb, var(--fill) 50%, white) 6px 12px);
+}
+
+/* A narrow block gives its room to the name, and a sliver shows nothing. */
+@container (max-width: 3.4rem) { .block :global(svg) { display: none; } }
+@container (max-width: 1.2rem) { .block span { display: none; } }
+
+.flight { position: absolute; inset: 0; width: 100%; height: 100%; overflow: visible; pointer-events: none; }
+
+.flight path {
+  fill: none;
+  stroke: var(--foreground);
+  stroke-width: 2.5px;
+  stroke-linecap: round;
+  stroke-dasharray: 2 7;
+  vector-effect: non-scaling-stroke;
+  animation: flow 0.5s linear infinite;
+}
+
+@keyframes flow { to { stroke-dashoffset: -9; } }
+
+.legend {
+  display: flex;
+  flex-wrap: wrap;
+  gap: 0.3rem 1rem;
+  margin: 0;
+  padding: 0.75rem 0 0;
+  border-top: 1px solid var(--border);
+  color: var(--muted-foreground);
+  font-size: 0.78rem;
+}
+
+.legend li { display: flex; align-items: center; gap: 0.35rem; margin: 0; }
+.swatch { width: 0.75rem; height: 0.75rem; border-radius: 3px; background: var(--fill); }
+
+@media (max-width: 44rem) {
+  .rack { --names: 6rem; --usage: 0rem; padding: 0.75rem; }
+  .usage, .head { display: none; }
+  .block, .host small { font-size: 0.65rem; }
+}
+
+@media (prefers-reduced-motion: reduce) {
+  .block, .tray { transition: none; }
+  .flight path { animation: none; }
+}
