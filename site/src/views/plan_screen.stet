@@ -3,7 +3,7 @@ import ./steps { Steps }
 
 pub view PlanScreen() {
   <div class="workspace">
-    <Rack></Rack>
+    <Rack/>
     <Steps/>
   </div>
 }

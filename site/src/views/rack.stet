@@ -7,13 +7,14 @@ import ../rules/inventory { MachineId }
 import ../scene { Block, Role, Shelf }
 import ../state
 import ./day_chart { DayChart }
+import ./player { Player }
 
 // The machine under the pointer, whose backups are outlined.
 var pointed: MachineId? = none
 
-pub view Rack(children: view()) {
+pub view Rack() {
   <section class="card rack" aria-label="Rack">
-    children()
+    <Player/>
     <div class="heads">
       <div class="segmented" role="group" aria-label="Size the machines by">
         for resource in Resource.all {

@@ -27,6 +27,8 @@ li {
   font-weight: 600;
 }
 
+.to-do:not(.next):hover { background: var(--muted); }
+.shown { box-shadow: inset 0 0 0 2px var(--leaving); }
 .done { color: var(--muted-foreground); }
 .done .wording { text-decoration: line-through; }
 .shutdown .marker { background: var(--foreground); color: var(--background); }

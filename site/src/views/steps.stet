@@ -1,6 +1,7 @@
 // The numbered list of steps. Only the first that's left can be started or ticked off, since each
 // is safe only after those before it.
 import icons { Icon }
+import ../preview
 import ../rules/fleet { Step }
 import ../rules/job { Instruction }
 import ../state
@@ -27,9 +28,9 @@ pub view Steps() {
         </li>
       }
       for at, instruction in state.remaining key at {
-        <li class="to-do" class.next={at == 0} class.shutdown={instruction is :shut_down(_)}>
+        <li class="to-do" class.next={at == 0} class.shown={preview.step == at} class.shutdown={instruction is :shut_down(_)}>
           <span class="marker">"{@done.size + at + 1}"</span>
-          <Wording instruction={instruction}/>
+          <button class="plain" on.click={preview.show_step(at)}><Wording instruction={instruction}/></button>
           if at == 0 and state.current.plan.steps.first() is some(step) { <Actions step={step}/> }
         </li>
       }
