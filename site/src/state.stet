@@ -6,7 +6,7 @@ import worker
 import ./examples { Example }
 import ./planner/planner
 import ./rules/editing { Problem }
-import ./rules/inventory { Inventory, MachineId }
+import ./rules/inventory { FillLimit, Inventory, MachineId }
 import ./rules/job { Job }
 import ./saving { Saved, read_saved }
 
@@ -63,6 +63,10 @@ pub fn toggle_pin(id: MachineId) {
 
   set_pinned(id, not machine.is_pinned)
   if not machine.is_pinned { toasts.show("{machine.name} is pinned to {@now.hosts[machine.host].name}.") }
+}
+
+pub fn set_fill_limit(limit: FillLimit) {
+  revise(it => it.fill_limit = limit) catch _ { panic("the limit only applies to moves") }
 }
 
 pub fn tick_off() { change(it => it.tick_off()) }

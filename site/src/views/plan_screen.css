@@ -1,3 +1,17 @@
+.summary { display: flex; flex-wrap: wrap; align-items: center; gap: 0.75rem 2rem; margin-bottom: 1.25rem; }
+hgroup { flex: 1 1 24rem; min-width: 0; overflow-wrap: anywhere; }
+h1 { font-size: 1.9rem; letter-spacing: -0.02em; }
+
+/* There's room for two lines, so that the page doesn't jump while it plans. */
+.detail { max-width: 36rem; min-height: 2lh; }
+
+dl { display: flex; gap: clamp(0.9rem, 2.5vw, 2rem); margin: 0; }
+dl div { display: flex; flex-direction: column; justify-content: space-between; gap: 0.25rem; }
+dt, label { color: var(--muted-foreground); font-size: 0.78rem; font-weight: 400; }
+dd { margin: 0; font-size: clamp(1rem, 4vw, 1.35rem); line-height: 2.2rem; white-space: nowrap; }
+dd b { color: var(--primary-text); }
+select { color: var(--foreground); }
+
 .workspace { display: grid; grid-template-columns: minmax(0, 1fr); align-items: start; gap: 1rem; }
 
 @media screen and (min-width: 64rem) {

@@ -1,9 +1,40 @@
+import ../outlook { Outlook }
+import ../rules/inventory { FillLimit }
+import ../state
 import ./rack { Rack }
 import ./steps { Steps }
 
+const fill_limits: List<FillLimit> = [100, 95, 90, 85, 80, 75, 70, 60, 50]
+
 pub view PlanScreen() {
+  <Summary/>
   <div class="workspace">
     <Rack/>
     <Steps/>
+  </div>
+}
+
+view Summary() {
+  live ahead = Outlook(state.current)
+
+  <div class="summary">
+    <hgroup aria-live="polite">
+      <h1>{@ahead.headline}</h1>
+      <p class="detail">{@ahead.detail}</p>
+    </hgroup>
+    <dl>
+      for figure in @ahead.figures {
+        <div>
+          <dt>{figure.label}</dt>
+          <dd>{figure.now} if figure.after != figure.now { " → " <b>{figure.after}</b> }</dd>
+        </div>
+      }
+    </dl>
+    <label>
+      "Fill hosts up to"
+      <select value={state.now.fill_limit} on.change={state.set_fill_limit(value)}>
+        for limit in fill_limits { <option value={limit}>"{limit}%"</option> }
+      </select>
+    </label>
   </div>
 }

@@ -128,7 +128,7 @@
 }
 
 .legend li { display: flex; align-items: center; gap: 0.35rem; margin: 0; }
-.swatch { width: 0.75rem; height: 0.75rem; border-radius: 3px; background: var(--fill); }
+.swatch { width: 0.75rem; height: 0.75rem; border-radius: 3px; background-color: var(--fill, var(--muted)); }
 
 @media (max-width: 44rem) {
   .rack { --names: 6rem; --usage: 0rem; padding: 0.75rem; }

@@ -100,6 +100,7 @@ view Flight(from: Block, to: Block) {
 view Legend() {
   <ul class="legend">
     for role in Role.all { <li><span class="swatch is-{role.name}"></span>{role.label}</li> }
+    if state.now.fill_limit < 100 { <li><span class="swatch reserve"></span>"Kept spare"</li> }
     <li><Icon name={icons.link_2}/>"Has a backup"</li>
     <li><Icon name={icons.pin}/>"Click a machine to pin it"</li>
   </ul>

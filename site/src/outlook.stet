@@ -1,0 +1,124 @@
+// What the rest of a job will achieve, in figures and in words.
+import ./planner/bound { fewest_hosts }
+import ./rules/demand { Resource, hours_in_day }
+import ./rules/inventory { Inventory }
+import ./rules/job { Job }
+
+// A longer list of names is cut short.
+const most_names = 6
+
+pub data Figure { key label: Text, now: Text, after: Text }
+pub data Outlook { headline: Text, detail: Text, figures: List<Figure> }
+
+pub fn Outlook.new(job: Job) -> Outlook {
+  now = job.plan.fleet.inventory
+  end = job.plan.fleet_after(job.plan.steps.size).inventory
+
+  var figures: List<Figure> = [
+    Figure { label: "Hosts running", now: "{running(now)}", after: "{running(end)}" },
+  ]
+  for resource in Resource.all {
+    figures.push(Figure {
+      label: "{resource.label} used at peak",
+      now: "{percent_used(now, resource)}%",
+      after: "{percent_used(end, resource)}%",
+    })
+  }
+
+  if job.needs_planning {
+    return Outlook { headline: "Planning…", detail: "Looking for hosts to empty.", figures }
+  }
+
+  is_best = running(end) <= fewest_hosts(now)
+  sentences = [proposal(job), missed_wishes(end), verdict(job, is_best)]
+  Outlook {
+    headline: headline(job, running(end), is_best),
+    detail: sentences.filter(it => not it.is_empty()).join(" "),
+    figures,
+  }
+}
+
+fn headline(job: Job, running_at_end: Int, is_best: Bool) -> Text {
+  running_now = running(job.plan.fleet.inventory)
+  finished = job.done.count(instruction => instruction is :shut_down(_))
+  if running_at_end < running_now {
+    "Switch off {running_now - running_at_end} of {running_now.with_noun("host", "hosts")}"
+  } else if finished > 0 and job.plan.steps.is_empty() {
+    "All done: {finished.with_noun("host", "hosts")} switched off"
+  } else if is_best {
+    "Every running host is needed"
+  } else {
+    "No way was found to empty a host"
+  }
+}
+
+fn proposal(job: Job) -> Text {
+  var hosts = List<Text>(), moves = 0, stops = 0
+  for instruction in job.remaining() {
+    match instruction {
+      :shut_down(host) => hosts.push(host)
+      :move(trip) => {
+        moves += 1
+        if trip.is_temporary { stops += 1 }
+      }
+    }
+  }
+
+  if hosts.is_empty() { return "" }
+  if moves == 0 { return "Nothing is left on {listed(hosts)}." }
+  with_stops = if stops == 0 {
+    ""
+  } else {
+    ", with {stops.with_noun("temporary stop", "temporary stops")}"
+  }
+
+  "Emptying {listed(hosts)} takes {moves.with_noun("move", "moves")}{with_stops}."
+}
+
+fn missed_wishes(end: Inventory) -> Text {
+  missed = end.hosts.values().filter(host => host.wish == :retire and not host.is_off)
+  if missed.is_empty() {
+    ""
+  } else {
+    "The planner couldn't empty {listed(missed.map(host => host.name))}."
+  }
+}
+
+fn verdict(job: Job, is_best: Bool) -> Text {
+  if job.plan.steps.is_empty() and not job.done.any(instruction => instruction is :shut_down(_)) {
+    "Fewer pins, fewer kept hosts or a higher fill limit may make room."
+  } else if is_best {
+    "No plan could switch off more."
+  } else {
+    "No way was found to switch off more."
+  }
+}
+
+fn running(inventory: Inventory) -> Int { inventory.hosts.count((_, host) => not host.is_off) }
+
+// The whole fleet's demand in its busiest hour, as a share of what the running hosts have.
+fn percent_used(inventory: Inventory, resource: Resource) -> Int {
+  capacity =
+    inventory.hosts.values().filter(host => not host.is_off).sum(host => host.capacity(resource))
+  if capacity == 0 { return 0 }
+
+  machines = inventory.machines.values()
+  var peak = 0
+  for hour in 0..hours_in_day {
+    peak = max(peak, machines.sum(machine => machine.demand(resource, hour)))
+  }
+
+  (peak * 100).ceil_div(capacity)
+}
+
+fn listed(names: [Text]) -> Text {
+  if names.size == 1 { return names[0] }
+  if names.size > most_names {
+    return "{names[..most_names].join(", ")} and {names.size - most_names} more"
+  }
+
+  "{names[..names.size - 1].join(", ")} and {names[names.size - 1]}"
+}
+
+expect listed(["a", "b", "c"]) == "a, b and c"
+expect listed(["a", "b", "c", "d", "e", "f", "g", "h"]) == "a, b, c, d, e, f and 2 more"

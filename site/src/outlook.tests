@@ -1,0 +1,34 @@
+import test_tabs { css }
+import ./helpers { open_squeeze, open_with, settle }
+import ./rules/fleet { Fleet }
+import ./rules/samples { sample }
+
+with test_tabs
+
+test "the summary follows the job to its end" {
+  tab = open_squeeze()
+  expect tab.texts(css("h1, .detail")) == [
+    "Switch off 1 of 3 hosts",
+    "Emptying relic takes 4 moves, with 1 temporary stop. No plan could switch off more.",
+  ]
+
+  // The machines need 144 GB all day, and 1.6 + 2.4 + 12 cores at 01:00.
+  expect tab.texts(css("dd")) == ["3 → 2", "60% → 100%", "34% → 50%"]
+  for _ in 0..4 { tab.click("Mark done") }
+  expect tab.has_text(css(".detail"), "Nothing is left on relic.")
+  tab.click("Mark done")
+  expect tab.texts(css("h1, dd")) == ["All done: 1 host switched off", "2", "100%", "50%"]
+}
+
+test "a lower fill limit can rule a plan out" {
+  tab = open_squeeze()
+  tab.type("Fill hosts up to", "95%")
+  settle()
+  expect tab.texts(css("h1")) == ["Every running host is needed"]
+  expect tab.has_text(css(".detail"), "The planner couldn't empty relic.")
+}
+
+test "the page doesn't say that every host is needed unless it knows" {
+  tab = open_with(Job(Fleet(sample([10, 10, 10], [(0, 6), (1, 6), (2, 6)]))))
+  expect tab.texts(css("h1")) == ["No way was found to empty a host"]
+}
