@@ -10,3 +10,6 @@
   --arrived: #6ddbb6;
   --on-block: #111a27;
 }
+
+.pairs { display: grid; grid-template-columns: repeat(auto-fit, minmax(min(15rem, 100%), 1fr)); align-items: start; gap: 1rem; }
+.with-chart { display: inline-flex; align-items: center; gap: 0.6rem; vertical-align: middle; }

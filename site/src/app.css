@@ -14,3 +14,10 @@
 .tools { display: flex; gap: 0.25rem; margin-inline-start: auto; }
 main { padding-block: 1.25rem 2rem; }
 .alert { margin-bottom: 1rem; }
+.screens { align-self: stretch; margin: 0; border: 0; box-shadow: none; }
+.screen { margin: 0; padding: 0; }
+
+@media (max-width: 44rem) {
+  .bar { column-gap: 0; padding-top: 0.4rem; }
+  .screens { flex-basis: 100%; order: 1; }
+}

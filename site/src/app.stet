@@ -1,13 +1,25 @@
 import icons { Icon }
+import widgets/tabs
 import widgets/toasts
 import widgets/tooltips
 import ./state
+import ./views/hosts_screen { HostsScreen }
 import ./views/plan_screen { PlanScreen }
+
+table Screen | label: Str {
+  plan | "Plan"
+  hosts | "Hosts"
+}
+
+var screen = Screen.plan
 
 view Page() {
   <div>
     <header class="bar">
       <span class="name"><Icon name={icons.server}/>"Consolidation Planner"</span>
+      <tabs.Tabs id="screens" class="screens" aria-label="Screens" items={Screen.all} selected={@screen} on.select={@screen = value}>
+        view label(item) { {item.label} }
+      </tabs.Tabs>
       <div class="tools">
         <button
           class="ghost icon"
@@ -35,7 +47,12 @@ view Page() {
           "Your saved fleet couldn't be read, so this is an example."
         </p>
       }
-      <PlanScreen/>
+      <tabs.Panel id="screens" class="screen">
+        match @screen {
+          :plan => <PlanScreen/>
+          :hosts => <HostsScreen/>
+        }
+      </tabs.Panel>
     </main>
     <toasts.ToastList/>
     <tooltips.Tooltips/>

@@ -1,6 +1,6 @@
 // What the page tests share.
 import json
-import test_tabs { BrowserTab, css, open_blank_tab, wait }
+import test_tabs { BrowserTab, css, open_blank_tab, role, wait }
 import ./examples { Example }
 import ./rules/job { Job }
 import ./saving { Saved }
@@ -29,3 +29,10 @@ pub const squeeze_steps: List<Text> = [
 
 pub fn steps_left(tab: BrowserTab) -> List<Text> { tab.texts(css(".to-do .wording")) }
 pub fn steps_done(tab: BrowserTab) -> List<Text> { tab.texts(css(".done .wording")) }
+
+pub fn go_to(tab: BrowserTab, screen: Str) {
+  tab.click(role(:tab, screen))
+  settle()
+}
+
+pub fn problem(tab: BrowserTab) -> Text { tab.texts(css("dialog .alert")).join("") }

@@ -1,0 +1,72 @@
+import test_tabs { css }
+import ./helpers { go_to, open_squeeze, problem, squeeze_steps, steps_left }
+
+with test_tabs
+
+test "the table has each host's busiest hour" {
+  tab = open_squeeze()
+  go_to(tab, "Hosts")
+  expect tab.texts(css(".with-chart")) == [
+    "64 of 80 GB all day", "8 of 16 cores at 10:00",
+    "48 of 64 GB all day", "8 of 16 cores at 19:00",
+    "32 of 96 GB all day", "12 of 16 cores at 01:00",
+  ]
+}
+
+test "more memory in a host makes the plan shorter" {
+  tab = open_squeeze()
+  go_to(tab, "Hosts")
+  tab.click("Edit south")
+  tab.type("Memory (GB)", "80")
+  tab.click("Save")
+  go_to(tab, "Plan")
+  expect steps_left(tab) == ["Move batch from relic to south", "Switch off relic"]
+}
+
+test "a mistake is explained, and changes nothing" {
+  tab = open_squeeze()
+  go_to(tab, "Hosts")
+  tab.click("Edit south")
+  (field, typed, expected) = each(
+    ("Name", " ", "Give it a name."),
+    ("Name", "North", "The name North is taken."),
+    ("Memory (GB)", "0", "Give its memory as a number from 0.01 to 1000000."),
+    ("Processors (cores)", "7.5", "south would need 8 cores at 19:00, and has only 7.5 cores."),
+  )
+
+  tab.type(field, typed)
+  tab.click("Save")
+  expect problem(tab) == expected
+  tab.click("Remove")
+  expect problem(tab) == "south can't be removed while it has 1 machine."
+  tab.click("Cancel")
+  go_to(tab, "Plan")
+  expect steps_left(tab) == squeeze_steps and tab.is_disabled("Undo")
+}
+
+test "a host can be added and removed" {
+  tab = open_squeeze()
+  go_to(tab, "Hosts")
+  tab.click("Add host")
+  tab.type("Name", "west")
+  tab.type("Memory (GB)", "32")
+  tab.type("Processors (cores)", "4")
+  tab.click("Save")
+  expect tab.texts(css(".with-chart"))[6..] == ["0 of 32 GB all day", "0 of 4 cores all day"]
+  tab.click("Edit west")
+  tab.click("Remove")
+  expect tab.count(css(".with-chart")) == 6
+}
+
+test "a host stays off through an edit, until it's said to be back on" {
+  tab = open_squeeze()
+  for _ in 0..5 { tab.click("Mark done") }
+  go_to(tab, "Hosts")
+  tab.click("Edit relic")
+  tab.click("Save")
+  tab.click("Edit relic")
+  tab.click("It has been switched back on")
+  tab.click("Save")
+  go_to(tab, "Plan")
+  expect steps_left(tab) == ["Switch off relic"]
+}

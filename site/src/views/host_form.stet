@@ -1,0 +1,59 @@
+import ../rules/demand { amount_text, read_capacity }
+import ../rules/editing { put_host, refuse, remove_host }
+import ../rules/inventory { Host, HostId, Wish }
+import ../state
+import ./edit_dialog { EditDialog }
+
+// Edits the host that has this id, or adds one.
+pub view HostForm(id: HostId?, on.close) {
+  live saved: Host? = if id is some(known) { state.now.hosts.get(known) } else { none }
+  var name: Text = @saved?.name else ""
+  var memory = @saved.map(host => amount_text(host.memory)) else ""
+  var processors = @saved.map(host => amount_text(host.processors)) else ""
+  var wish = @saved?.wish else Wish.either
+  var turns_on = false
+  var problem = ""
+
+  fn save() {
+    host = Host {
+      name: @name.trim(),
+      memory: read_capacity(@memory) else refuse("Give its memory as a number from 0.01 to 1000000."),
+      processors: read_capacity(@processors) else refuse("Give its processors as a number from 0.01 to 1000000."),
+      wish: @wish,
+      is_off: @saved?.is_off == true and not @turns_on,
+    }
+
+    state.revise(it => put_host(edit it, id, host))
+    on.close()
+  }
+
+  fn remove() {
+    known = id else return
+    state.revise(it => remove_host(edit it, known))
+    on.close()
+  }
+
+  <EditDialog
+    title={if id is none { "Add a host" } else { "Edit host" }}
+    problem={@problem}
+    can_remove={id is not none}
+    on.save={save() catch refusal { @problem = refusal.sentence }}
+    on.remove={remove() catch refusal { @problem = refusal.sentence }}
+    on.close={on.close()}
+  >
+    <div class="pairs">
+      <label>"Name" <input autofocus autocomplete="off" value={edit @name}/></label>
+      <label>
+        "In the plan"
+        <select value={edit @wish}>
+          for choice in Wish.all { <option value={choice.name}>{choice.label}</option> }
+        </select>
+      </label>
+      <label>"Memory (GB)" <input inputmode="decimal" value={edit @memory}/></label>
+      <label>"Processors (cores)" <input inputmode="decimal" value={edit @processors}/></label>
+    </div>
+    if @saved?.is_off == true {
+      <label><input type="checkbox" checked={edit @turns_on}/>"It has been switched back on"</label>
+    }
+  </EditDialog>
+}
