@@ -4,11 +4,13 @@ import widgets/toasts
 import widgets/tooltips
 import ./state
 import ./views/hosts_screen { HostsScreen }
+import ./views/machines_screen { MachinesScreen }
 import ./views/plan_screen { PlanScreen }
 
 table Screen | label: Str {
   plan | "Plan"
   hosts | "Hosts"
+  machines | "Machines"
 }
 
 var screen = Screen.plan
@@ -51,6 +53,7 @@ view Page() {
         match @screen {
           :plan => <PlanScreen/>
           :hosts => <HostsScreen/>
+          :machines => <MachinesScreen/>
         }
       </tabs.Panel>
     </main>

@@ -12,7 +12,7 @@ pub data Outlook { headline: Text, detail: Text, figures: List<Figure> }
 
 pub fn Outlook.new(job: Job) -> Outlook {
   now = job.plan.fleet.inventory
-  end = job.plan.fleet_after(job.plan.steps.size).inventory
+  end = job.plan.final_inventory()
 
   var figures: List<Figure> = [
     Figure { label: "Hosts running", now: "{running(now)}", after: "{running(end)}" },

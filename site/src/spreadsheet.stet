@@ -56,7 +56,7 @@ pub fn write(inventory: Inventory) -> Text {
       day_text(machine.memory),
       day_text(machine.processors),
       inventory.hosts[machine.host].name,
-      inventory.backups_of(id).map(backup => inventory.machines[backup].name).join("; "),
+      inventory.backup_names(id).join("; "),
       if machine.is_pinned { "pinned" } else { "" },
     ])
   }

@@ -82,3 +82,7 @@ pub fn Inventory.backups_of(self, id: MachineId) -> List<MachineId> {
 pub fn Inventory.guests(self, host: HostId) -> List<MachineId> {
   @machines.keys().filter(id => @machines[id].is_on(host))
 }
+
+pub fn Inventory.backup_names(self, id: MachineId) -> List<Text> {
+  @backups_of(id).filter_map(backup => @machines.get(backup).map(machine => machine.name))
+}

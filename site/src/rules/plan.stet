@@ -32,6 +32,8 @@ pub fn Plan.fleet_after(self, count: Size) -> Fleet {
   replay(@fleet, @steps[..count]) else panic("a plan's steps can all be carried out")
 }
 
+pub fn Plan.final_inventory(self) -> Inventory { @fleet_after(@steps.size).inventory }
+
 // The steps that would finish the moves that have been started.
 pub fn moves_under_way(inventory: Inventory) -> List<Step> {
   inventory.machines.filter_map((id, machine) => machine.moving_to.map(to => Step.move(id, to)))

@@ -62,7 +62,7 @@ view MachineBlock(block: Block) {
   machine = inventory.machines.get(block.machine) else return
   host = preview.shown.shelves.get(block.row) else return
   backups = inventory.backups_of(block.machine)
-  backup_note = if backups.is_empty() { "" } else { " Backs up {backups.map(id => inventory.machines[id].name).join(", ")}." }
+  backup_note = if backups.is_empty() { "" } else { " Backs up {inventory.backup_names(block.machine).join(", ")}." }
 
   <button
     class="plain block is-{block.role.name}"

@@ -1,0 +1,95 @@
+import test_tabs { BrowserTab, css, open_tab, role }
+import ./helpers { go_to, open_squeeze, problem, settle, squeeze_steps, steps_done, steps_left }
+
+with test_tabs
+
+fn open_form(machine: Str) -> BrowserTab {
+  tab = open_squeeze()
+  go_to(tab, "Machines")
+  tab.click("Edit {machine}")
+  tab
+}
+
+fn cells(tab: BrowserTab, column: Int) -> List<Text> {
+  tab.texts(css("tbody tr > :nth-child({column})"))
+}
+
+fn add_backup(tab: BrowserTab, name: Str) {
+  tab.type(css("#backups"), name)
+  tab.click(role(:option, name))
+}
+
+test "the table says where each machine is, where it ends up, and its peaks" {
+  tab = open_squeeze()
+  go_to(tab, "Machines")
+  expect cells(tab, 2) == ["north", "south", "relic"]
+  expect cells(tab, 3) == ["south", "north", "north"]
+  expect cells(tab, 4) == ["64 GB", "48 GB", "32 GB"]
+  expect cells(tab, 5) == ["8 cores", "8 cores", "12 cores"]
+}
+
+test "backups are mutual, and rule out a plan that would put them together" {
+  tab = open_form("shop")
+  add_backup(tab, "batch")
+  tab.click("Save")
+  settle()
+  expect cells(tab, 6) == ["", "batch", "shop"] and cells(tab, 3) == ["", "", ""]
+
+  tab.click("Edit batch")
+  tab.click(css(".chip-remove"))
+  tab.click("Save")
+  go_to(tab, "Plan")
+  expect steps_left(tab) == squeeze_steps
+}
+
+test "a new machine can't overload its host or join its backup" {
+  tab = open_squeeze()
+  go_to(tab, "Machines")
+  tab.click("Add machine")
+  tab.type("Name", "spare")
+  tab.type("Memory (GB)", "1 2 3")
+  tab.click("Save")
+  expect problem(tab) == "Give its memory as one number, or 24 with spaces between."
+
+  tab.type("Memory (GB)", "17")
+  tab.click("Memory: Evening")
+  tab.click("Save")
+  expect problem(tab) == "north would need 81 GB at 19:00, and has only 80 GB."
+
+  tab.type("Runs on", "relic")
+  add_backup(tab, "batch")
+  tab.click("Save")
+  expect problem(tab) == "spare and batch back each other up, so they can't both be on relic."
+
+  tab.click(css(".chip-remove"))
+  tab.click("Save")
+  expect cells(tab, 2) == ["north", "south", "relic", "relic"]
+}
+
+test "an edit halfway through plans again from there, and the numbers go on" {
+  tab = open_squeeze()
+  tab.click("Mark done")
+  go_to(tab, "Machines")
+  tab.click("Edit batch")
+  tab.click("Remove")
+  go_to(tab, "Plan")
+  expect steps_done(tab) == squeeze_steps[..1]
+  expect steps_left(tab) == ["Move shop from relic to south", "Switch off relic"]
+  expect tab.texts(css(".marker")) == ["1", "2", "3"]
+}
+
+test "a form that was left open doesn't put back a machine that another tab has moved" {
+  tab = open_form("shop")
+  open_tab("/").click("Mark done")
+  tab.type("Name", "store")
+  tab.click("Save")
+  expect cells(tab, 1)[1] == "store" and cells(tab, 2)[1] == "relic"
+}
+
+test "a canceled form is forgotten" {
+  tab = open_form("shop")
+  tab.type("Processors (cores)", "1")
+  tab.press("escape")
+  tab.click("Edit shop")
+  expect tab.value("Processors (cores)") == "8 evening"
+}

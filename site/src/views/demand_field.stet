@@ -1,0 +1,17 @@
+// A field for a day's demand. Its text is all that it keeps, and the buttons rewrite that.
+import ../rules/demand { Resource, Shape, day_text, peak, read_day, shape_of, whole }
+
+pub view DemandField(resource: Resource, edit text: Text) {
+  live day = read_day(@text)
+
+  <div class="demand" role="group" aria-label="{resource.label} by hour">
+    <label>"{resource.label} ({resource.unit})" <input autocomplete="off" value={edit @text}/></label>
+    <div class="segmented">
+      for shape in Shape.all {
+        <button type="button" class="small" aria-label="{resource.label}: {shape.label}"
+          aria-pressed={@day is some(day) and shape_of(day) == shape}
+          on.click={@text = day_text(shape.day(@day.map(peak) else whole))}>{shape.label}</button>
+      }
+    </div>
+  </div>
+}
