@@ -93,3 +93,15 @@ test "a canceled form is forgotten" {
   tab.click("Edit shop")
   expect tab.value("Processors (cores)") == "8 evening"
 }
+
+test "a stroke on the chart sets each hour that it crosses, and ends when it's let go" {
+  tab = open_form("shop")
+  tab.type("Processors (cores)", "8")
+  pad = css(".sketch-processors")
+  tab.point_at(pad, 0.5, 50)
+  tab.pointer_down()
+  tab.point_at(pad, 2.5, -20)
+  tab.pointer_up()
+  tab.point_at(pad, 12, 50)
+  expect tab.value("Processors (cores)") == "5 7.5 10" + " 8".repeat(21)
+}

@@ -6,3 +6,5 @@
   background: var(--muted);
   fill: var(--staying);
 }
+
+.axis { display: flex; justify-content: space-between; color: var(--muted-foreground); font-size: 0.68rem; }

@@ -1,8 +1,16 @@
+import ../rules/demand { hour_text }
+
 // A small picture of a day's demand, with midnight at the left and `top` at the top.
 pub view DayChart(hourly: [Int], top: Int) {
   <svg class="day" viewBox="0 0 24 100" preserveAspectRatio="none" aria-hidden="true">
     <path d={outline(hourly, top)}/>
   </svg>
+}
+
+pub view HourAxis() {
+  <div class="axis" aria-hidden="true">
+    for hour in [0, 6, 12, 18, 24] { <span>{hour_text(hour)}</span> }
+  </div>
 }
 
 fn outline(hourly: [Int], top: Int) -> Text {

@@ -1,5 +1,6 @@
-// A field for a day's demand. Its text is all that it keeps, and the buttons rewrite that.
-import ../rules/demand { Resource, Shape, day_text, peak, read_day, shape_of, whole }
+// A field for a day's demand. Its text is all that it keeps, and the buttons and the pad rewrite that.
+import ../rules/demand { Resource, Shape, day_text, peak, read_day, shape_of, steady, whole }
+import ./sketch_pad { SketchPad }
 
 pub view DemandField(resource: Resource, edit text: Text) {
   live day = read_day(@text)
@@ -13,5 +14,6 @@ pub view DemandField(resource: Resource, edit text: Text) {
           on.click={@text = day_text(shape.day(@day.map(peak) else whole))}>{shape.label}</button>
       }
     </div>
+    <SketchPad day={@day else steady(0)} resource={resource} on.draw={@text = day_text(value)}/>
   </div>
 }

@@ -1,0 +1,14 @@
+.pad { position: relative; user-select: none; }
+
+svg {
+  display: block;
+  width: 100%;
+  height: 6.5rem;
+  border-radius: 6px 6px 0 0;
+  background: var(--muted);
+  fill: var(--primary);
+  cursor: crosshair;
+  touch-action: none;
+}
+
+.scale { position: absolute; inset: 0.1rem auto auto 0.35rem; color: var(--muted-foreground); font-size: 0.68rem; pointer-events: none; }
