@@ -60,3 +60,14 @@ test "a stray click doesn't call off a move that's under way" {
   expect tab.is_visible("shop is moving. Finish or cancel its move first.")
   expect tab.is_visible("Pin shop, arriving on relic")
 }
+
+test "a host's day stacks its machines, at the moment that's being looked at" {
+  tab = open_squeeze()
+  tab.click("Switch off relic")
+  tab.click("north")
+  expect tab.texts(css(".key li")) == ["shop", "batch"]
+  expect tab.texts(css("figcaption"))
+    == ["Memory 80 of 80 GB all day", "Processors 14.4 of 16 cores at 01:00"]
+  slab = css(`rect[data-tip="batch: 12 cores at 01:00"]`)
+  expect tab.attribute(slab, "y") == "10" and tab.attribute(slab, "height") == "75"
+}

@@ -27,6 +27,7 @@
 
 .host { position: relative; display: grid; justify-items: start; gap: 0; padding: 0 0.5rem 0 1.1rem; line-height: 1.25; }
 .host > * { max-width: 100%; overflow: hidden; text-overflow: ellipsis; white-space: nowrap; }
+.host button { display: block; min-height: 0; font-weight: 650; text-decoration: underline dotted var(--muted-foreground); text-underline-offset: 2px; }
 .host small { color: var(--muted-foreground); font-size: 0.75rem; }
 
 .host::before {

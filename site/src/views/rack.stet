@@ -1,49 +1,74 @@
-// The picture of the hosts and their machines. All the blocks are in one layer above the shelves, so
-// that one can slide from shelf to shelf.
+// The picture of the hosts and their machines. All the blocks are in one layer above the shelves,
+// so that one can slide from shelf to shelf.
 import icons { Icon }
 import ../preview
 import ../rules/demand { Resource }
-import ../rules/inventory { MachineId }
+import ../rules/inventory { HostId, MachineId }
 import ../scene { Block, Role, Shelf }
 import ../state
 import ./day_chart { DayChart }
+import ./host_day { HostDay }
 import ./player { Player }
 
 // The machine under the pointer, whose backups are outlined.
 var pointed: MachineId? = none
 
 pub view Rack() {
+  var opened: HostId? = none
+
   <section class="card rack" aria-label="Rack">
     <Player/>
     <div class="heads">
       <div class="segmented" role="group" aria-label="Size the machines by">
         for resource in Resource.all {
-          <button class="small" aria-pressed={preview.resource == resource} on.click={preview.size_by(resource)}>{resource.label}</button>
+          <button
+            class="small"
+            aria-pressed={preview.resource == resource}
+            on.click={preview.size_by(resource)}
+          >
+            {resource.label}
+          </button>
         }
       </div>
       <span class="hint">"in each host's busiest hour"</span>
-      for resource in Resource.all { <span class="head">{resource.label}<br/>"by hour, and peak"</span> }
+      for resource in Resource.all {
+        <span class="head">{resource.label}<br/>"by hour, and peak"</span>
+      }
     </div>
     <div class="shelves">
-      for shelf in preview.shown.shelves { <HostShelf shelf={shelf}/> }
+      for shelf in preview.shown.shelves { <HostShelf shelf={shelf} on.open={@opened = shelf.id}/> }
       <div class="blocks">
-        for block in preview.shown.blocks key (block.machine, block.is_arriving) { <MachineBlock block={block}/> }
+        for block in preview.shown.blocks key (block.machine, block.is_arriving) {
+          <MachineBlock block={block}/>
+        }
         if preview.shown.flight() is some((from, to)) { <Flight from={from} to={to}/> }
       </div>
     </div>
     <Legend/>
   </section>
+  if @opened is some(id) {
+    <HostDay
+      inventory={preview.shown.inventory}
+      id={id}
+      moment={preview.caption}
+      on.close={@opened = none}
+    />
+  }
 }
 
-view HostShelf(shelf: Shelf) {
+view HostShelf(shelf: Shelf, on.open) {
   <div class="shelf is-{shelf.status.name}">
     <div class="host">
-      <b>{shelf.name}</b>
+      <button class="plain" data-tip="See a day on {shelf.name}" on.click={on.open()}>
+        {shelf.name}
+      </button>
       <small>{shelf.status.label}</small>
     </div>
     <div>
       <div class="tray" style.width="{shelf.width}%">
-        <span class="size">{preview.resource.quantity(shelf.usages[Int(preview.resource)].capacity)}</span>
+        <span class="size">
+          {preview.resource.quantity(shelf.usages[Int(preview.resource)].capacity)}
+        </span>
         <span class="reserve" style.width="{100 - state.now.fill_limit}%"></span>
       </div>
     </div>
@@ -62,7 +87,11 @@ view MachineBlock(block: Block) {
   machine = inventory.machines.get(block.machine) else return
   host = preview.shown.shelves.get(block.row) else return
   backups = inventory.backups_of(block.machine)
-  backup_note = if backups.is_empty() { "" } else { " Backs up {inventory.backup_names(block.machine).join(", ")}." }
+  backup_note = if backups.is_empty() {
+    ""
+  } else {
+    " Backs up {inventory.backup_names(block.machine).join(", ")}."
+  }
 
   <button
     class="plain block is-{block.role.name}"
@@ -92,14 +121,21 @@ view Flight(from: Block, to: Block) {
   (x2, y2) = (to.left + to.width / 2.0, F64(to.row) + 0.5 - edge)
   middle = (y1 + y2) / 2.0
 
-  <svg class="flight" viewBox="0 0 100 {preview.shown.shelves.size}" preserveAspectRatio="none" aria-hidden="true">
+  <svg
+    class="flight"
+    viewBox="0 0 100 {preview.shown.shelves.size}"
+    preserveAspectRatio="none"
+    aria-hidden="true"
+  >
     <path d="M{x1} {y1}C{x1} {middle} {x2} {middle} {x2} {y2}"/>
   </svg>
 }
 
 view Legend() {
   <ul class="legend">
-    for role in Role.all { <li><span class="swatch is-{role.name}"></span>{role.label}</li> }
+    for role in Role.all {
+      <li><span class="swatch is-{role.name}"></span>{role.label}</li>
+    }
     if state.now.fill_limit < 100 { <li><span class="swatch reserve"></span>"Kept spare"</li> }
     <li><Icon name={icons.link_2}/>"Has a backup"</li>
     <li><Icon name={icons.pin}/>"Click a machine to pin it"</li>

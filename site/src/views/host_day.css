@@ -1,0 +1,12 @@
+.host-day { width: 48rem; }
+figure { margin: 0; }
+figcaption { margin: 0 0 0.5rem; }
+figcaption b { color: var(--foreground); }
+
+/* The dashed line is the host's capacity. */
+svg { display: block; width: 100%; height: 13rem; border-top: 2px dashed var(--muted-foreground); background: var(--muted); }
+
+.key { display: flex; flex-wrap: wrap; gap: 0.3rem 1rem; margin: 0; padding: 0; }
+.key li { display: flex; align-items: center; gap: 0.35rem; margin: 0; }
+.key span { width: 0.75rem; height: 0.75rem; border-radius: 3px; }
+.close { margin-inline-start: auto; }
