@@ -11,7 +11,8 @@
 }
 
 .name { display: flex; align-items: center; gap: 0.5rem; font-weight: 650; color: var(--primary-text); }
-.tools { display: flex; gap: 0.25rem; margin-inline-start: auto; }
+.tools { display: flex; align-items: center; margin-inline-start: auto; }
+.example { margin-inline-end: 1rem; color: var(--muted-foreground); }
 main { padding-block: 1.25rem 2rem; }
 .alert { margin-bottom: 1rem; }
 .screens { align-self: stretch; margin: 0; border: 0; box-shadow: none; }

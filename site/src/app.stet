@@ -1,48 +1,28 @@
 import icons { Icon }
+import widgets/dialog
 import widgets/tabs
 import widgets/toasts
 import widgets/tooltips
 import ./state
+import ./views/fleet_menu { FleetMenu }
 import ./views/hosts_screen { HostsScreen }
+import ./views/import_dialog { ImportDialog }
 import ./views/machines_screen { MachinesScreen }
 import ./views/plan_screen { PlanScreen }
+import ./views/welcome { Welcome }
 
 table Screen | label: Str {
-  plan | "Plan"
-  hosts | "Hosts"
-  machines | "Machines"
+  plan       | "Plan"
+  hosts      | "Hosts"
+  machines   | "Machines"
 }
 
 var screen = Screen.plan
+var is_importing = false
 
 view Page() {
   <div>
-    <header class="bar">
-      <span class="name"><Icon name={icons.server}/>"Consolidation Planner"</span>
-      <tabs.Tabs id="screens" class="screens" aria-label="Screens" items={Screen.all} selected={@screen} on.select={@screen = value}>
-        view label(item) { {item.label} }
-      </tabs.Tabs>
-      <div class="tools">
-        <button
-          class="ghost icon"
-          aria-label="Undo"
-          data-tip="Undo"
-          disabled={not state.can_undo}
-          on.click={state.step_back()}
-        >
-          <Icon name={icons.undo_2}/>
-        </button>
-        <button
-          class="ghost icon"
-          aria-label="Redo"
-          data-tip="Redo"
-          disabled={not state.can_redo}
-          on.click={state.step_forward()}
-        >
-          <Icon name={icons.redo_2}/>
-        </button>
-      </div>
-    </header>
+    <TopBar/>
     <main>
       if state.is_save_unreadable {
         <p class="alert warning" role="alert">
@@ -51,13 +31,65 @@ view Page() {
       }
       <tabs.Panel id="screens" class="screen">
         match @screen {
+          :plan if state.now.machines.is_empty() => {
+            <Welcome
+              on.enter_hosts={@screen = :hosts}
+              on.enter_machines={@screen = :machines}
+              on.import={@is_importing = true}
+            />
+          }
           :plan => <PlanScreen/>
           :hosts => <HostsScreen/>
           :machines => <MachinesScreen/>
         }
       </tabs.Panel>
     </main>
+    if @is_importing { <ImportDialog on.close={@is_importing = false}/> }
+    <dialog.ConfirmDialog/>
     <toasts.ToastList/>
     <tooltips.Tooltips/>
   </div>
+}
+
+view TopBar() {
+  <header class="bar">
+    <span class="name"><Icon name={icons.server}/>"Consolidation Planner"</span>
+    <tabs.Tabs
+      id="screens"
+      class="screens"
+      aria-label="Screens"
+      items={Screen.all}
+      selected={@screen}
+      on.select={@screen = value}
+    >
+      view label(item) { {item.label} }
+    </tabs.Tabs>
+    <div class="tools">
+      if state.is_example {
+        <span class="example wide-only">
+          "This is an example. "
+          <button class="link" on.click={state.start_empty()}>"Enter your own"</button>
+        </span>
+      }
+      <button
+        class="ghost icon"
+        aria-label="Undo"
+        data-tip="Undo"
+        disabled={not state.can_undo}
+        on.click={state.step_back()}
+      >
+        <Icon name={icons.undo_2}/>
+      </button>
+      <button
+        class="ghost icon"
+        aria-label="Redo"
+        data-tip="Redo"
+        disabled={not state.can_redo}
+        on.click={state.step_forward()}
+      >
+        <Icon name={icons.redo_2}/>
+      </button>
+      <FleetMenu on.import={@is_importing = true}/>
+    </div>
+  </header>
 }

@@ -3,7 +3,7 @@ import csv
 import ./rules/demand { amount_text, day_text, read_capacity, read_day }
 import ./rules/editing { Problem, approve, put_host, put_machine, refuse }
 import ./rules/fleet { Fleet }
-import ./rules/inventory { Host, Inventory, Machine, MachineId, Wish }
+import ./rules/inventory { FillLimit, Host, Inventory, Machine, MachineId, Wish }
 
 const columns: List<Text> = ["kind", "name", "memory_gb", "cores", "host", "backups", "flags"]
 
@@ -11,12 +11,12 @@ data Row { line: Int, cells: Map<Text, Text> }
 
 fn Row.cell(self, column: Str) -> Text { @cells.get(column) else "" }
 
-pub fn read_fleet(text: Str) -> Fleet {
+pub fn read_fleet(text: Str, fill_limit: FillLimit = 100) -> Fleet {
   rows = read_rows(text) catch csv.ParseError(e) { refuse("That isn't a CSV file: {e}") }
   if rows.is_empty() { refuse("That file has no hosts or machines in it.") }
 
   // Hosts are read first and backups last, so a row may name one that comes after it.
-  var inventory = Inventory {}, machine_rows = List<(MachineId, Row)>()
+  var inventory = Inventory { fill_limit }, machine_rows = List<(MachineId, Row)>()
   for row in rows.sorted_by(it => it.cell("kind").lower_ascii() != "host") {
     on_line(row, () => match row.cell("kind").lower_ascii() {
       "host" => put_host(edit inventory, none, read_host(row))

@@ -1,11 +1,13 @@
 // The job that the page is working on. Every change is saved at once, and can be undone.
 import extra/undo
 import storage
+import widgets/dialog
 import widgets/toasts
 import worker
 import ./examples { Example }
 import ./planner/planner
 import ./rules/editing { Problem }
+import ./rules/fleet { Fleet }
 import ./rules/inventory { FillLimit, Inventory, MachineId }
 import ./rules/job { Job }
 import ./saving { Saved, read_saved }
@@ -16,11 +18,11 @@ pub var current = saved_job()
 var history = undo.History<Job>.new(max_steps: 100)
 
 // Each press of Replan searches with a new seed, so it may find what an earlier search missed.
-var seed = 0
-var was_asked_to_replan = false
+var requested_seed: Int? = none
 
 pub live now = @current.plan.fleet.inventory
 pub live remaining = @current.remaining()
+pub live is_example = examples.inventories.has(@now)
 pub live can_undo = @history.can_undo()
 pub live can_redo = @history.can_redo()
 pub live is_save_unreadable = @store.is_unreadable
@@ -29,20 +31,35 @@ task keep_planned {
   run while @current.needs_planning
   restart on @current.plan
 
-  (before, chosen_seed) = (copy @current.plan, @seed)
+  before = copy @current.plan
+  seed = @requested_seed.take()
 
   // If the browser has no worker to give, the page waits while the search runs here.
-  steps = await worker.run(() => planner.propose(before, chosen_seed))
-    else planner.propose(before, chosen_seed)
-  was_asked = replace(edit @was_asked_to_replan, false)
+  steps = await worker.run(() => planner.propose(before, seed else 0))
+    else planner.propose(before, seed else 0)
   if not @current.adopt(steps) {
     toasts.show("The planner's steps failed the safety check, so they weren't used.", kind: :error)
-  } else if was_asked {
+  } else if seed is not none {
     toasts.show(if steps == before.steps { "No better plan was found." } else { "Found a better plan." })
   }
 
   save()
 }
+
+// Puts another job in this one's place. It asks first if there's work to lose, since Undo doesn't
+// outlast a reload.
+pub action open(other: Job) {
+  skip if running
+
+  if not @is_example and not @now.hosts.is_empty() {
+    detail = "Your hosts, machines and finished steps will be replaced."
+    if not await dialog.confirm("Replace this fleet?", detail, accept: "Replace", is_destructive: true) { return }
+  }
+
+  change(it => it = copy other)
+}
+
+pub fn start_empty() { open(Job(Fleet.empty())) }
 
 // Changes the inventory, and plans again from there. Fails if the result would break a rule.
 pub fn revise(make_change: fn(edit Inventory) fails Problem) {
@@ -74,8 +91,7 @@ pub fn start_move() { change(it => it.start_move()) }
 pub fn cancel_move() { change(it => it.cancel_move()) }
 
 pub fn replan() {
-  @seed += 1
-  @was_asked_to_replan = true
+  @requested_seed = Random.below(1_000_000)
   @current.needs_planning = true
 }
 

@@ -21,6 +21,8 @@ pub fn Fleet.new(take inventory: Inventory) -> Fleet {
   Fleet { inventory }
 }
 
+pub fn Fleet.empty() -> Fleet { Fleet { inventory: Inventory {} } }
+
 // From here until the move is finished or canceled, the machine is on both hosts.
 pub fn Fleet.start_move(edit self, id: MachineId, to: HostId) {
   claim succeeds == may_move(old @inventory, id, to)

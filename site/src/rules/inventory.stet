@@ -59,6 +59,8 @@ pub fn Machine.is_on(self, host: HostId) -> Bool { @host == host or @moving_to =
 
 pub fn Inventory.is_running(self, host: HostId) -> Bool { @hosts.get(host)?.is_off == false }
 
+pub fn Inventory.has_running_host(self) -> Bool { @hosts.any((_, host) => not host.is_off) }
+
 pub fn Inventory.load(self, host: HostId, resource: Resource, hour: Hour) -> Int {
   claim result == safety.asked(self, host, resource, hour)
 

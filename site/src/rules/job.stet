@@ -77,6 +77,18 @@ pub fn Job.remaining(self) -> List<Instruction> {
   instructions
 }
 
+// Every step as plain text, for a ticket or a printout.
+pub fn Job.checklist(self) -> Text {
+  var text = ""
+  for at, instruction in @done + @remaining() {
+    tick = if at < @done.size { "x" } else { " " }
+    note = if instruction is :move(trip) and trip.is_temporary { " (temporary stop)" } else { "" }
+    text.add("{at + 1}. [{tick}] {instruction.sentence()}{note}\n")
+  }
+
+  text
+}
+
 pub fn Instruction.sentence(self) -> Text {
   match self {
     :move(trip) => "Move {trip.machine} from {trip.from} to {trip.to}"

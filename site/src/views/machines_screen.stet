@@ -33,7 +33,7 @@ pub view MachinesScreen() {
   ]
 
   live table = data_table.table(@rows, row => row.name, @columns)
-  live has_host = state.now.hosts.any((_, host) => not host.is_off)
+  live has_host = state.now.has_running_host()
 
   <div class="stack">
     <hgroup>

@@ -1,0 +1,86 @@
+import test_tabs { BrowserTab, css, open_tab }
+import ./examples { Example }
+import ./helpers { go_to, open_squeeze, problem, settle, squeeze_steps, steps_done, steps_left }
+
+with test_tabs
+
+fn choose(tab: BrowserTab, item: Str) {
+  tab.click("Fleet")
+  tab.click(item)
+  settle()
+}
+
+fn import_text(tab: BrowserTab, text: Str) {
+  choose(tab, "Import a spreadsheet…")
+  tab.add_file("fleet.csv", "text/csv", text.bytes)
+  tab.drop_files(css(".drop-zone"), ["fleet.csv"])
+  settle()
+}
+
+test "someone enters her own fleet from nothing, and gets a plan" {
+  tab = open_tab("/")
+  tab.click("Enter your own")
+  tab.click("Enter hosts")
+  for (name, memory) in [("old", "16"), ("new", "64")] {
+    tab.click("Add host")
+    tab.type("Name", name)
+    tab.type("Memory (GB)", memory)
+    tab.type("Processors (cores)", "8")
+    tab.press("enter")
+  }
+
+  go_to(tab, "Machines")
+  for (name, host) in [("mail", "old"), ("web", "new")] {
+    tab.click("Add machine")
+    tab.type("Name", name)
+    tab.type("Runs on", host)
+    tab.type("Memory (GB)", "12")
+    tab.click("Save")
+  }
+
+  go_to(tab, "Plan")
+  expect steps_left(tab) == ["Move mail from old to new", "Switch off old"]
+}
+
+test "an imported fleet is planned" {
+  tab = open_squeeze()
+  import_text(tab, Example.tight_squeeze.sheet.replace("south,64", "south,80"))
+  expect steps_left(tab) == ["Move batch from relic to south", "Switch off relic"]
+}
+
+test "a file that breaks a rule is refused" {
+  tab = open_squeeze()
+  import_text(tab, Example.tight_squeeze.sheet.replace("south,64", "south,40"))
+  expect problem(tab) == "south would need 48 GB at 00:00, and has only 40 GB."
+  tab.click("Cancel")
+  expect steps_left(tab) == squeeze_steps
+}
+
+test "work is replaced only after a yes, and even then can be brought back" {
+  tab = open_squeeze()
+  tab.click("Mark done")
+  import_text(tab, Example.server_room.sheet)
+  tab.click("Cancel")
+  expect steps_done(tab).size == 1
+  choose(tab, "Start empty")
+  tab.click("Replace")
+  expect tab.texts(css("h1")) == ["Start with your hosts"]
+  tab.click("Undo")
+  expect steps_left(tab) == squeeze_steps[1..]
+}
+
+test "the downloads show how far the job has got" {
+  tab = open_squeeze()
+  tab.click("Mark done")
+  choose(tab, "Download the steps")
+  choose(tab, "Export as a spreadsheet")
+  files = tab.downloads().map(file => file.text())
+  expect files[0].lines() == [
+    "1. [x] Move shop from south to relic (temporary stop)",
+    "2. [ ] Move ledger from north to south",
+    "3. [ ] Move shop from relic to north",
+    "4. [ ] Move batch from relic to north",
+    "5. [ ] Switch off relic",
+  ]
+  expect files[1].contains("machine,shop,48,8 evening,relic,,")
+}
