@@ -24,7 +24,7 @@ view Page() {
   <div>
     <TopBar/>
     <main>
-      if state.is_save_unreadable {
+      if state.was_save_unreadable and state.is_example {
         <p class="alert warning" role="alert">
           "Your saved fleet couldn't be read, so this is an example."
         </p>

@@ -79,5 +79,6 @@ test "a save that breaks a rule isn't used" {
   saved = tab.stored(:local, "job") else panic("it's saved")
   tab.store(:local, "job", saved.replace(`"memory":8000`, `"memory":100`))
   tab.reload()
+  settle()
   expect tab.has_text(role(:alert), "couldn't be read")
 }

@@ -15,6 +15,10 @@ import ./saving { Saved, read_saved }
 live store = storage.slot("job", Saved(Example.server_room.job()), from_text: read_saved, on.outside_change: follow_other_tab())
 
 pub var current = saved_job()
+
+// The slot forgets this at its next save, which comes as soon as the example has been planned.
+pub var was_save_unreadable = @store.is_unreadable
+
 var history = undo.History<Job>.new(max_steps: 100)
 
 // Each press of Replan searches with a new seed, so it may find what an earlier search missed.
@@ -25,7 +29,6 @@ pub live remaining = @current.remaining()
 pub live is_example = examples.inventories.has(@now)
 pub live can_undo = @history.can_undo()
 pub live can_redo = @history.can_redo()
-pub live is_save_unreadable = @store.is_unreadable
 
 task keep_planned {
   run while @current.needs_planning
