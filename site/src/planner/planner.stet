@@ -14,14 +14,15 @@ const fresh_starts = 6
 const fuel = 2_000_000
 
 // Returns the best steps that it finds from where the plan's fleet is now. Those are the plan's own
-// unless others are better, so that someone who's halfway through isn't sent another way for
-// nothing.
+// unless others save a host or a move, so that someone who's halfway through isn't sent another way
+// for nothing.
 pub fn propose(current: Plan, seed: Int = 0) -> List<Step> {
   start = current.fleet.inventory
   puzzle = Puzzle(start)
   under_way = moves_under_way(start)
 
-  var best = if current.steps.is_empty() { under_way } else { current.steps }
+  kept = if current.steps.is_empty() { under_way } else { current.steps }
+  var best = kept
   var search = Search { rng: random.new(seed), fuel }
   for attempt in 0..max_attempts {
     if search.fuel <= 0 { break }
@@ -30,12 +31,12 @@ pub fn propose(current: Plan, seed: Int = 0) -> List<Step> {
     if cost(start, steps) < cost(start, best) { best = steps }
   }
 
-  best
+  if cost(start, best).0 < cost(start, kept).0 { best } else { kept }
 }
 
-// What matters most comes first: the hosts that were asked for, then the number of hosts, the
-// number of moves, and the memory that those have to copy.
-fn cost(inventory: Inventory, steps: [Step]) -> (Int, Int, Int, Int) {
+// What matters most comes first: the hosts that were asked for, the number of hosts, and the number
+// of moves. The memory that has to be copied only breaks ties.
+fn cost(inventory: Inventory, steps: [Step]) -> ((Int, Int, Int), Int) {
   var retired = 0, emptied = 0, moves = 0, copied = 0
   for step in steps {
     match step {
@@ -50,7 +51,7 @@ fn cost(inventory: Inventory, steps: [Step]) -> (Int, Int, Int, Int) {
     }
   }
 
-  (-retired, -emptied, moves, copied)
+  ((-retired, -emptied, moves), copied)
 }
 
 // The first attempt starts with the smallest hosts, which tends to empty the most, and the second

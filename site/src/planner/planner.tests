@@ -53,8 +53,8 @@ test "a move that's under way is finished first" {
   expect steps_for(start) == [move(1, 1), move(0, 1), off(0)]
 }
 
-test "a plan is kept unless a better one is found" {
-  start = Fleet(sample([10, 10], [(0, 2), (1, 2)]))
+test "a plan is kept unless another saves a host or a move" {
+  start = Fleet(sample([10, 10], [(0, 2), (1, each(2, 3))]))
   from = each(0, 1)
   steps = [move(from, 1 - from), off(from)]
   expect propose(Plan.checked(start, steps) else panic("it's safe")) == steps
