@@ -1,8 +1,10 @@
 import icons { Icon }
 import widgets/dialog
+import widgets/shortcuts
 import widgets/tabs
 import widgets/toasts
 import widgets/tooltips
+import ./commands
 import ./state
 import ./views/fleet_menu { FleetMenu }
 import ./views/hosts_screen { HostsScreen }
@@ -19,9 +21,13 @@ table Screen | label: Str {
 
 var screen = Screen.plan
 var is_importing = false
+var shows_shortcuts = false
 
 view Page() {
-  <div>
+  var listener = shortcuts.Listener()
+  live available = commands.available(@screen == :plan)
+
+  <div on.keydown={if @listener.press(event, @available) is some(chosen) { commands.run(chosen) }}>
     <TopBar/>
     <main>
       if state.was_save_unreadable and state.is_example {
@@ -45,6 +51,7 @@ view Page() {
       </tabs.Panel>
     </main>
     if @is_importing { <ImportDialog on.close={@is_importing = false}/> }
+    if @shows_shortcuts { <ShortcutsDialog/> }
     <dialog.ConfirmDialog/>
     <toasts.ToastList/>
     <tooltips.Tooltips/>
@@ -76,7 +83,7 @@ view TopBar() {
         aria-label="Undo"
         data-tip="Undo"
         disabled={not state.can_undo}
-        on.click={state.step_back()}
+        on.click={state.undo_change()}
       >
         <Icon name={icons.undo_2}/>
       </button>
@@ -85,11 +92,21 @@ view TopBar() {
         aria-label="Redo"
         data-tip="Redo"
         disabled={not state.can_redo}
-        on.click={state.step_forward()}
+        on.click={state.redo_change()}
       >
         <Icon name={icons.redo_2}/>
       </button>
-      <FleetMenu on.import={@is_importing = true}/>
+      <FleetMenu on.import={@is_importing = true} on.help={@shows_shortcuts = true}/>
     </div>
   </header>
+}
+
+view ShortcutsDialog() {
+  <dialog.Dialog aria-label="Keyboard shortcuts" on.close={@shows_shortcuts = false}>
+    <div class="stack">
+      <h2>"Keyboard shortcuts"</h2>
+      <shortcuts.Sheet commands={commands.all}/>
+      <button on.click={@shows_shortcuts = false}>"Close"</button>
+    </div>
+  </dialog.Dialog>
 }

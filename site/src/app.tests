@@ -82,3 +82,18 @@ test "a save that breaks a rule isn't used" {
   settle()
   expect tab.has_text(role(:alert), "couldn't be read")
 }
+
+test "the keys look ahead and undo" {
+  tab = open_squeeze()
+  for key in ["k", "j", "j", "j", "k"] { tab.press(key) }
+  expect tab.texts(css(".caption")) == ["After step 1: Move shop from south to relic"]
+  tab.click("Mark done")
+  tab.press("control+z")
+  expect steps_left(tab) == squeeze_steps
+}
+
+test "nothing that's pressed at random breaks the page" {
+  set_time_limit(5m)
+  tab = open_squeeze()
+  tab.run_random_steps(120)
+}

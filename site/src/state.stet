@@ -98,8 +98,8 @@ pub fn replan() {
   @current.needs_planning = true
 }
 
-pub fn step_back() { if @history.undo(edit @current) { save() } }
-pub fn step_forward() { if @history.redo(edit @current) { save() } }
+pub fn undo_change() { if @history.undo(edit @current) { save() } }
+pub fn redo_change() { if @history.redo(edit @current) { save() } }
 
 fn change<E>(make_change: fn(edit Job) fails E) fails E {
   var changed = copy @current

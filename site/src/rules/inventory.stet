@@ -86,5 +86,5 @@ pub fn Inventory.guests(self, host: HostId) -> List<MachineId> {
 }
 
 pub fn Inventory.backup_names(self, id: MachineId) -> List<Text> {
-  @backups_of(id).filter_map(backup => @machines.get(backup).map(machine => machine.name))
+  @backups_of(id).filter(backup => @machines.has(backup)).map(backup => @machines[backup].name)
 }

@@ -6,7 +6,7 @@ import ../examples { Example }
 import ../spreadsheet
 import ../state
 
-pub view FleetMenu(on.import) {
+pub view FleetMenu(on.import, on.help) {
   <Menu class="ghost">
     view label() { "Fleet" <Icon name={icons.chevron_down}/> }
     <MenuItem on.click={state.start_empty()}><Icon name={icons.file_plus}/>"Start empty"</MenuItem>
@@ -21,5 +21,7 @@ pub view FleetMenu(on.import) {
     for example in Example.all {
       <MenuItem on.click={state.open(example.job())}>"Example: {example.label}"</MenuItem>
     }
+    <hr/>
+    <MenuItem on.click={on.help()}><Icon name={icons.keyboard}/>"Keyboard shortcuts"</MenuItem>
   </Menu>
 }
