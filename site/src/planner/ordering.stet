@@ -27,6 +27,8 @@ pub fn order_moves(puzzle: Puzzle, goal: Board) -> List<Hop>? {
   }
 }
 
+// The moves off each host are kept together, so that a job that stops halfway has emptied some
+// hosts.
 fn hops_wanted(puzzle: Puzzle, now: Board, goal: Board) -> List<Hop> {
   var wanted = List<Hop>()
   for machine in 0..puzzle.machines.size {
@@ -34,7 +36,7 @@ fn hops_wanted(puzzle: Puzzle, now: Board, goal: Board) -> List<Hop> {
     if from != to { wanted.push(Hop { machine, from, to }) }
   }
 
-  wanted
+  wanted.sorted_by(hop => hop.from)
 }
 
 // A move off a host that others are waiting for goes first. Any other move could take the spare

@@ -29,3 +29,8 @@ test "two machines pass each other before a third takes the spare room" {
 test "there's no order if there's nowhere to stop" {
   expect moves(sample([10, 10, 5], [(0, 7), (1, 6)]), [1, 0]) is none
 }
+
+test "one host is emptied before the next is begun" {
+  mixed = sample([10, 10, 10], [(0, 1), (1, 1), (0, 1), (1, 1)])
+  expect moves(mixed, [2, 2, 2, 2]) == [(0, 2), (2, 2), (1, 2), (3, 2)]
+}
