@@ -20,6 +20,14 @@ test "steps are ticked off in order, keep their numbers, and outlast a reload" {
   expect tab.texts(css(".tally")) == ["2 of 5 done"]
 }
 
+test "older finished steps fold away, and keep their numbers" {
+  tab = open_squeeze()
+  for _ in 0..4 { tab.click("Mark done") }
+  expect tab.texts(css(".marker")) == ["2", "3", "4", "5"]
+  tab.click("Show 1 earlier step")
+  expect steps_done(tab) == squeeze_steps[..4]
+}
+
 test "a double click ticks off only one step" {
   tab = open_squeeze()
   tab.double_click("Mark done")

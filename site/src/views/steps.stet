@@ -6,10 +6,15 @@ import ../rules/fleet { Step }
 import ../rules/job { Instruction }
 import ../state
 
+// Older finished steps are folded away, so that the next step stays in sight in a long job.
+const recent_steps = 3
+
 pub view Steps() {
+  var shows_all = false
   live done = state.current.done
   live total = @done.size + state.remaining.size
   live is_planning = state.current.needs_planning
+  live older = if state.remaining.is_empty() and not @is_planning { 0 } else { max(@done.size - recent_steps, 0) }
 
   <section class="card steps" aria-labelledby="steps-title" tabindex="-1">
     <header>
@@ -19,8 +24,14 @@ pub view Steps() {
         <Icon name={icons.refresh_cw}/>"Replan from here"
       </button>
     </header>
+    if @older > 0 {
+      <button class="ghost small" aria-expanded={@shows_all} on.click={@shows_all = not @shows_all}>
+        "{if @shows_all { "Hide" } else { "Show" }} {@older.with_noun("earlier step", "earlier steps")}"
+      </button>
+    }
     <ol class.planning={@is_planning}>
       for at, instruction in @done key at {
+        if at < @older and not @shows_all { continue }
         <li class="done">
           <span class="marker">"{at + 1}"</span>
           <Wording instruction={instruction}/>
