@@ -1,5 +1,5 @@
 import test_tabs { css, open_tab, role }
-import ./helpers { open_squeeze, settle, squeeze_steps, steps_done, steps_left }
+import ./helpers { go_to, open_squeeze, settle, squeeze_steps, steps_done, steps_left }
 
 with test_tabs
 
@@ -104,4 +104,16 @@ test "nothing that's pressed at random breaks the page" {
   set_time_limit(5m)
   tab = open_squeeze()
   tab.run_random_steps(120)
+}
+
+test "each screen fits a phone" {
+  tab = open_tab("/")
+  tab.resize(360, 740)
+  for screen in ["Plan", "Hosts", "Machines"] {
+    go_to(tab, screen)
+    expect not tab.overflows_horizontally(css("html"))
+  }
+
+  tab.click("Edit db-1")
+  expect not tab.overflows_horizontally(css("dialog"))
 }

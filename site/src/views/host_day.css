@@ -3,7 +3,6 @@ figure { margin: 0; }
 figcaption { margin: 0 0 0.5rem; }
 figcaption b { color: var(--foreground); }
 
-/* The dashed line is the host's capacity. */
 svg { display: block; width: 100%; height: 13rem; border-top: 2px dashed var(--muted-foreground); background: var(--muted); }
 
 .key { display: flex; flex-wrap: wrap; gap: 0.3rem 1rem; margin: 0; padding: 0; }

@@ -25,6 +25,7 @@ pub view HostDay(inventory: Inventory, id: HostId, moment: Str, on.close) {
           <li><span style.background-color="oklch(0.74 0.12 {hue(layer)})"></span>{inventory.machines[guest].name}</li>
         }
         if guests.is_empty() { <li>"No machine runs here."</li> }
+        <li class="muted">"The dashed line is all that the host has."</li>
       </ul>
       <button class="close" on.click={on.close()}>"Close"</button>
     </div>

@@ -65,7 +65,7 @@ pub view MachineForm(id: MachineId?, on.close) {
       <DemandField resource={Resource.memory} text={edit @memory}/>
       <DemandField resource={Resource.processors} text={edit @processors}/>
     </div>
-    <small class="muted">"Type a peak and pick a shape, or paste 24 numbers that start at midnight."</small>
+    <small class="muted">"Type a peak and pick a shape, draw on a chart, or paste 24 numbers that start at midnight."</small>
     <div class="stack" style.gap="0.35rem">
       <label for="backups">"Backups, which never share its host"</label>
       <BackupsField machine={id} chosen={edit @backups}/>

@@ -18,3 +18,7 @@ select { color: var(--foreground); }
   .workspace { grid-template-columns: minmax(0, 1fr) 25.5rem; }
   .workspace > :global(.steps) { position: sticky; top: 1rem; max-height: calc(100dvh - 2rem); }
 }
+
+@media (max-width: 44rem) {
+  label { display: flex; align-items: center; gap: 0.75rem; white-space: nowrap; }
+}

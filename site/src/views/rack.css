@@ -101,7 +101,7 @@
 
 /* A narrow block gives its room to the name, and a sliver shows nothing. */
 @container (max-width: 3.4rem) { .block :global(svg) { display: none; } }
-@container (max-width: 1.2rem) { .block span { display: none; } }
+@container (max-width: 1.7rem) { .block span { display: none; } }
 
 .flight { position: absolute; inset: 0; width: 100%; height: 100%; overflow: visible; pointer-events: none; }
 
@@ -112,7 +112,7 @@
   stroke-linecap: round;
   stroke-dasharray: 2 7;
   vector-effect: non-scaling-stroke;
-  animation: flow 0.5s linear infinite;
+  animation: flow 0.5s linear 20;
 }
 
 @keyframes flow { to { stroke-dashoffset: -9; } }

@@ -1,4 +1,4 @@
-.pad { position: relative; user-select: none; }
+.pad { position: relative; padding-top: 1rem; user-select: none; }
 
 svg {
   display: block;
@@ -11,4 +11,4 @@ svg {
   touch-action: none;
 }
 
-.scale { position: absolute; inset: 0.1rem auto auto 0.35rem; color: var(--muted-foreground); font-size: 0.68rem; pointer-events: none; }
+.scale { position: absolute; inset: 0 auto auto 0; color: var(--muted-foreground); font-size: 0.68rem; pointer-events: none; }

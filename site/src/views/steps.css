@@ -1,5 +1,6 @@
 .steps { display: flex; flex-direction: column; gap: 0.75rem; padding: 1rem; outline: none; }
 header { display: flex; flex-wrap: wrap; align-items: center; margin: 0; gap: 0.6rem; }
+.steps > button { flex: none; }
 header button { margin-inline-start: auto; }
 
 ol { list-style: none; margin: 0 -0.4rem; padding: 0; overflow-y: auto; }
@@ -36,6 +37,7 @@ li {
 .next .marker { background: var(--primary); border: 0; color: var(--primary-foreground); }
 
 .stop {
+  display: inline-block;
   padding: 0.1rem 0.45rem;
   border-radius: 1rem;
   background: var(--waiting);
@@ -45,4 +47,5 @@ li {
 }
 
 .actions { grid-column: 1 / -1; display: flex; flex-flow: row wrap; gap: 0.4rem; margin: 0; padding: 0; border: 0; }
+.actions button:not(.primary, .ghost) { background: var(--card); box-shadow: inset 0 0 0 1px var(--border); }
 .actions p { flex-basis: 100%; font-size: 0.85rem; }

@@ -58,7 +58,7 @@ view Wording(instruction: Instruction) {
       }
       :move(trip) => {
         "Move " <b>{trip.machine}</b> " from {trip.from} to {trip.to}"
-        if trip.is_temporary { " " <span class="stop">"temporary stop"</span> }
+        if trip.is_temporary { " " <span class="stop" data-tip="It waits there to make room, and moves again later">"temporary stop"</span> }
       }
     }
   </span>
