@@ -47,6 +47,7 @@ pub fn Fleet.cancel_move(edit self, id: MachineId) {
 
 // Carries out a whole step. A move that has been started already is just finished.
 pub fn Fleet.carry_out(edit self, step: Step) {
+  claim succeeds == is_allowed(old @inventory, step)
   claim if fails { identical(self, old self) }
   claim if succeeds and step is :move(id, to) {
     is_placed(old @inventory, @inventory, id, to, none)
@@ -101,6 +102,32 @@ spec fn fits(inventory: Inventory, id: HostId, host: Host, machine: Machine) -> 
   }
 }
 
+spec fn avoids_backups(inventory: Inventory, id: MachineId, to: HostId) -> Bool {
+  every pair in inventory.backups {
+    other = if pair.0 == id { pair.1 } else { pair.0 }
+    if (pair.0 == id or pair.1 == id) and inventory.machines.get(other) is some(backup) {
+      backup.host != to and backup.moving_to != to
+    }
+  }
+}
+
+pub spec fn is_allowed(inventory: Inventory, step: Step) -> Bool {
+  match step {
+    :move(id, to) => {
+      machine = inventory.machines.get(id) else return false
+      may_move(inventory, id, to) or (machine.moving_to == to and not machine.is_pinned)
+    }
+    :shut_down(id) => {
+      host = inventory.hosts.get(id) else return false
+      is_empty = every _, machine in inventory.machines {
+        machine.host != id and machine.moving_to != id
+      }
+
+      is_empty and not host.is_off and host.wish != :keep
+    }
+  }
+}
+
 pub spec fn may_move(inventory: Inventory, id: MachineId, to: HostId) -> Bool {
   machine = inventory.machines.get(id) else return false
   host = inventory.hosts.get(to) else return false
@@ -109,7 +136,7 @@ pub spec fn may_move(inventory: Inventory, id: MachineId, to: HostId) -> Bool {
     and machine.host != to
     and not host.is_off
     and fits(inventory, to, host, machine)
-    and not has_backup_on(inventory, id, to)
+    and avoids_backups(inventory, id, to)
 }
 
 // One machine has this place now, and every host and every other machine is as it was.
