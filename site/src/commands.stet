@@ -1,4 +1,5 @@
-// The keyboard shortcuts. Ticking a step off has none, since a stray key mustn't say that it's done.
+// The keyboard shortcuts. Ticking a step off has none, since a stray key mustn't say that it's
+// done.
 import widgets/shortcuts { Command }
 import ./preview
 import ./state

@@ -11,7 +11,8 @@ pub table Example | label: Str                 | sheet: Str          | fill_limi
   tight_squeeze   | "a tight squeeze"          | tight_squeeze_sheet | 100
 }
 
-pub const inventories: List<Inventory> = Example.all.map(example => example.job().plan.fleet.inventory)
+pub const inventories: List<Inventory> =
+  Example.all.map(example => example.job().plan.fleet.inventory)
 
 pub fn Example.job(self) -> Job {
   Job(spreadsheet.read_fleet(@sheet, @fill_limit)) catch _ { panic("the examples keep the rules") }

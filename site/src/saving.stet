@@ -5,11 +5,22 @@ import ./rules/inventory { Inventory }
 import ./rules/job { Instruction, Job }
 import ./rules/plan { Plan }
 
-pub data Saved { inventory: Inventory, steps: List<Step>, done: List<Instruction>, needs_planning: Bool }
+pub data Saved {
+  inventory: Inventory,
+  steps: List<Step>,
+  done: List<Instruction>,
+  needs_planning: Bool,
+}
+
 pub Saved is Json
 
 pub fn Saved.new(from: Job) -> Saved {
-  Saved { inventory: from.plan.fleet.inventory, steps: from.plan.steps, done: from.done, needs_planning: from.needs_planning }
+  Saved {
+    inventory: from.plan.fleet.inventory,
+    steps: from.plan.steps,
+    done: from.done,
+    needs_planning: from.needs_planning,
+  }
 }
 
 pub fn Saved.restore(self) -> Job? {

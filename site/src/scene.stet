@@ -1,5 +1,5 @@
-// Lays out the picture of the rack at one moment of a plan. Each host is a shelf and each machine is
-// a block on it. Positions and widths are percentages of the widest shelf.
+// Lays out the picture of the rack at one moment of a plan. Each host is a shelf and each machine
+// is a block on it. Positions and widths are percentages of the widest shelf.
 import ./rules/demand { Resource }
 import ./rules/fleet { Step }
 import ./rules/inventory { HostId, Inventory, MachineId }
@@ -14,20 +14,20 @@ const narrowest_shelf = 30.0
 pub data Frame { steps_done: Size = 0, is_moving: Bool = false }
 
 pub table Status | label: Str {
-  running | "Stays on"
-  kept | "Kept running"
-  pinned | "Held by a pin"
-  emptying | "To be emptied"
-  vacant | "Empty"
-  ready | "Can switch off"
-  off | "Switched off"
+  running        | "Stays on"
+  kept           | "Kept running"
+  pinned         | "Held by a pin"
+  emptying       | "To be emptied"
+  vacant         | "Empty"
+  ready          | "Can switch off"
+  off            | "Switched off"
 }
 
 pub table Role | label: Str {
-  staying | "Stays"
-  leaving | "To move"
-  waiting | "At a temporary stop"
-  arrived | "Moved"
+  staying      | "Stays"
+  leaving      | "To move"
+  waiting      | "At a temporary stop"
+  arrived      | "Moved"
 }
 
 pub data Shelf { key id: HostId, name: Text, status: Status, width: F64, usages: List<Usage> }
@@ -73,12 +73,30 @@ pub fn Scene.new(job: Job, frame: Frame, resource: Resource) -> Scene {
       machine = inventory.machines[guest]
       amount = machine.demand(resource, usage.busiest)
       width = shelf_width * F64(amount) / F64(usage.capacity)
-      role = role_of(last_trip(history, machine.name)?.is_temporary, future.any(step => step.moves(guest)))
-      blocks.push(Block { machine: guest, is_arriving: machine.host != id, role, row: shelves.size, left, width, amount })
+      role = role_of(
+        last_trip(history, machine.name)?.is_temporary,
+        future.any(step => step.moves(guest)),
+      )
+      blocks.push(Block {
+        machine: guest,
+        is_arriving: machine.host != id,
+        role,
+        row: shelves.size,
+        left,
+        width,
+        amount,
+      })
+
       left += width
     }
 
-    shelves.push(Shelf { id, name: host.name, status: status_of(inventory, id, future), width: shelf_width, usages })
+    shelves.push(Shelf {
+      id,
+      name: host.name,
+      status: status_of(inventory, id, future),
+      width: shelf_width,
+      usages,
+    })
   }
 
   // A block slides to its new place only if it keeps its place in the document.
@@ -94,7 +112,9 @@ pub fn Scene.flight(self) -> (Block, Block)? {
 
 fn inventory_at(plan: Plan, frame: Frame) -> Inventory {
   var fleet = plan.fleet_after(frame.steps_done)
-  if frame.is_moving and plan.steps[frame.steps_done] is :move(machine, to) and fleet.inventory.machines[machine].moving_to is none {
+  if frame.is_moving
+      and plan.steps[frame.steps_done] is :move(machine, to)
+      and fleet.inventory.machines[machine].moving_to is none {
     fleet.start_move(machine, to) catch _ { panic("a plan's moves can all be started") }
   }
 
@@ -103,7 +123,12 @@ fn inventory_at(plan: Plan, frame: Frame) -> Inventory {
 
 // Newcomers go at the end of a shelf, so that the others stay still.
 fn guests_by_arrival(inventory: Inventory, host: HostId, past: [Step]) -> List<MachineId> {
-  inventory.guests(host).sorted_by(id => (inventory.machines[id].host != host, past.find_last_where(step => step.moves(id)) else -1))
+  inventory.guests(host).sorted_by(
+    id => (
+      inventory.machines[id].host != host,
+      past.find_last_where(step => step.moves(id)) else -1,
+    )
+  )
 }
 
 fn last_trip(history: [Instruction], machine: Str) -> Trip? {
@@ -115,10 +140,10 @@ fn last_trip(history: [Instruction], machine: Str) -> Trip? {
 }
 
 table role_of(was_last_move_temporary: Bool?, will_move: Bool) -> Role {
-  some(true) | true => :waiting
-  _ | true => :leaving
-  some(_) | false => :arrived
-  none | false => :staying
+  some(true) | true  => :waiting
+  _          | true  => :leaving
+  some(_)    | false => :arrived
+  none       | false => :staying
 }
 
 fn status_of(inventory: Inventory, id: HostId, future: [Step]) -> Status {
@@ -130,8 +155,14 @@ fn status_of(inventory: Inventory, id: HostId, future: [Step]) -> Status {
   host = inventory.hosts[id]
   is_empty = not inventory.machines.any((_, machine) => machine.is_on(id))
   if host.is_off { return :off }
-  if future.has(:shut_down(id)) { return if is_empty { :ready } else { :emptying } }
+  if future.has(:shut_down(id)) {
+    return if is_empty { :ready } else { :emptying }
+  }
+
   if host.wish == :keep { return :kept }
-  if inventory.machines.any((_, machine) => machine.is_on(id) and machine.is_pinned) { return :pinned }
+  if inventory.machines.any((_, machine) => machine.is_on(id) and machine.is_pinned) {
+    return :pinned
+  }
+
   if is_empty { :vacant } else { :running }
 }

@@ -1,9 +1,9 @@
 // The job that the page is working on. Every change is saved at once, and can be undone.
-import extra/undo
 import storage
+import worker
+import extra/undo
 import widgets/dialog
 import widgets/toasts
-import worker
 import ./examples { Example }
 import ./planner/planner
 import ./rules/editing { Problem }
@@ -12,7 +12,12 @@ import ./rules/inventory { FillLimit, Inventory, MachineId }
 import ./rules/job { Job }
 import ./saving { Saved, read_saved }
 
-live store = storage.slot("job", Saved(Example.server_room.job()), from_text: read_saved, on.outside_change: follow_other_tab())
+live store = storage.slot(
+  "job",
+  Saved(Example.server_room.job()),
+  from_text: read_saved,
+  on.outside_change: follow_other_tab(),
+)
 
 pub var current = saved_job()
 
@@ -43,7 +48,9 @@ task keep_planned {
   if not @current.adopt(steps) {
     toasts.show("The planner's steps failed the safety check, so they weren't used.", kind: :error)
   } else if seed is not none {
-    toasts.show(if steps == before.steps { "No better plan was found." } else { "Found a better plan." })
+    toasts.show(
+      if steps == before.steps { "No better plan was found." } else { "Found a better plan." }
+    )
   }
 
   save()
@@ -56,7 +63,14 @@ pub action open(other: Job) {
 
   if not @is_example and not @now.hosts.is_empty() {
     detail = "Your hosts, machines and finished steps will be replaced."
-    if not await dialog.confirm("Replace this fleet?", detail, accept: "Replace", is_destructive: true) { return }
+    if not await dialog.confirm(
+      "Replace this fleet?",
+      detail,
+      accept: "Replace",
+      is_destructive: true,
+    ) {
+      return
+    }
   }
 
   change(it => it = copy other)
@@ -82,7 +96,9 @@ pub fn toggle_pin(id: MachineId) {
   }
 
   set_pinned(id, not machine.is_pinned)
-  if not machine.is_pinned { toasts.show("{machine.name} is pinned to {@now.hosts[machine.host].name}.") }
+  if not machine.is_pinned {
+    toasts.show("{machine.name} is pinned to {@now.hosts[machine.host].name}.")
+  }
 }
 
 pub fn set_fill_limit(limit: FillLimit) {
@@ -98,8 +114,13 @@ pub fn replan() {
   @current.needs_planning = true
 }
 
-pub fn undo_change() { if @history.undo(edit @current) { save() } }
-pub fn redo_change() { if @history.redo(edit @current) { save() } }
+pub fn undo_change() {
+  if @history.undo(edit @current) { save() }
+}
+
+pub fn redo_change() {
+  if @history.redo(edit @current) { save() }
+}
 
 fn change<E>(make_change: fn(edit Job) fails E) fails E {
   var changed = copy @current
@@ -110,7 +131,9 @@ fn change<E>(make_change: fn(edit Job) fails E) fails E {
 
 fn save() { @store.set(Saved(@current)) }
 
-fn saved_job() -> Job { @store.value.restore() else panic("it was checked as it was read") }
+fn saved_job() -> Job {
+  @store.value.restore() else panic("it was checked as it was read")
+}
 
 // Undo would erase the other tab's work, unless all that it did was to plan.
 fn follow_other_tab() {

@@ -1,4 +1,5 @@
-// A field for a day's demand. Its text is all that it keeps, and the buttons and the pad rewrite that.
+// A field for a day's demand. Its text is all that it keeps, and the buttons and the pad rewrite
+// that.
 import ../rules/demand { Resource, Shape, day_text, peak, read_day, shape_of, steady, whole }
 import ./sketch_pad { SketchPad }
 
@@ -6,12 +7,20 @@ pub view DemandField(resource: Resource, edit text: Text) {
   live day = read_day(@text)
 
   <div class="demand" role="group" aria-label="{resource.label} by hour">
-    <label>"{resource.label} ({resource.unit})" <input autocomplete="off" value={edit @text}/></label>
+    <label>
+      "{resource.label} ({resource.unit})" <input autocomplete="off" value={edit @text}/>
+    </label>
     <div class="segmented">
       for shape in Shape.all {
-        <button type="button" class="small" aria-label="{resource.label}: {shape.label}"
+        <button
+          type="button"
+          class="small"
+          aria-label="{resource.label}: {shape.label}"
           aria-pressed={@day is some(day) and shape_of(day) == shape}
-          on.click={@text = day_text(shape.day(@day.map(peak) else whole))}>{shape.label}</button>
+          on.click={@text = day_text(shape.day(@day.map(peak) else whole))}
+        >
+          {shape.label}
+        </button>
       }
     </div>
     <SketchPad day={@day else steady(0)} resource={resource} on.draw={@text = day_text(value)}/>

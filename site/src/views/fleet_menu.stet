@@ -14,7 +14,10 @@ pub view FleetMenu(on.import, on.help) {
     <MenuItem on.click={Files.download(File([spreadsheet.write(state.now)], "fleet.csv"))}>
       <Icon name={icons.download}/>"Export as a spreadsheet"
     </MenuItem>
-    <MenuItem disabled={state.current.needs_planning} on.click={Files.download(File([state.current.checklist()], "steps.txt"))}>
+    <MenuItem
+      disabled={state.current.needs_planning}
+      on.click={Files.download(File([state.current.checklist()], "steps.txt"))}
+    >
       <Icon name={icons.list_checks}/>"Download the steps"
     </MenuItem>
     <hr/>

@@ -17,16 +17,22 @@ pub view HostDay(inventory: Inventory, id: HostId, moment: Str, on.close) {
       <hgroup><h2>"A day on {host.name}"</h2><p>{moment}</p></hgroup>
       <div class="pairs">
         for resource in Resource.all {
-          <StackedChart used={Usage(inventory, id, resource)} slabs={stack(inventory, id, resource)}/>
+          <StackedChart
+            used={Usage(inventory, id, resource)}
+            slabs={stack(inventory, id, resource)}
+          />
         }
       </div>
       <ul class="key">
         for layer, guest in guests key layer {
-          <li><span style.background-color="oklch(0.74 0.12 {hue(layer)})"></span>{inventory.machines[guest].name}</li>
+          <li>
+            <span style.background-color="oklch(0.74 0.12 {hue(layer)})"></span>
+            {inventory.machines[guest].name}
+          </li>
         }
         if guests.is_empty() { <li>"No machine runs here."</li> }
-        <li class="muted">"The dashed line is all that the host has."</li>
       </ul>
+      <small class="muted">"The dashed line is all that the host has."</small>
       <button class="close" on.click={on.close()}>"Close"</button>
     </div>
   </dialog.Dialog>
@@ -37,8 +43,14 @@ view StackedChart(used: Usage, slabs: [Slab]) {
     <figcaption><b>{used.resource.label}</b> " {used.summary()}"</figcaption>
     <svg viewBox="0 0 24 100" preserveAspectRatio="none" aria-hidden="true">
       for at, slab in slabs key at {
-        <rect x={F64(slab.hour) + 0.06} y={100.0 - slab.bottom - slab.height} width="0.88" height={slab.height}
-          fill="oklch(0.74 0.12 {hue(slab.layer)})" data-tip={slab.tip}/>
+        <rect
+          x={F64(slab.hour) + 0.06}
+          y={100.0 - slab.bottom - slab.height}
+          width="0.88"
+          height={slab.height}
+          fill="oklch(0.74 0.12 {hue(slab.layer)})"
+          data-tip={slab.tip}
+        />
       }
     </svg>
     <HourAxis/>

@@ -1,6 +1,6 @@
-import extra/data_table { DataTable, actions_column, column }
 import fields
 import icons { Icon }
+import extra/data_table { DataTable, actions_column, column }
 import ../rules/demand { Resource }
 import ../rules/inventory { HostId }
 import ../state
@@ -38,13 +38,17 @@ pub view HostsScreen() {
     </hgroup>
     <DataTable table={@table} label="Hosts" empty="There are no hosts yet.">
       view buttons() {
-        <button class="primary" on.click={@is_adding = true}><Icon name={icons.plus}/>"Add host"</button>
+        <button class="primary" on.click={@is_adding = true}>
+          <Icon name={icons.plus}/>"Add host"
+        </button>
       }
       view cell(row, field) {
         if Resource.from_name(field) is some(resource) {
           <Load host={row.id} resource={resource}/>
         } else if field == "actions" {
-          <button class="ghost icon small" aria-label="Edit {row.name}" on.click={@edited = row.id}><Icon name={icons.pencil}/></button>
+          <button class="ghost icon small" aria-label="Edit {row.name}" on.click={@edited = row.id}>
+            <Icon name={icons.pencil}/>
+          </button>
         } else {
           {@table.cell_text(row, field)}
         }
@@ -58,7 +62,10 @@ pub view HostsScreen() {
 
 view Load(host: HostId, resource: Resource) {
   if not state.now.hosts.has(host) { return }
+
   used = Usage(state.now, host, resource)
 
-  <span class="with-chart">{used.summary()} <DayChart hourly={used.hourly} top={used.capacity}/></span>
+  <span class="with-chart">
+    {used.summary()} <DayChart hourly={used.hourly} top={used.capacity}/>
+  </span>
 }

@@ -25,8 +25,10 @@ pub view MachineForm(id: MachineId?, on.close) {
   fn save() {
     machine = Machine {
       name: @name.trim(),
-      memory: read_day(@memory) else refuse("Give its memory as one number, or 24 with spaces between."),
-      processors: read_day(@processors) else refuse("Give its processors as one number, or 24 with spaces between."),
+      memory: read_day(@memory)
+        else refuse("Give its memory as one number, or 24 with spaces between."),
+      processors: read_day(@processors)
+        else refuse("Give its processors as one number, or 24 with spaces between."),
       host: @host,
       is_pinned: @is_pinned,
     }
@@ -59,13 +61,17 @@ pub view MachineForm(id: MachineId?, on.close) {
       <label>
         "Runs on"
         <select value={Int(@host)} on.change={@picked_host = HostId(value)}>
-          for choice in @running.keys() key Int(choice) { <option value={Int(choice)}>{@running[choice].name}</option> }
+          for choice in @running.keys() key Int(choice) {
+            <option value={Int(choice)}>{@running[choice].name}</option>
+          }
         </select>
       </label>
       <DemandField resource={Resource.memory} text={edit @memory}/>
       <DemandField resource={Resource.processors} text={edit @processors}/>
     </div>
-    <small class="muted">"Type a peak and pick a shape, draw on a chart, or paste 24 numbers that start at midnight."</small>
+    <small class="muted">
+      "Type a peak and pick a shape, draw on a chart, or paste 24 numbers that start at midnight."
+    </small>
     <div class="stack" style.gap="0.35rem">
       <label for="backups">"Backups, which never share its host"</label>
       <BackupsField machine={id} chosen={edit @backups}/>
@@ -76,12 +82,19 @@ pub view MachineForm(id: MachineId?, on.close) {
 
 view BackupsField(machine: MachineId?, edit chosen: List<MachineId>) {
   var search = ""
-  live matches = state.now.machines.keys().filter(id => id != machine and text_search.contains(state.now.machines[id].name, @search))
+  live matches = state.now.machines.keys()
+    .filter(id => id != machine and text_search.contains(state.now.machines[id].name, @search))
 
-  <MultiSelect id="backups" chosen={options(@chosen)} options={options(@matches)} on.search={@search = value}
-    on.change={@chosen = value.filter_map(option => option.value.to_int().map(it => MachineId(it)))}/>
+  <MultiSelect
+    id="backups"
+    chosen={options(@chosen)}
+    options={options(@matches)}
+    on.search={@search = value}
+    on.change={@chosen = value.filter_map(option => option.value.to_int().map(it => MachineId(it)))}
+  />
 }
 
 fn options(ids: [MachineId]) -> List<Option> {
-  ids.filter_map(id => state.now.machines.get(id).map(it => Option { value: "{Int(id)}", label: it.name }))
+  ids.filter_map(id => state.now.machines.get(id)
+    .map(it => Option { value: "{Int(id)}", label: it.name }))
 }

@@ -26,7 +26,9 @@ view Summary() {
       for figure in @ahead.figures {
         <div>
           <dt>{figure.label}</dt>
-          <dd>{figure.now} if figure.after != figure.now { " → " <b>{figure.after}</b> }</dd>
+          <dd>
+            {figure.now} if figure.after != figure.now { " → " <b>{figure.after}</b> }
+          </dd>
         </div>
       }
     </dl>

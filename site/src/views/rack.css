@@ -131,6 +131,12 @@
 .legend li { display: flex; align-items: center; gap: 0.35rem; margin: 0; }
 .swatch { width: 0.75rem; height: 0.75rem; border-radius: 3px; background-color: var(--fill, var(--muted)); }
 
+/* With the steps beside it in a small window, the rack gives the charts' room to the machines. */
+@media (64rem <= width < 78rem) {
+  .rack { --usage: 4.25rem; }
+  .usage :global(.day), .head span { display: none; }
+}
+
 @media (max-width: 44rem) {
   .rack { --names: 6rem; --usage: 0rem; padding: 0.75rem; }
   .usage, .head { display: none; }

@@ -32,7 +32,7 @@ pub view Rack() {
       </div>
       <span class="hint">"in each host's busiest hour"</span>
       for resource in Resource.all {
-        <span class="head">{resource.label}<br/>"by hour, and peak"</span>
+        <span class="head">{resource.label}<br/><span>"by hour, and "</span>"peak"</span>
       }
     </div>
     <div class="shelves">

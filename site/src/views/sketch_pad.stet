@@ -44,7 +44,8 @@ pub view SketchPad(day: Day, resource: Resource, on.draw: Day) {
 
 fn point_of(pointer: PointerEvent) -> Point {
   Point {
-    hour: (pointer.x / pointer.width * F64(hours_in_day)).floor().to_int_clamped(0, hours_in_day - 1),
+    hour: (pointer.x / pointer.width * F64(hours_in_day)).floor()
+      .to_int_clamped(0, hours_in_day - 1),
     notch: ((1.0 - pointer.y / pointer.height) * F64(notches)).round().to_int_clamped(0, notches),
   }
 }
@@ -53,7 +54,12 @@ fn point_of(pointer: PointerEvent) -> Point {
 fn with_line(take day: Day, from: Point, to: Point, top: Int) -> Day {
   span = Int(to.hour) - from.hour
   for hour in min(from.hour, to.hour)..=max(from.hour, to.hour) {
-    notch = if span == 0 { to.notch } else { from.notch + (to.notch - from.notch) * (Int(hour) - from.hour) / span }
+    notch = if span == 0 {
+      to.notch
+    } else {
+      from.notch + (to.notch - from.notch) * (Int(hour) - from.hour) / span
+    }
+
     day[hour] = Amount(top * notch / notches)
   }
 
@@ -71,4 +77,5 @@ fn round_number_above(amount: Amount) -> Int {
   }
 }
 
-expect [0, 100, 800, 4800, max_amount].map(it => round_number_above(it)) == [100, 200, 1000, 5000, max_amount]
+expect [0, 100, 800, 4800, max_amount].map(it => round_number_above(it))
+  == [100, 200, 1000, 5000, max_amount]

@@ -14,12 +14,18 @@ pub view Steps() {
   live done = state.current.done
   live total = @done.size + state.remaining.size
   live is_planning = state.current.needs_planning
-  live older = if state.remaining.is_empty() and not @is_planning { 0 } else { max(@done.size - recent_steps, 0) }
+  live older = if state.remaining.is_empty() and not @is_planning {
+    0
+  } else {
+    max(@done.size - recent_steps, 0)
+  }
 
   <section class="card steps" aria-labelledby="steps-title" tabindex="-1">
     <header>
       <h2 id="steps-title">"Steps"</h2>
-      if @total > 0 { <span class="muted tally">"{@done.size} of {@total} done"</span> }
+      if @total > 0 {
+        <span class="muted tally">"{@done.size} of {@total} done"</span>
+      }
       <button class="small" disabled={@is_planning} on.click={state.replan()}>
         <Icon name={icons.refresh_cw}/>"Replan from here"
       </button>
@@ -39,9 +45,16 @@ pub view Steps() {
         </li>
       }
       for at, instruction in state.remaining key at {
-        <li class="to-do" class.next={at == 0} class.shown={preview.step == at} class.shutdown={instruction is :shut_down(_)}>
+        <li
+          class="to-do"
+          class.next={at == 0}
+          class.shown={preview.step == at}
+          class.shutdown={instruction is :shut_down(_)}
+        >
           <span class="marker">"{@done.size + at + 1}"</span>
-          <button class="plain" on.click={preview.show_step(at)}><Wording instruction={instruction}/></button>
+          <button class="plain" on.click={preview.show_step(at)}>
+            <Wording instruction={instruction}/>
+          </button>
           if at == 0 and state.current.plan.steps.first() is some(step) { <Actions step={step}/> }
         </li>
       }
@@ -58,7 +71,12 @@ view Wording(instruction: Instruction) {
       }
       :move(trip) => {
         "Move " <b>{trip.machine}</b> " from {trip.from} to {trip.to}"
-        if trip.is_temporary { " " <span class="stop" data-tip="It waits there to make room, and moves again later">"temporary stop"</span> }
+        if trip.is_temporary {
+          " "
+          <span class="stop" data-tip="It waits there to make room, and moves again later">
+            "temporary stop"
+          </span>
+        }
       }
     }
   </span>
@@ -74,13 +92,20 @@ view Actions(step: Step) {
       <Icon name={icons.check}/>"Mark done"
     </button>
     if step is :move(machine, _) {
-      <button class="small" on.click={
-        if event.click_count > 1 { return }
-        if @is_moving { state.cancel_move() } else { state.start_move() }
-      }>
+      <button
+        class="small"
+        on.click={
+          if event.click_count > 1 { return }
+          if @is_moving { state.cancel_move() } else { state.start_move() }
+        }
+      >
         if @is_moving { "Cancel move" } else { "Mark started" }
       </button>
-      <button class="ghost small" data-tip="Pin it where it is, and plan again" on.click={if event.click_count < 2 { state.set_pinned(machine, true) }}>
+      <button
+        class="ghost small"
+        data-tip="Pin it where it is, and plan again"
+        on.click={if event.click_count < 2 { state.set_pinned(machine, true) }}
+      >
         <Icon name={icons.pin}/>"Can't move"
       </button>
     }

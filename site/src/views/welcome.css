@@ -1,0 +1,1 @@
+.empty { gap: 0.9rem; padding-block: 16vh; }
