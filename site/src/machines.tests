@@ -105,3 +105,21 @@ test "a stroke on the chart sets each hour that it crosses, and ends when it's l
   tab.point_at(pad, 12, 50)
   expect tab.value("Processors (cores)") == "5 7.5 10" + " 8".repeat(21)
 }
+
+test "a backup that's typed but not picked isn't silently dropped" {
+  tab = open_form("shop")
+  tab.type(css("#backups"), "batch")
+  tab.click("Save")
+  expect problem(tab) == "Pick the backup from the list, or clear that field."
+}
+
+test "the table's switch pins a machine, unless it's moving" {
+  tab = open_squeeze()
+  tab.click("Mark started")
+  go_to(tab, "Machines")
+  tab.click("Pin shop")
+  tab.click("Pin ledger")
+  settle()
+  expect not tab.is_checked("Pin shop") and tab.is_checked("Pin ledger")
+  expect cells(tab, 3) == ["", "relic", ""]
+}

@@ -14,6 +14,7 @@ pub view MachineForm(id: MachineId?, on.close) {
   var memory = @saved.map(machine => day_text(machine.memory)) else "8"
   var processors = @saved.map(machine => day_text(machine.processors)) else "2"
   var backups = id.map(known => state.now.backups_of(known)) else []
+  var backup_search = ""
   var is_pinned = @saved?.is_pinned else false
   var problem = ""
 
@@ -23,6 +24,11 @@ pub view MachineForm(id: MachineId?, on.close) {
   live host = @picked_host else @saved?.host else @running.keys().first() else HostId(0)
 
   fn save() {
+    // A name that was typed but not picked would be lost, and the two could then be put together.
+    if not @backup_search.is_blank() {
+      refuse("Pick the backup from the list, or clear that field.")
+    }
+
     machine = Machine {
       name: @name.trim(),
       memory: read_day(@memory)
@@ -74,14 +80,13 @@ pub view MachineForm(id: MachineId?, on.close) {
     </small>
     <div class="stack" style.gap="0.35rem">
       <label for="backups">"Backups, which never share its host"</label>
-      <BackupsField machine={id} chosen={edit @backups}/>
+      <BackupsField machine={id} chosen={edit @backups} search={edit @backup_search}/>
     </div>
     <label><input type="checkbox" checked={edit @is_pinned}/>"Pinned, so it can't move"</label>
   </EditDialog>
 }
 
-view BackupsField(machine: MachineId?, edit chosen: List<MachineId>) {
-  var search = ""
+view BackupsField(machine: MachineId?, edit chosen: List<MachineId>, edit search: Text) {
   live matches = state.now.machines.keys()
     .filter(id => id != machine and text_search.contains(state.now.machines[id].name, @search))
 
