@@ -70,3 +70,13 @@ test "a host stays off through an edit, until it's said to be back on" {
   go_to(tab, "Plan")
   expect steps_left(tab) == ["Switch off relic"]
 }
+
+test "a host that's kept running leaves the plan" {
+  tab = open_squeeze()
+  go_to(tab, "Hosts")
+  tab.click("Edit relic")
+  tab.type(css("dialog select"), "Keep running")
+  tab.click("Save")
+  go_to(tab, "Plan")
+  expect tab.texts(css("h1")) == ["Every running host is needed"]
+}

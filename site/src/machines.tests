@@ -123,3 +123,12 @@ test "the table's switch pins a machine, unless it's moving" {
   expect not tab.is_checked("Pin shop") and tab.is_checked("Pin ledger")
   expect cells(tab, 3) == ["", "relic", ""]
 }
+
+test "the form pins a machine, and a later edit leaves it pinned" {
+  tab = open_form("shop")
+  tab.click("Pinned, so it can't move")
+  tab.click("Save")
+  tab.click("Edit shop")
+  tab.click("Save")
+  expect tab.is_checked("Pin shop")
+}

@@ -1,4 +1,4 @@
-import test_tabs { css }
+import test_tabs { css, open_tab }
 import ./helpers { open_squeeze, settle, squeeze_steps, steps_left }
 
 with test_tabs
@@ -70,4 +70,27 @@ test "a host's day stacks its machines, at the moment that's being looked at" {
     == ["Memory 80 of 80 GB all day", "Processors 14.4 of 16 cores at 01:00"]
   slab = css(`rect[data-tip="batch: 12 cores at 01:00"]`)
   expect tab.attribute(slab, "y") == "10" and tab.attribute(slab, "height") == "75"
+}
+
+test "a host's small chart is drawn against its capacity" {
+  tab = open_squeeze()
+  chart = css(`[data-tip="48 of 64 GB all day"] path`)
+  expect tab.attribute(chart, "d") == "M0 100{"V25h1".repeat(24)}V100z"
+}
+
+test "the line of a move runs between the machine's two blocks" {
+  tab = open_squeeze()
+  tab.click("Mark started")
+
+  // The widest shelf is 96 GB. shop's middle is 24 GB along the second shelf, and 56 along the
+  // third.
+  line = tab.attribute(css(".flight path"), "d") else ""
+  expect line.starts_with("M25 1.77C") and line.contains(" 58.33") and line.ends_with(" 2.23")
+}
+
+test "the example's spare tenth is marked, and pointing at a machine outlines its backup" {
+  tab = open_tab("/")
+  expect (tab.attribute(css(".shelf:first-child .reserve"), "style") else "").contains("width: 10%")
+  tab.hover("Pin db-1, on atlas")
+  expect tab.texts(css(".partner")) == ["db-2"]
 }
