@@ -4,17 +4,26 @@ import test_tabs { BrowserTab, css, open_blank_tab, role, wait }
 import ./examples { Example }
 import ./rules/job { Job }
 import ./saving { Saved }
+import ./spreadsheet { read_fleet }
 
 // Waits for the planner's worker.
 pub fn settle() { wait(100ms) }
 
-pub fn open_with(start: Job) -> BrowserTab {
+pub fn open_saved(saved: Saved) -> BrowserTab {
   tab = open_blank_tab()
-  tab.store(:local, "job", json.encode(Saved(start)))
+  tab.store(:local, "job", json.encode(saved))
   tab.visit("/")
   settle()
   tab
 }
+
+pub fn open_with(start: Job) -> BrowserTab { open_saved(Saved(start)) }
+
+pub fn sheet_of(rows: [Str]) -> Text {
+  "kind,name,memory_gb,cores,host,backups,flags\n{rows.join("\n")}"
+}
+
+pub fn open_rows(rows: [Str]) -> BrowserTab { open_with(Job(read_fleet(sheet_of(rows)))) }
 
 // This example has only one shortest plan, which was worked out by hand.
 pub fn open_squeeze() -> BrowserTab { open_with(Example.tight_squeeze.job()) }
