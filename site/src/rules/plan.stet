@@ -6,6 +6,7 @@ import ./safety { is_safe }
 
 pub type Plan { pub readonly fleet: Fleet, pub readonly steps: List<Step> }
   claim outcome(@fleet, @steps) is not none
+  claim spares_retiring_hosts(@fleet.inventory, @steps)
 
 pub fn Plan.empty(take start: Fleet) -> Plan { Plan { fleet: start, steps: [] } }
 
@@ -64,4 +65,15 @@ pub spec fn outcome(start: Fleet, steps: [Step]) -> Fleet? {
 
   first = steps.first() else return start
   outcome(try after_step(start, first), steps[1..])
+}
+
+// A move to a host that's marked "Switch off first" is a temporary stop, or is under way already.
+pub spec fn spares_retiring_hosts(inventory: Inventory, steps: [Step]) -> Bool {
+  every at in 0..steps.size {
+    if steps[at] is :move(id, to) and inventory.hosts.get(to)?.wish == :retire {
+      is_temporary = any later in at + 1..steps.size { steps[later].moves(id) }
+      is_first = every earlier in 0..at { not steps[earlier].moves(id) }
+      is_temporary or (is_first and inventory.machines.get(id)?.moving_to == to)
+    }
+  }
 }
