@@ -16,7 +16,11 @@ The page opens on an example. Press **Play the plan** to watch it, or click a st
 
 A plan that still works is replaced only by one that empties more of the hosts that you asked for, empties more hosts, or takes fewer moves. A host's name opens a chart of its day.
 
+**A host that's marked "Switch off first" is never a machine's last stop,** even if fewer hosts are then switched off. It may be a temporary stop, and a move to it that's under way can be finished. Any other plan that would fill it is replaced, when you mark the host or when a saved job opens. The page names a marked host that it couldn't empty.
+
 ## Where the brief was silent
+
+The owner has confirmed the first two.
 
 - **A fleet that breaks a rule already is refused,** and the page says which host, hour or pair is at fault. It doesn't plan a way out of an overload, since the first move would start on a host that's over capacity.
 - **Hourly demand is one day that repeats,** and each step has to fit in all 24 hours. So a step is safe at any time, but a move that would fit only at night isn't proposed.
@@ -36,12 +40,13 @@ These are proved too.
 
 - A step is refused exactly when it would break one of those rules, pass the fill limit, move a pinned machine or stop a kept host, or when it makes no sense, as with a move to where the machine is.
 - No plan loses a machine, changes its demand, forgets a backup or moves a pinned machine.
+- No plan sends a machine to stay on a host marked "Switch off first", apart from a move that's already under way. So whatever is on such a host at the end was on it, or moving to it, at the start.
 - Every step of a plan can be taken in its turn. The search for a plan isn't proved. Its answer is checked on every call, by replaying it under the rules, and isn't used if it fails.
 - A host's status is "Can switch off" only when it's empty.
 
 ## What's only tested
 
-- **That the search finds a good plan.** It's a heuristic, and may miss a host or take more moves than it needs. On 200 small random fleets it empties as many hosts as an exhaustive search. It's also tried on 40 hosts with 400 machines, a size that took about two seconds in Chromium.
+- **That the search finds a good plan.** It's a heuristic, and may miss a host or take more moves than it needs. On 200 small random fleets it empties as many hosts as an exhaustive search. On 200 more that have marked hosts, it does as well on all but one. It's also tried on 40 hosts with 400 machines, a size that took about two seconds in Chromium.
 - **"No plan could switch off more"** and "Every running host is needed". They come from a lower bound, which is compared with the same exhaustive search.
 - **All that goes into the rules and comes out of them:** reading forms and spreadsheets, saving, Undo, the wording and numbering of steps, and the figures and drawings.
 

@@ -3,7 +3,7 @@ import json { Json }
 import ./rules/fleet { Fleet, Step }
 import ./rules/inventory { Inventory }
 import ./rules/job { Instruction, Job }
-import ./rules/plan { Plan }
+import ./rules/plan { Plan, replay }
 
 pub data Saved {
   inventory: Inventory,
@@ -25,7 +25,13 @@ pub fn Saved.new(from: Job) -> Saved {
 
 pub fn Saved.restore(self) -> Job? {
   start = Fleet(@inventory) catch _ { return none }
-  Job { plan: try Plan.checked(start, @steps), done: @done, needs_planning: @needs_planning }
+  if Plan.checked(start, @steps) is some(kept) {
+    return Job { plan: kept, done: @done, needs_planning: @needs_planning }
+  }
+
+  // Steps that can't be taken mean a damaged save. Ones that just fill a retiring host are dropped.
+  _ = try replay(start, @steps)
+  Job { plan: Plan.under_way(start), done: @done, needs_planning: true }
 }
 
 pub fn read_saved(text: Str) -> Saved? {

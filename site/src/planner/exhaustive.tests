@@ -28,12 +28,24 @@ fn places(fleet: Fleet) -> List<HostId> {
   fleet.inventory.machines.map((_, machine) => machine.host)
 }
 
-fn most_that_can_be_emptied(start: Fleet) -> Int {
-  var seen = Set.of([places(start)]), waiting: List<Fleet> = [start], most = 0
+fn has_newcomer_on_marked_host(start: Fleet, end: Fleet) -> Bool {
+  end.inventory.machines.any(
+    (id, machine) => machine.host != start.inventory.machines[id].host
+      and end.inventory.hosts[machine.host].wish == :retire
+  )
+}
+
+fn emptied(fleet: Fleet) -> (Int, Int) {
+  used = places(fleet)
+  empty = fleet.inventory.hosts.filter((id, host) => host.wish != :keep and not used.has(id))
+  (empty.count((_, host) => host.wish == :retire), empty.size)
+}
+
+// For each way that a plan could end, how many marked hosts are empty, and how many hosts in all.
+fn endings(start: Fleet) -> List<(Int, Int)> {
+  var seen = Set.of([places(start)]), waiting: List<Fleet> = [start], found = List<(Int, Int)>()
   while waiting.pop() is some(fleet) {
-    used = places(fleet)
-    most =
-      max(most, fleet.inventory.hosts.count((id, host) => host.wish != :keep and not used.has(id)))
+    if not has_newcomer_on_marked_host(start, fleet) { found.push(emptied(fleet)) }
     for machine, _ in fleet.inventory.machines {
       for host, _ in fleet.inventory.hosts {
         var next = copy fleet
@@ -43,7 +55,11 @@ fn most_that_can_be_emptied(start: Fleet) -> Int {
     }
   }
 
-  most
+  found
+}
+
+fn most_emptied(possible: [(Int, Int)]) -> Int {
+  possible.map(ending => ending.1).max() else panic("a plan can end where it starts")
 }
 
 test "the planner empties as many hosts as can be, and the bound is never too high" {
@@ -54,12 +70,34 @@ test "the planner empties as many hosts as can be, and the bound is never too hi
     steps = propose(Plan.empty(start))
     expect Plan.checked(start, steps) is not none
 
-    most = most_that_can_be_emptied(start)
+    most = most_emptied(endings(start))
     expect fewest_hosts(start.inventory) <= 4 - most
     if steps.count(step => step is :shut_down(_)) < most { misses += 1 }
   }
 
   expect misses == 0
+}
+
+test "the planner fills no marked host, and seldom misses a better plan that fills none" {
+  set_time_limit(5m)
+  var rng = random.new(3), missed = List<List<Int>>()
+  for _ in 0..200 {
+    var drawn = random_inventory(edit rng)
+    for _ in 0..=rng.below(2) { drawn.hosts[HostId(rng.below(4))].wish = :retire }
+    start = Fleet(drawn)
+    planned = Plan.checked(start, propose(Plan.empty(start))) else panic("the steps were refused")
+    end = planned.fleet_after(planned.steps.size)
+    expect not has_newcomer_on_marked_host(start, end)
+
+    possible = endings(start)
+    expect fewest_hosts(drawn) <= 4 - most_emptied(possible)
+    if emptied(end) != possible.max() {
+      missed.push(drawn.hosts.map((_, host) => Int(host.memory)))
+    }
+  }
+
+  // In this fleet, room for one temporary stop has to be made by another, which isn't tried.
+  expect missed == [[1600, 1600, 800, 800]]
 }
 
 test "a fleet of 40 hosts and 400 machines is packed as tightly as it can be" {

@@ -10,9 +10,12 @@ const pushes_per_host = 120
 // The fuel limits a whole search by its work and not by the clock, so a plan can be repeated.
 pub data Search { rng: Rng, fuel: Int }
 
-// Returns `goal` with every machine on a host that's open, or none if it finds no way.
+// Returns `goal` with every machine on a host that's open, or none if it finds no way. A retiring
+// host that's open keeps its own machines, but takes no others.
 pub fn repack(puzzle: Puzzle, take goal: Board, is_open: [Bool], edit search: Search) -> Board? {
-  var open = List.filled_by(is_open.size, host => Size(host)).filter(host => is_open[host])
+  var open = List
+    .filled_by(is_open.size, host => Size(host))
+    .filter(host => is_open[host] and puzzle.hosts[host].wish != :retire)
   var homeless = List<Size>()
   for machine in 0..puzzle.machines.size {
     if not is_open[goal.host_of(machine)] { homeless.push(machine) }

@@ -20,9 +20,7 @@ pub fn Job.revise(edit self, inventory: Inventory) {
   claim @done == old @done
 
   revised = approve(inventory)
-  @plan = Plan.checked(revised, @plan.steps)
-    else Plan.checked(revised, moves_under_way(inventory))
-    else Plan.empty(revised)
+  @plan = Plan.checked(revised, @plan.steps) else Plan.under_way(revised)
   @needs_planning = true
 }
 

@@ -1,7 +1,7 @@
 // A fleet, and a series of steps that is known to work on it. The planner only proposes steps, so
 // nothing that it gets wrong can reach the page.
 import ./fleet { Fleet, Step }
-import ./inventory { Inventory }
+import ./inventory { Inventory, MachineId }
 import ./safety { is_safe }
 
 pub type Plan { pub readonly fleet: Fleet, pub readonly steps: List<Step> }
@@ -11,11 +11,18 @@ pub type Plan { pub readonly fleet: Fleet, pub readonly steps: List<Step> }
 pub fn Plan.empty(take start: Fleet) -> Plan { Plan { fleet: start, steps: [] } }
 
 pub fn Plan.checked(take start: Fleet, steps: [Step]) -> Plan? {
-  claim (result is none) == (outcome(start, steps) is none)
+  claim (result is not none)
+    == (outcome(start, steps) is not none and spares_retiring_hosts(start.inventory, steps))
   claim if result is some(plan) { identical(plan.fleet, start) and plan.steps == steps }
 
+  if fills_retiring_host(start.inventory, steps) { return none }
   _ = try replay(start, steps)
   Plan { fleet: start, steps }
+}
+
+// What's left when a plan is given up: just the move that's under way, if there is one.
+pub fn Plan.under_way(take start: Fleet) -> Plan {
+  Plan.checked(start, moves_under_way(start.inventory)) else Plan.empty(start)
 }
 
 // Ticks off the first step.
@@ -40,7 +47,21 @@ pub fn moves_under_way(inventory: Inventory) -> List<Step> {
   inventory.machines.filter_map((id, machine) => machine.moving_to.map(to => Step.move(id, to)))
 }
 
-fn replay(start: Fleet, steps: [Step]) -> Fleet? {
+fn fills_retiring_host(inventory: Inventory, steps: [Step]) -> Bool {
+  claim result == not spares_retiring_hosts(inventory, steps)
+
+  for at, step in steps {
+    :move(id, to) = step else continue
+    if inventory.hosts.get(to)?.wish != :retire { continue }
+    if steps[at + 1..].any(later => later.moves(id)) { continue }
+    if inventory.machines.get(id)?.moving_to != to { return true }
+    if steps[..at].any(earlier => earlier.moves(id)) { return true }
+  }
+
+  false
+}
+
+pub fn replay(start: Fleet, steps: [Step]) -> Fleet? {
   claim identical(result, outcome(start, steps))
 
   var current = start
@@ -75,5 +96,34 @@ pub spec fn spares_retiring_hosts(inventory: Inventory, steps: [Step]) -> Bool {
       is_first = every earlier in 0..at { not steps[earlier].moves(id) }
       is_temporary or (is_first and inventory.machines.get(id)?.moving_to == to)
     }
+  }
+}
+
+// The harm that the rule is there to prevent: no plan ends with a newcomer on a retiring host.
+pub proof fn no_plan_fills_a_retiring_host(plan: Plan, id: MachineId) {
+  require plan.fleet.inventory.machines.has(id)
+
+  spec start = plan.fleet.inventory
+  claim outcome(plan.fleet, plan.steps) is some(end)
+    and end.inventory.machines.get(id) is some(machine)
+    and if start.hosts.get(machine.host)?.wish == :retire {
+      start.machines[id].host == machine.host or start.machines[id].moving_to == machine.host
+    }
+
+  ends_at_its_last_move(plan.fleet, plan.steps, id)
+}
+
+proof fn ends_at_its_last_move(start: Fleet, steps: [Step], id: MachineId) {
+  require start.inventory.machines.has(id)
+  claim if outcome(start, steps) is some(end) {
+    host = end.inventory.machines[id].host
+    match steps.find_last_where(step => step.moves(id)) {
+      some(at) => steps[at] == :move(id, host)
+      none => host == start.inventory.machines[id].host
+    }
+  }
+
+  if steps.first() is some(first) and after_step(start, first) is some(next) {
+    ends_at_its_last_move(next, steps[1..], id)
   }
 }
