@@ -95,3 +95,19 @@ test "a saved plan that's replaced keeps its move that's under way" {
   tab = open_saved(saved)
   expect steps_left(tab) == onto_old[..1] and tab.is_visible("Cancel move")
 }
+
+test "a temporary stop on a marked host isn't made a stay, though that would save a move" {
+  tab = open_rows([
+    "host,north,80,16,,,keep", "machine,ledger,64,1,north,,",
+    "host,south,64,16,,,keep", "machine,shop,48,1,south,,",
+    "host,small,32,16,,,", "machine,batch,32,1,small,,",
+    "host,old,52,16,,,retire", "machine,x,4,1,old,,pinned",
+  ])
+
+  planned = steps_left(tab)
+  expect planned[0] == "Move shop from south to old temporary stop"
+  tab.click(each("Mark started", "Mark done"))
+  tab.click("Replan from here")
+  settle()
+  expect steps_done(tab) + steps_left(tab) == planned
+}
