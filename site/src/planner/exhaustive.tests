@@ -2,6 +2,7 @@
 import random { Rng }
 import ../rules/fleet { Fleet }
 import ../rules/inventory { HostId, Inventory, MachineId }
+import ../rules/job { Job }
 import ../rules/plan { Plan }
 import ../rules/safety { find_breach }
 import ../rules/samples { sample }
@@ -22,6 +23,12 @@ fn random_inventory(edit rng: Rng) -> Inventory {
   if rng.chance(0.3) { drawn.hosts[HostId(0)].wish = :keep }
   if rng.chance(0.3) { drawn.fill_limit = 85 }
   if find_breach(drawn) is none { drawn } else { random_inventory(edit rng) }
+}
+
+fn with_marked_hosts(edit rng: Rng) -> Inventory {
+  var drawn = random_inventory(edit rng)
+  for _ in 0..=rng.below(2) { drawn.hosts[HostId(rng.below(4))].wish = :retire }
+  drawn
 }
 
 fn places(fleet: Fleet) -> List<HostId> {
@@ -82,8 +89,7 @@ test "the planner fills no marked host, and seldom misses a better plan that fil
   set_time_limit(5m)
   var rng = random.new(3), missed = List<List<Int>>()
   for _ in 0..200 {
-    var drawn = random_inventory(edit rng)
-    for _ in 0..=rng.below(2) { drawn.hosts[HostId(rng.below(4))].wish = :retire }
+    drawn = with_marked_hosts(edit rng)
     start = Fleet(drawn)
     planned = Plan.checked(start, propose(Plan.empty(start))) else panic("the steps were refused")
     end = planned.fleet_after(planned.steps.size)
@@ -98,6 +104,26 @@ test "the planner fills no marked host, and seldom misses a better plan that fil
 
   // In this fleet, room for one temporary stop has to be made by another, which isn't tried.
   expect missed == [[1600, 1600, 800, 800]]
+}
+
+test "a job that's planned again at every moment leaves no newcomer on a marked host" {
+  set_time_limit(5m)
+  var rng = random.new(4), stops = 0
+  for _ in 0..500 {
+    start = Fleet(with_marked_hosts(edit rng))
+    var job = Job(start)
+    loop {
+      is_adopted = job.adopt(propose(job.plan))
+      expect is_adopted
+      step = copy (job.plan.steps.first() else break)
+      if step is :move(_, _) and not job.is_moving() { job.start_move() } else { job.tick_off() }
+    }
+
+    expect not has_newcomer_on_marked_host(start, job.plan.fleet)
+    stops += job.done.count(it => it is :move(trip) and trip.is_temporary)
+  }
+
+  expect stops >= 20
 }
 
 test "a fleet of 40 hosts and 400 machines is packed as tightly as it can be" {
