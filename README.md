@@ -26,6 +26,7 @@ The owner has confirmed the first two.
 - **Hourly demand is one day that repeats,** and each step has to fit in all 24 hours. So a step is safe at any time, but a move that would fit only at night isn't proposed.
 - **Machines move one at a time.**
 - **Backups are mutual, and don't chain.** If A backs up B and B backs up C, then A and C may share a host.
+- **A temporary stop on a marked host stays temporary for as long as the plan works,** even if leaving the machine there would save a move or a host. But if a pin or an edit spoils the plan, the machine is treated like any other on that host, and moves only if the host can be emptied.
 - **The fill limit applies to the host that a machine moves to.** One that's fuller already may stay so.
 
 ## The rules, and what's proved
@@ -47,6 +48,7 @@ These are proved too.
 ## What's only tested
 
 - **That the search finds a good plan.** It's a heuristic, and may miss a host or take more moves than it needs. On 200 small random fleets it empties as many hosts as an exhaustive search. On 200 more that have marked hosts, it does as well on all but one. It's also tried on 40 hosts with 400 machines, a size that took about two seconds in Chromium.
+- **That replanning doesn't leave a machine at its temporary stop on a marked host.** It's tried at every moment of 1,000 small random jobs.
 - **"No plan could switch off more"** and "Every running host is needed". They come from a lower bound, which is compared with the same exhaustive search.
 - **All that goes into the rules and comes out of them:** reading forms and spreadsheets, saving, Undo, the wording and numbering of steps, and the figures and drawings.
 

@@ -40,11 +40,12 @@ task keep_planned {
   restart on @current.plan
 
   before = copy @current.plan
+  must_leave = @current.must_leave()
   seed = @requested_seed.take()
 
   // If the browser has no worker to give, the page waits while the search runs here.
-  steps = await worker.run(() => planner.propose(before, seed else 0))
-    else planner.propose(before, seed else 0)
+  steps = await worker.run(() => planner.propose(before, seed else 0, must_leave))
+    else planner.propose(before, seed else 0, must_leave)
   if not @current.adopt(steps) {
     toasts.show("The planner's steps failed the safety check, so they weren't used.", kind: :error)
   } else if seed is not none {

@@ -19,12 +19,17 @@ pub data Piece {
   home: Size,
   backups: List<Size>,
   is_pinned: Bool,
+  must_leave: Bool,
+}
+
+pub fn Piece.may_end_on(self, host: Size, is_open: [Bool]) -> Bool {
+  is_open[host] and not (@must_leave and host == @home)
 }
 
 pub data Puzzle { hosts: List<Bin>, machines: List<Piece> }
 
 // A machine that's moving is taken to have arrived.
-pub fn Puzzle.new(inventory: Inventory) -> Puzzle {
+pub fn Puzzle.new(inventory: Inventory, must_leave: [MachineId] = []) -> Puzzle {
   running = inventory.hosts.filter((_, host) => not host.is_off)
   all_memory = F64(running.values().sum(host => host.memory))
   all_processors = F64(running.values().sum(host => host.processors))
@@ -51,6 +56,7 @@ pub fn Puzzle.new(inventory: Inventory) -> Puzzle {
     backups: inventory.backups_of(id)
       .filter_map(backup => inventory.machines.position(backup).map(at => Size(at))),
     is_pinned: machine.is_pinned,
+    must_leave: must_leave.has(id),
   })
 
   Puzzle { hosts, machines }

@@ -109,11 +109,11 @@ test "the planner fills no marked host, and seldom misses a better plan that fil
 test "a job that's planned again at every moment leaves no newcomer on a marked host" {
   set_time_limit(5m)
   var rng = random.new(4), stops = 0
-  for _ in 0..500 {
+  for _ in 0..1000 {
     start = Fleet(with_marked_hosts(edit rng))
     var job = Job(start)
     loop {
-      is_adopted = job.adopt(propose(job.plan))
+      is_adopted = job.adopt(propose(job.plan, must_leave: job.must_leave()))
       expect is_adopted
       step = copy (job.plan.steps.first() else break)
       if step is :move(_, _) and not job.is_moving() { job.start_move() } else { job.tick_off() }

@@ -17,8 +17,8 @@ pub fn repack(puzzle: Puzzle, take goal: Board, is_open: [Bool], edit search: Se
     .filled_by(is_open.size, host => Size(host))
     .filter(host => is_open[host] and puzzle.hosts[host].wish != :retire)
   var homeless = List<Size>()
-  for machine in 0..puzzle.machines.size {
-    if not is_open[goal.host_of(machine)] { homeless.push(machine) }
+  for machine, piece in puzzle.machines {
+    if not piece.may_end_on(goal.host_of(machine), is_open) { homeless.push(machine) }
   }
 
   if not has_room_in_total(puzzle, goal, open, homeless) { return none }
@@ -100,7 +100,10 @@ fn send_home(puzzle: Puzzle, edit goal: Board, is_open: [Bool]) {
   while has_changed {
     has_changed = false
     for machine, piece in puzzle.machines {
-      if goal.host_of(machine) == piece.home or not is_open[piece.home] { continue }
+      if goal.host_of(machine) == piece.home or not piece.may_end_on(piece.home, is_open) {
+        continue
+      }
+
       if goal.fits(puzzle, machine, piece.home) {
         goal.place(puzzle, machine, piece.home)
         has_changed = true

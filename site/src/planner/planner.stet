@@ -3,7 +3,7 @@
 import random
 import ../rules/demand { peak }
 import ../rules/fleet { Step }
-import ../rules/inventory { Inventory }
+import ../rules/inventory { Inventory, MachineId }
 import ../rules/plan { Plan, moves_under_way }
 import ./board { Board, Puzzle }
 import ./ordering { Hop, order_moves }
@@ -15,10 +15,10 @@ const fuel = 2_000_000
 
 // Returns the best steps that it finds from where the plan's fleet is now. Those are the plan's own
 // unless others save a host or a move, so that someone who's halfway through isn't sent another way
-// for nothing.
-pub fn propose(current: Plan, seed: Int = 0) -> List<Step> {
+// for nothing. Other steps also have to move each machine that's in `must_leave`.
+pub fn propose(current: Plan, seed: Int = 0, must_leave: [MachineId] = []) -> List<Step> {
   start = current.fleet.inventory
-  puzzle = Puzzle(start)
+  puzzle = Puzzle(start, must_leave)
   under_way = moves_under_way(start)
 
   kept = if current.steps.is_empty() { under_way } else { current.steps }
@@ -27,7 +27,9 @@ pub fn propose(current: Plan, seed: Int = 0) -> List<Step> {
   for attempt in 0..max_attempts {
     if search.fuel <= 0 { break }
     order = hosts_to_try(puzzle, attempt, edit search)
-    steps = under_way + empty_hosts(puzzle, order, edit search)
+    found = empty_hosts(puzzle, order, edit search)
+    if not must_leave.all(id => found.any(step => step.moves(id))) { continue }
+    steps = under_way + found
     if cost(start, steps) < cost(start, best) { best = steps }
   }
 
@@ -93,7 +95,7 @@ fn shorten(
   is_open: [Bool],
   edit search: Search,
 ) -> List<Hop> {
-  must_move = puzzle.machines.count(piece => not is_open[piece.home])
+  must_move = puzzle.machines.count(piece => not piece.may_end_on(piece.home, is_open))
   for _ in 0..fresh_starts {
     if hops.size == must_move { break }
     goal = repack(puzzle, Board(puzzle), is_open, edit search) else continue

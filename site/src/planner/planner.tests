@@ -59,3 +59,11 @@ test "a plan is kept unless another saves a host or a move" {
   steps = [move(from, 1 - from), off(from)]
   expect propose(Plan.checked(start, steps) else panic("it's safe")) == steps
 }
+
+test "a plan can be bettered while a machine waits on a marked host" {
+  var waiting = sample([10, 10, 10], [(0, 1), (0, 2), (1, 1), (2, 1)])
+  waiting.hosts[HostId(0)].wish = :retire
+  for pinned in [0, 2] { waiting.machines[MachineId(pinned)].is_pinned = true }
+  current = Plan.checked(Fleet(waiting), [move(1, 1)]) else panic("it's safe")
+  expect propose(current, must_leave: [MachineId(1)]) == [move(1, 1), move(3, 1), off(2)]
+}

@@ -1,7 +1,7 @@
 // A consolidation in progress: the steps that have been ticked off, and the plan for the rest.
 import ./editing { approve }
 import ./fleet { Fleet, Step }
-import ./inventory { Inventory }
+import ./inventory { Inventory, MachineId }
 import ./plan { Plan, moves_under_way }
 
 // A step in the administrator's terms. It has names and not ids, so that a finished step still
@@ -55,6 +55,21 @@ pub fn Job.cancel_move(edit self) {
 }
 
 pub fn Job.is_moving(self) -> Bool { not moves_under_way(@plan.fleet.inventory).is_empty() }
+
+// The machines that this plan takes off a retiring host, and that may only be stopping there. A
+// plan that left one behind would be shorter, so any plan that replaces this one has to move them
+// too. Finished steps don't have ids, so after any temporary stop, every machine is in doubt.
+pub fn Job.must_leave(self) -> List<MachineId> {
+  inventory = @plan.fleet.inventory
+  has_stopped = @done.any(it => it is :move(trip) and trip.is_temporary)
+  inventory.machines.keys().filter(id => {
+    machine = inventory.machines[id]
+    place = machine.moving_to else machine.host
+    inventory.hosts[place].wish == :retire
+      and (has_stopped or machine.moving_to is not none)
+      and @plan.steps.any(step => step.moves(id) and step != :move(id, place))
+  })
+}
 
 pub fn Job.remaining(self) -> List<Instruction> {
   inventory = @plan.fleet.inventory
