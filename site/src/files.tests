@@ -1,6 +1,8 @@
 import test_tabs { BrowserTab, css, open_tab }
 import ./examples { Example }
-import ./helpers { go_to, open_squeeze, problem, settle, squeeze_steps, steps_done, steps_left }
+import ./helpers {
+  go_to, open_squeeze, problem, settle, sheet_of, squeeze_steps, steps_done, steps_left,
+}
 
 with test_tabs
 
@@ -46,6 +48,31 @@ test "an imported fleet is planned" {
   tab = open_squeeze()
   import_text(tab, Example.tight_squeeze.sheet.replace("south,64", "south,80"))
   expect steps_left(tab) == ["Move batch from relic to south", "Switch off relic"]
+}
+
+test "measured figures are imported, with demand rounded up and capacity down" {
+  tab = open_squeeze()
+  import_text(tab, sheet_of([
+    "host,esx1,255.875,32,,,", "machine,dns,0.125,0.333,esx1,,",
+    "host,esx2,255.875,32,,,", "machine,db,64,8,esx2,,pinned",
+  ]))
+
+  expect steps_left(tab) == ["Move dns from esx1 to esx2", "Switch off esx1"]
+  choose(tab, "Export as a spreadsheet")
+  expect tab.downloads()[0].text().lines()[1..] == [
+    "host,esx1,255.87,32,,,", "host,esx2,255.87,32,,,",
+    "machine,dns,0.13,0.34,esx1,,", "machine,db,64,8,esx2,,pinned",
+  ]
+}
+
+test "the last of many decimals can keep two machines apart" {
+  tab = open_squeeze()
+  import_text(tab, sheet_of([
+    "host,a,16.009,4,,,", "machine,x,8.0000000000000000000001,1,a,,",
+    "host,b,16.009,4,,,", "machine,y,8,1,b,,",
+  ]))
+
+  expect tab.is_visible("There are no steps to take.")
 }
 
 test "a file that breaks a rule is refused" {

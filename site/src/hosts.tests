@@ -30,7 +30,12 @@ test "a mistake is explained, and changes nothing" {
   (field, typed, expected) = each(
     ("Name", " ", "Give it a name."),
     ("Name", "North", "The name North is taken."),
-    ("Memory (GB)", "0", "Give its memory as a number from 0.01 to 1000000."),
+    ("Memory (GB)", "0", "For memory, 0 is too small. The least is 0.01."),
+    ("Memory (GB)", "0.004", "For memory, 0.004 is too small. The least is 0.01."),
+    ("Memory (GB)", "1000001", "For memory, 1000001 is too large. The most is 1000000."),
+    ("Memory (GB)", "47.999", "south would need 48 GB at 00:00, and has only 47.99 GB."),
+    ("Processors (cores)", "-4", "For processors, -4 is negative."),
+    ("Processors (cores)", " ", "For processors, a blank is not a number."),
     ("Processors (cores)", "7.5", "south would need 8 cores at 19:00, and has only 7.5 cores."),
   )
 

@@ -49,7 +49,8 @@ test "a new machine can't overload its host or join its backup" {
   tab.type("Name", "spare")
   tab.type("Memory (GB)", "1 2 3")
   tab.click("Save")
-  expect problem(tab) == "Give its memory as one number, or 24 with spaces between."
+  expect problem(tab)
+    == "For memory, 3 is the wrong count of hours. Give one number, or 24 with spaces between."
 
   tab.type("Memory (GB)", "17")
   tab.click("Memory: Evening")
@@ -64,6 +65,38 @@ test "a new machine can't overload its host or join its backup" {
   tab.click(css(".chip-remove"))
   tab.click("Save")
   expect cells(tab, 2) == ["north", "south", "relic", "relic"]
+}
+
+test "a shape button rounds a peak up, and leaves text that it can't read" {
+  tab = open_form("shop")
+  for (typed, expected) in [
+    ("12.125", "12.13 office"), ("lots", "lots"), ("6 ofice", "6 ofice"), ("1 2 3", "1 2 3"),
+    ("-1", "-1"), ("1000001", "1000001"), ("", "1 office"), (" ", "1 office"),
+  ] {
+    tab.type("Memory (GB)", typed)
+    tab.click("Memory: Office hours")
+    expect tab.value("Memory (GB)") == expected
+  }
+}
+
+test "the form says what's wrong with a demand, and rounds up one that's right" {
+  tab = open_form("shop")
+  for (typed, reason) in [
+    ("6 ofice", `"ofice" is an unknown shape. Use one of steady, office, evening, night.`),
+    (
+      "1 ".repeat(23),
+      "23 is the wrong count of hours. Give one number, or 24 with spaces between.",
+    ),
+  ] {
+    tab.type("Processors (cores)", typed)
+    tab.click("Save")
+    expect problem(tab) == "For processors, {reason}"
+  }
+
+  tab.type("Memory (GB)", "0.121")
+  tab.type("Processors (cores)", "0.3333 ".repeat(23) + "2.0001")
+  tab.click("Save")
+  expect cells(tab, 4)[1] == "0.13 GB" and cells(tab, 5)[1] == "2.01 cores"
 }
 
 test "an edit halfway through plans again from there, and the numbers go on" {

@@ -37,7 +37,21 @@ test "a mistake is reported with its line" {
     ("backups", "backup", "The first row has no column named backups."),
     ("pinned", "pined", "Line 2: \"pined\" isn't a flag. Use pinned."),
     ("east,web", "east,www", "Line 2: No machine is named \"www\"."),
-    ("64", "0", "Line 3: memory_gb has to be a number above 0."),
+    ("64", "0", "Line 3: For memory_gb, 0 is too small. The least is 0.01."),
+    ("64", "0.004", "Line 3: For memory_gb, 0.004 is too small. The least is 0.01."),
+    ("64", "1000001", "Line 3: For memory_gb, 1000001 is too large. The most is 1000000."),
+    ("16", "lots", `Line 3: For cores, "lots" is not a number.`),
+    ("1.5", "-0.001", "Line 2: For memory_gb, -0.001 is negative."),
+    (
+      "4 night",
+      "6 ofice",
+      `Line 2: For cores, "ofice" is an unknown shape. Use one of steady, office, evening, night.`,
+    ),
+    (
+      "4 night",
+      "1 ".repeat(23),
+      "Line 2: For cores, 23 is the wrong count of hours. Give one number, or 24 with spaces between.",
+    ),
     ("old", "east", "Line 5: The name east is taken."),
     ("West", "north", "Line 6: No host is named \"north\"."),
     ("West", "old", "web has to be on a host that's running."),
