@@ -1,4 +1,5 @@
-import ./rules/demand { Shape, steady }
+import ./helpers { sheet_of }
+import ./rules/demand { Shape, max_amount, peak, steady }
 import ./rules/inventory { HostId }
 
 const sheet = """
@@ -64,4 +65,27 @@ test "a mistake is reported with its line" {
   }
 
   panic("the file was accepted")
+}
+
+type Hundredths = Int where 1 <= it < max_amount
+type Digit = Int where 0 <= it <= 9
+
+test "any figure is read, as the hundredth above for demand and the one below for capacity" (
+  hundredths: Hundredths,
+  zeros: u8,
+  last_digits: List<Digit>,
+) {
+  extra = "0".repeat(zeros) + last_digits.map(digit => "{digit}").join("")
+  above = hundredths + (if last_digits.any(digit => digit > 0) { 1 } else { 0 })
+  for figure in [
+    "{hundredths / 100}.{(hundredths % 100).zero_pad(2)}{extra}",
+    "{hundredths}{extra}e-{extra.size + 2}",
+    "+.{hundredths.zero_pad(9)}{extra}E7",
+  ] {
+    for day in [figure, "{figure} night", "0, ".repeat(23) + figure] {
+      found = read_fleet(sheet_of(["host,a,{figure},1000000,,,", "machine,x,0,\"{day}\",a,,"]))
+      expect found.inventory.hosts[HostId(0)].memory == hundredths
+      expect peak(found.inventory.machines[MachineId(0)].processors) == above
+    }
+  }
 }
