@@ -16,6 +16,8 @@ The page opens on an example. Press **Play the plan** to watch it, or click a st
 
 A plan that still works is replaced only by one that empties more of the hosts that you asked for, empties more hosts, or takes fewer moves. A host's name opens a chart of its day.
 
+**A figure may have any number of decimals. Demand is rounded up, and capacity down, to the hundredth.** So a machine of 0.125 GB counts as 0.13, and a host of 255.875 GB as 255.87, and a host that was exactly full may be refused as overloaded. Once rounded, a figure can be at most 1000000, and a capacity has to be at least 0.01. A figure that's refused gets its reason, and a shape button leaves it as it is.
+
 **A host that's marked "Switch off first" is never a machine's last stop,** even if fewer hosts are then switched off. It may be a temporary stop, and a move to it that's under way can be finished. Any other plan that would fill it is replaced, when you mark the host or when a saved job opens. The page names a marked host that it couldn't empty.
 
 ## Where the brief was silent
@@ -43,6 +45,7 @@ These are proved too.
 - No plan loses a machine, changes its demand, forgets a backup or moves a pinned machine.
 - No plan sends a machine to stay on a host marked "Switch off first", apart from a move that's already under way. So whatever is on such a host at the end was on it, or moving to it, at the start.
 - Every step of a plan can be taken in its turn. The search for a plan isn't proved. Its answer is checked on every call, by replaying it under the rules, and isn't used if it fails.
+- Rounding never makes a demand smaller, or a capacity larger, than the number that was read, and changes it by less than a hundredth. Finding that number's digits and decimal point in the text is only tested, as is making a day out of such numbers.
 - A host's status is "Can switch off" only when it's empty.
 
 ## What's only tested

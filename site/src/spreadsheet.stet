@@ -90,9 +90,8 @@ fn read_host(row: Row) -> Host {
   flags = read_flags(row, ["keep", "retire", "off"])
   Host {
     name: row.cell("name"),
-    memory: read_capacity(row.cell("memory_gb"))
-      else refuse("memory_gb has to be a number above 0."),
-    processors: read_capacity(row.cell("cores")) else refuse("cores has to be a number above 0."),
+    memory: read_capacity(row.cell("memory_gb")) catch flaw { refuse(flaw.sentence("memory_gb")) },
+    processors: read_capacity(row.cell("cores")) catch flaw { refuse(flaw.sentence("cores")) },
     wish: if flags.has("keep") {
       Wish.keep
     } else if flags.has("retire") {
@@ -110,8 +109,8 @@ fn read_machine(row: Row, inventory: Inventory) -> Machine {
     else refuse("No host is named \"{row.cell("host")}\".")
   Machine {
     name: row.cell("name"),
-    memory: read_day(row.cell("memory_gb")) else refuse("memory_gb has to be 1 or 24 numbers."),
-    processors: read_day(row.cell("cores")) else refuse("cores has to be 1 or 24 numbers."),
+    memory: read_day(row.cell("memory_gb")) catch flaw { refuse(flaw.sentence("memory_gb")) },
+    processors: read_day(row.cell("cores")) catch flaw { refuse(flaw.sentence("cores")) },
     host,
     is_pinned: read_flags(row, ["pinned"]).has("pinned"),
   }

@@ -1,4 +1,5 @@
 // Amounts of memory and processors, and how much of them a machine needs through a day.
+import ./numeral { Numeral }
 
 pub const hours_in_day = 24
 
@@ -34,7 +35,15 @@ table outline(shape: Shape) -> Str {
   :night   => "799998520000000000001135"
 }
 
-type Hundredths = Decimal(2)
+// Why a figure is refused.
+pub type Flaw =
+  | blank
+  | not_a_number(Text)
+  | negative(Text)
+  | too_small(Text)
+  | too_large(Text)
+  | unknown_shape(Text)
+  | wrong_count(Int)
 
 pub fn steady(amount: Amount) -> Day { List.filled(hours_in_day, amount) }
 
@@ -49,26 +58,71 @@ pub fn shape_of(day: Day) -> Shape? { Shape.all.first_where(shape => shape.day(p
 
 pub fn peak(day: Day) -> Amount { day.max() else panic("a day has hours") }
 
-pub fn read_amount(text: Str) -> Amount? {
-  number = try Hundredths.read(text.trim())
-  Amount.of(number.units)
+// Demand is rounded up, so that a machine never looks smaller than it was entered.
+pub fn read_amount(text: Str) -> Amount {
+  claim if succeeds {
+    Numeral.read(text) is some(entered) and result * entered.denominator() >= entered.numerator()
+  }
+
+  read_figure(text).rounded_up() else fail Flaw.too_large(text.trim())
 }
 
-pub fn read_capacity(text: Str) -> Capacity? { Capacity.of(try read_amount(text)) }
+// Capacity is rounded down, so that a host never looks larger than it was entered.
+pub fn read_capacity(text: Str) -> Capacity {
+  claim if succeeds {
+    Numeral.read(text) is some(entered)
+      and not entered.is_negative()
+      and result * entered.denominator() <= entered.numerator()
+  }
+
+  amount = read_figure(text).rounded_down() else fail Flaw.too_large(text.trim())
+  Capacity.of(amount) else fail Flaw.too_small(text.trim())
+}
 
 // Reads one number for the whole day, a peak and a shape such as "6 office", or a number for each
 // hour. It takes white space to separate those, since "1,5" could be one number or two.
-pub fn read_day(text: Str) -> Day? {
-  if text.words().list() is [number, name] and Shape.from_name(name.lower_ascii()) is some(shape) {
-    return shape.day(try read_amount(number))
+pub fn read_day(text: Str) -> Day {
+  words = text.words().list()
+  if words.is_empty() { fail Flaw.blank }
+
+  // What follows the first number is meant as a shape if it has no digit in it.
+  name = words[1..].join(" ")
+  if words.size > 1 and not name.bytes.any(byte => byte.is_digit()) {
+    highest = read_amount(words[0])
+    shape = Shape.from_name(name.lower_ascii()) else fail Flaw.unknown_shape(name)
+    return shape.day(highest)
   }
 
   var amounts = List<Amount>()
-  for word in text.words() {
-    amounts.push(try read_amount(word.strip_suffix(",") else word))
+  for word in words {
+    amounts.push(read_amount(if word == "," { word } else { word.strip_suffix(",") else word }))
   }
 
-  if amounts.size == 1 { steady(amounts[0]) } else { Day.of(amounts) }
+  if amounts.size == 1 { return steady(amounts[0]) }
+  Day.of(amounts) else fail Flaw.wrong_count(words.size)
+}
+
+fn read_figure(text: Str) -> Numeral {
+  if text.is_blank() { fail Flaw.blank }
+  figure = Numeral.read(text) else fail Flaw.not_a_number(text.trim())
+  if figure.is_negative() { fail Flaw.negative(text.trim()) }
+  figure
+}
+
+pub fn Flaw.sentence(self, field: Str) -> Text {
+  reason: Text = match self {
+    :blank => "a blank is not a number."
+    :not_a_number(text) => "\"{text}\" is not a number."
+    :negative(text) => "{text} is negative."
+    :too_small(text) => "{text} is too small. The least is {amount_text(1)}."
+    :too_large(text) => "{text} is too large. The most is {amount_text(max_amount)}."
+    :unknown_shape(name) =>
+      "\"{name}\" is an unknown shape. Use one of {Shape.all.map(it => it.name).join(", ")}."
+    :wrong_count(count) =>
+      "{count} is the wrong count of hours. Give one number, or 24 with spaces between."
+  }
+
+  "For {field}, {reason}"
 }
 
 // Writes an amount exactly, with no zeros after its last decimal.

@@ -1,10 +1,16 @@
 // A field for a day's demand. Its text is all that it keeps, and the buttons and the pad rewrite
 // that.
-import ../rules/demand { Resource, Shape, day_text, peak, read_day, shape_of, steady, whole }
+import ../rules/demand { Day, Resource, Shape, day_text, peak, read_day, shape_of, steady, whole }
 import ./sketch_pad { SketchPad }
 
 pub view DemandField(resource: Resource, edit text: Text) {
-  live day = read_day(@text)
+  live day: Day? = read_day(@text) catch _ { none }
+
+  // Text that can't be read is left for its author to mend.
+  fn reshape(shape: Shape) {
+    highest = if @text.is_blank() { whole } else { peak(@day else return) }
+    @text = day_text(shape.day(highest))
+  }
 
   <div class="demand" role="group" aria-label="{resource.label} by hour">
     <label>
@@ -17,7 +23,7 @@ pub view DemandField(resource: Resource, edit text: Text) {
           class="small"
           aria-label="{resource.label}: {shape.label}"
           aria-pressed={@day is some(day) and shape_of(day) == shape}
-          on.click={@text = day_text(shape.day(@day.map(peak) else whole))}
+          on.click={reshape(shape)}
         >
           {shape.label}
         </button>

@@ -17,10 +17,8 @@ pub view HostForm(id: HostId?, on.close) {
   fn save() {
     host = Host {
       name: @name.trim(),
-      memory: read_capacity(@memory)
-        else refuse("Give its memory as a number from 0.01 to 1000000."),
-      processors: read_capacity(@processors)
-        else refuse("Give its processors as a number from 0.01 to 1000000."),
+      memory: read_capacity(@memory) catch flaw { refuse(flaw.sentence("memory")) },
+      processors: read_capacity(@processors) catch flaw { refuse(flaw.sentence("processors")) },
       wish: @wish,
       is_off: @saved?.is_off == true and not @turns_on,
     }

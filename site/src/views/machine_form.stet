@@ -31,10 +31,8 @@ pub view MachineForm(id: MachineId?, on.close) {
 
     machine = Machine {
       name: @name.trim(),
-      memory: read_day(@memory)
-        else refuse("Give its memory as one number, or 24 with spaces between."),
-      processors: read_day(@processors)
-        else refuse("Give its processors as one number, or 24 with spaces between."),
+      memory: read_day(@memory) catch flaw { refuse(flaw.sentence("memory")) },
+      processors: read_day(@processors) catch flaw { refuse(flaw.sentence("processors")) },
       host: @host,
       is_pinned: @is_pinned,
     }
