@@ -1,5 +1,5 @@
 import test_tabs { css }
-import ./helpers { open_squeeze, open_with, settle }
+import ./helpers { go_to, open_rows, open_squeeze, open_with, settle }
 import ./rules/fleet { Fleet }
 import ./rules/samples { sample }
 
@@ -31,4 +31,17 @@ test "a lower fill limit can rule a plan out" {
 test "the page doesn't say that every host is needed unless it knows" {
   tab = open_with(Job(Fleet(sample([10, 10, 10], [(0, 6), (1, 6), (2, 6)]))))
   expect tab.texts(css("h1")) == ["No way was found to empty a host"]
+}
+
+test "there's no advice until there's something to change" {
+  tab = open_rows([
+    "host,a,16.009,4,,,", "machine,x,8.0000000000000000000001,1,a,,",
+    "host,b,16.009,4,,,", "machine,y,8,1,b,,",
+  ])
+
+  expect tab.texts(css(".summary hgroup")) == ["Every running host is needed"]
+  go_to(tab, "Machines")
+  tab.click("Pin x")
+  go_to(tab, "Plan")
+  expect tab.texts(css(".detail")) == ["Fewer pins may make room."]
 }
