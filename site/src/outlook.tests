@@ -1,6 +1,7 @@
 import test_tabs { css }
 import ./helpers { go_to, open_rows, open_squeeze, open_with, settle }
 import ./rules/fleet { Fleet }
+import ./rules/inventory { HostId, MachineId }
 import ./rules/samples { sample }
 
 with test_tabs
@@ -44,4 +45,26 @@ test "there's no advice until there's something to change" {
   tab.click("Pin x")
   go_to(tab, "Plan")
   expect tab.texts(css(".detail")) == ["Fewer pins may make room."]
+}
+
+test "the advice names just what applies, for every mix of pins, kept hosts and fill limit" {
+  (is_pinned, is_kept, fill_limit, expected) = each(
+    (false, false, 100, ""),
+    (true, false, 100, "Fewer pins may make room."),
+    (false, true, 100, "Fewer kept hosts may make room."),
+    (false, false, 95, "A higher fill limit may make room."),
+    (true, true, 100, "Fewer pins or fewer kept hosts may make room."),
+    (true, false, 95, "Fewer pins or a higher fill limit may make room."),
+    (false, true, 95, "Fewer kept hosts or a higher fill limit may make room."),
+    (true, true, 95, "Fewer pins, fewer kept hosts or a higher fill limit may make room."),
+  )
+
+  var full = Inventory { ..sample([10, 10, 10], [(0, 6), (1, 6)]), fill_limit }
+  full.machines[MachineId(1)].is_pinned = is_pinned
+  if is_kept { full.hosts[HostId(1)].wish = :keep }
+
+  // A host that's off isn't being kept running, whatever its mark.
+  full.hosts[HostId(2)].wish = :keep
+  full.hosts[HostId(2)].is_off = true
+  expect open_with(Job(Fleet(full))).texts(css(".detail")).join("") == expected
 }
