@@ -86,12 +86,25 @@ fn missed_wishes(end: Inventory) -> Text {
 
 fn verdict(job: Job, is_best: Bool) -> Text {
   if job.plan.steps.is_empty() and not job.done.any(instruction => instruction is :shut_down(_)) {
-    "Fewer pins, fewer kept hosts or a higher fill limit may make room."
+    advice(job.plan.fleet.inventory)
   } else if is_best {
     "No plan could switch off more."
   } else {
     "No way was found to switch off more."
   }
+}
+
+fn advice(inventory: Inventory) -> Text {
+  var changes = List<Text>()
+  if inventory.machines.any((_, machine) => machine.is_pinned) { changes.push("fewer pins") }
+  if inventory.hosts.any((_, host) => host.wish == :keep and not host.is_off) {
+    changes.push("fewer kept hosts")
+  }
+
+  if inventory.fill_limit < 100 { changes.push("a higher fill limit") }
+  if changes.is_empty() { return "" }
+  choices = listed(changes, conjunction: "or")
+  "{choices[..1].upper_ascii()}{choices[1..]} may make room."
 }
 
 fn running(inventory: Inventory) -> Int { inventory.hosts.count((_, host) => not host.is_off) }
@@ -111,13 +124,13 @@ fn percent_used(inventory: Inventory, resource: Resource) -> Int {
   (peak * 100).ceil_div(capacity)
 }
 
-fn listed(names: [Text]) -> Text {
+fn listed(names: [Text], conjunction: Str = "and") -> Text {
   if names.size == 1 { return names[0] }
   if names.size > most_names {
     return "{names[..most_names].join(", ")} and {names.size - most_names} more"
   }
 
-  "{names[..names.size - 1].join(", ")} and {names[names.size - 1]}"
+  "{names[..names.size - 1].join(", ")} {conjunction} {names[names.size - 1]}"
 }
 
 expect listed(["a", "b", "c"]) == "a, b and c"
