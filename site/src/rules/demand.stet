@@ -61,7 +61,9 @@ pub fn peak(day: Day) -> Amount { day.max() else panic("a day has hours") }
 // Demand is rounded up, so that a machine never looks smaller than it was entered.
 pub fn read_amount(text: Str) -> Amount {
   claim if succeeds {
-    Numeral.read(text) is some(entered) and result * entered.denominator() >= entered.numerator()
+    Numeral.read(text) is some(entered)
+      and (result - 1) * entered.denominator() < entered.numerator()
+      and entered.numerator() <= result * entered.denominator()
   }
 
   read_figure(text).rounded_up() else fail Flaw.too_large(text.trim())
@@ -73,6 +75,7 @@ pub fn read_capacity(text: Str) -> Capacity {
     Numeral.read(text) is some(entered)
       and not entered.is_negative()
       and result * entered.denominator() <= entered.numerator()
+      and entered.numerator() < (result + 1) * entered.denominator()
   }
 
   amount = read_figure(text).rounded_down() else fail Flaw.too_large(text.trim())

@@ -60,6 +60,7 @@ pub fn Numeral.rounded_up(self) -> Amount? {
     none => @numerator() > max_amount * @denominator()
   }
 
+  // Rounding down loses nothing just when the digits that it drops are all zeros.
   proof split_digits(@digits, @point())
   below = try @rounded_down()
   if @digits[@point()..].all(digit => digit == '0') { below } else { Amount.of(below + 1) }
