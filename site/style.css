@@ -13,3 +13,6 @@
 
 .pairs { display: grid; grid-template-columns: repeat(auto-fit, minmax(min(15rem, 100%), 1fr)); align-items: start; gap: 1rem; }
 .with-chart { display: inline-flex; align-items: center; gap: 0.6rem; vertical-align: middle; }
+
+/* A refusal quotes the figure, which can be of any length. */
+.alert { overflow-wrap: anywhere; }

@@ -165,3 +165,13 @@ test "the form pins a machine, and a later edit leaves it pinned" {
   tab.click("Save")
   expect tab.is_checked("Pin shop")
 }
+
+test "the refusal of a long figure fits a phone" {
+  tab = open_form("shop")
+  tab.resize(360, 740)
+  figure = "-8.{"0".repeat(80)}1"
+  tab.type("Memory (GB)", figure)
+  tab.click("Save")
+  expect problem(tab) == "For memory, {figure} is negative."
+  expect not tab.overflows_horizontally(css("dialog"))
+}
