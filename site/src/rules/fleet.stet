@@ -42,6 +42,11 @@ pub fn Fleet.start_move(edit self, id: MachineId, to: HostId) {
 }
 
 pub fn Fleet.cancel_move(edit self, id: MachineId) {
+  claim match (old @inventory).machines.get(id) {
+    some(was) => is_placed(old @inventory, @inventory, id, was.host, none)
+    none => identical(self, old self)
+  }
+
   if @inventory.machines.has(id) { @inventory.machines[id].moving_to = none }
 }
 
@@ -53,7 +58,7 @@ pub fn Fleet.carry_out(edit self, step: Step) {
     is_placed(old @inventory, @inventory, id, to, none)
   }
 
-  claim if succeeds and step is :shut_down(id) { @inventory.hosts.get(id)?.is_off == true }
+  claim if succeeds and step is :shut_down(id) { is_switched_off(old @inventory, @inventory, id) }
   claim harms_nothing(old @inventory, @inventory)
 
   match step {
@@ -139,7 +144,7 @@ pub spec fn may_move(inventory: Inventory, id: MachineId, to: HostId) -> Bool {
     and avoids_backups(inventory, id, to)
 }
 
-// One machine has this place now, and every host and every other machine is as it was.
+// One machine has this place now, and everything else is as it was.
 pub spec fn is_placed(
   before: Inventory,
   after: Inventory,
@@ -147,28 +152,42 @@ pub spec fn is_placed(
   host: HostId,
   moving_to: HostId?,
 ) -> Bool {
-  identical(after.hosts, before.hosts) and every other, was in before.machines {
-    after.machines.get(other)
-      == (if other == id { Machine { ..was, host, moving_to } } else { was })
-  }
+  identical(after, Inventory { ..before, machines: after.machines })
+    and after.machines.keys() == before.machines.keys()
+    and every other, was in before.machines {
+      after.machines.get(other)
+        == (if other == id { Machine { ..was, host, moving_to } } else { was })
+    }
 }
 
-// What no step may do, however safe the result would be: lose a machine, shrink its demand, forget
-// that it has a backup, move one that's pinned, or change a host's size or stop one that's kept.
+// One host is off now, and everything else is as it was.
+pub spec fn is_switched_off(before: Inventory, after: Inventory, id: HostId) -> Bool {
+  identical(after, Inventory { ..before, hosts: after.hosts })
+    and after.hosts.keys() == before.hosts.keys()
+    and every other, was in before.hosts {
+      after.hosts.get(other) == (if other == id { Host { ..was, is_off: true } } else { was })
+    }
+}
+
+// However safe the result would be, steps may do nothing but move machines that aren't pinned, and
+// switch off hosts that aren't kept. All else that the administrator entered stays as it is.
 pub spec fn harms_nothing(before: Inventory, after: Inventory) -> Bool {
   keeps_machines = every id, was in before.machines {
     after.machines.get(id) is some(now)
-      and now.memory == was.memory
-      and now.processors == was.processors
-      and if was.is_pinned { now.is_pinned and now.host == was.host }
+      and now == Machine { ..was, host: now.host, moving_to: now.moving_to }
+      and if was.is_pinned { now == was }
   }
 
   keeps_hosts = every id, was in before.hosts {
     after.hosts.get(id) is some(now)
-      and now.memory == was.memory
-      and now.processors == was.processors
-      and if was.wish == :keep { now.wish == :keep and now.is_off == was.is_off }
+      and now == Host { ..was, is_off: now.is_off }
+      and if was.wish == :keep or was.is_off { now == was }
   }
 
-  keeps_machines and keeps_hosts and after.backups == before.backups
+  keeps_machines
+    and keeps_hosts
+    and after.machines.keys() == before.machines.keys()
+    and after.hosts.keys() == before.hosts.keys()
+    and after.backups == before.backups
+    and after.fill_limit == before.fill_limit
 }

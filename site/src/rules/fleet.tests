@@ -50,3 +50,12 @@ test "a pinned machine stays, and a kept host runs" {
   expect fleet.carry_out(:move(m0, h1)) fails Refusal.pinned
   expect fleet.carry_out(:shut_down(h1)) fails Refusal.kept
 }
+
+test "a shutdown changes nothing but its own host" {
+  var expected = Inventory { ..sample([10, 10, 10], [(0, 1)]), fill_limit: 80 }
+  expected.hosts[HostId(2)].wish = :retire
+  var fleet = Fleet(expected)
+  fleet.carry_out(:shut_down(h1))
+  expected.hosts[h1].is_off = true
+  expect fleet.inventory == expected
+}
