@@ -31,6 +31,13 @@ test "a moving machine can be renamed, but not put elsewhere" {
   }
 }
 
+test "a new machine isn't moving" {
+  var inventory = sample([10, 10], [(0, 1)])
+  moving = Machine { ..inventory.machines[m0], name: "web", moving_to: HostId(1) }
+  added = put_machine(edit inventory, none, moving)
+  expect inventory.machines[added].moving_to is none
+}
+
 test "a new machine doesn't inherit the backups of one that was removed" {
   var inventory = sample([10, 10], [(0, 1), (1, 1)], [(0, 1)])
   spare = copy inventory.machines[m1]
