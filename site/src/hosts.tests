@@ -1,4 +1,4 @@
-import test_tabs { css }
+import test_tabs { css, open_tab }
 import ./helpers { go_to, open_squeeze, problem, squeeze_steps, steps_left }
 
 with test_tabs
@@ -84,4 +84,31 @@ test "a host that's kept running leaves the plan" {
   tab.click("Save")
   go_to(tab, "Plan")
   expect tab.texts(css("h1")) == ["Every running host is needed"]
+}
+
+test "a form that was left open doesn't drop a mark that another tab has made" {
+  tab = open_squeeze()
+  other = open_tab("/")
+  for it in [tab, other] {
+    go_to(it, "Hosts")
+    it.click("Edit relic")
+  }
+
+  other.type(css("dialog select"), "Keep running")
+  other.click("Save")
+  tab.click(each("Save", "Remove"))
+  expect problem(tab) == "relic has changed since this form was opened. Cancel, and open it again."
+  go_to(other, "Plan")
+  expect steps_left(other) == []
+}
+
+test "a form that was left open doesn't switch on a host that another tab has switched off" {
+  tab = open_squeeze()
+  go_to(tab, "Hosts")
+  tab.click("Edit relic")
+  other = open_tab("/")
+  for _ in 0..5 { other.click("Mark done") }
+  tab.type("Name", "attic")
+  tab.click("Save")
+  expect tab.has_text(css("tbody tr:last-child"), "attic") and tab.is_visible("Switched off")
 }

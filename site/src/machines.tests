@@ -119,6 +119,33 @@ test "a form that was left open doesn't put back a machine that another tab has 
   expect cells(tab, 1)[1] == "store" and cells(tab, 2)[1] == "relic"
 }
 
+test "a form that was left open doesn't drop a pin, a backup or a demand from another tab" {
+  tab = open_form("shop")
+  other = open_tab("/")
+  go_to(other, "Machines")
+  match each(0..3) {
+    0 => other.click("Pin shop")
+    1 => {
+      other.click("Edit batch")
+      add_backup(other, "shop")
+      other.click("Save")
+    }
+    else => {
+      other.click("Edit shop")
+      other.type("Memory (GB)", "60")
+      other.click("Save")
+    }
+  }
+
+  settle()
+  saved = other.stored(:local, "job")
+  tab.type("Name", "store")
+  tab.click(each("Save", "Remove"))
+  settle()
+  expect problem(tab) == "shop has changed since this form was opened. Cancel, and open it again."
+  expect tab.stored(:local, "job") == saved
+}
+
 test "a canceled form is forgotten" {
   tab = open_form("shop")
   tab.type("Processors (cores)", "1")

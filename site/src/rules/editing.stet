@@ -155,6 +155,11 @@ pub fn approve(inventory: Inventory) -> Fleet {
 
 pub fn refuse(sentence: Str) -> never { fail Problem { sentence } }
 
+// A form saves all of its fields, so it would undo a change that another tab has made meanwhile.
+pub fn refuse_stale_form(name: Str) -> never {
+  refuse("{name} has changed since this form was opened. Cancel, and open it again.")
+}
+
 fn explain(inventory: Inventory, breach: Breach) -> Text {
   match breach {
     :overloaded(id, resource, hour, load) => {

@@ -73,6 +73,11 @@ pub fn Inventory.load(self, host: HostId, resource: Resource, hour: Hour) -> Int
 }
 
 pub fn Inventory.backups_of(self, id: MachineId) -> List<MachineId> {
+  // The machine form saves this list again, so a partner that it left out would be lost.
+  claim every other: MachineId {
+    result.has(other) == (@backups.has((id, other)) or @backups.has((other, id)))
+  }
+
   var partners = List<MachineId>()
   for (first, second) in @backups {
     if first == id { partners.push(second) } else if second == id { partners.push(first) }

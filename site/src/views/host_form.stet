@@ -1,5 +1,5 @@
 import ../rules/demand { amount_text, read_capacity }
-import ../rules/editing { put_host, refuse, remove_host }
+import ../rules/editing { put_host, refuse, refuse_stale_form, remove_host }
 import ../rules/inventory { Host, HostId, Wish }
 import ../state
 import ./edit_dialog { EditDialog }
@@ -13,8 +13,15 @@ pub view HostForm(id: HostId?, on.close) {
   var wish = @saved?.wish else Wish.either
   var turns_on = false
   var problem = ""
+  var opened = @saved
+
+  fn check_unchanged() {
+    (some(was), some(now)) = (@opened, @saved) else return
+    if now != (Host { ..was, is_off: now.is_off }) { refuse_stale_form(was.name) }
+  }
 
   fn save() {
+    check_unchanged()
     host = Host {
       name: @name.trim(),
       memory: read_capacity(@memory) catch flaw { refuse(flaw.sentence("memory")) },
@@ -29,6 +36,7 @@ pub view HostForm(id: HostId?, on.close) {
 
   fn remove() {
     known = id else return
+    check_unchanged()
     state.revise(it => remove_host(edit it, known))
     on.close()
   }

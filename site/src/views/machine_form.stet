@@ -1,7 +1,7 @@
 import text_search
 import widgets/combobox { MultiSelect, Option }
 import ../rules/demand { Resource, day_text, read_day }
-import ../rules/editing { put_machine, refuse, remove_machine, set_backups }
+import ../rules/editing { put_machine, refuse, refuse_stale_form, remove_machine, set_backups }
 import ../rules/inventory { HostId, Machine, MachineId }
 import ../state
 import ./demand_field { DemandField }
@@ -23,7 +23,19 @@ pub view MachineForm(id: MachineId?, on.close) {
   live running = state.now.hosts.filter((_, it) => not it.is_off)
   live host = @picked_host else @saved?.host else @running.keys().first() else HostId(0)
 
+  var opened = @saved
+  var opened_backups = @backups
+
+  fn check_unchanged() {
+    (some(known), some(was), some(now)) = (id, @opened, @saved) else return
+    is_same = now == Machine { ..was, host: now.host, moving_to: now.moving_to }
+      and Set.of(state.now.backups_of(known)) == Set.of(@opened_backups)
+    if not is_same { refuse_stale_form(was.name) }
+  }
+
   fn save() {
+    check_unchanged()
+
     // A name that was typed but not picked would be lost, and the two could then be put together.
     if not @backup_search.is_blank() {
       refuse("Pick the backup from the list, or clear that field.")
@@ -48,6 +60,7 @@ pub view MachineForm(id: MachineId?, on.close) {
 
   fn remove() {
     known = id else return
+    check_unchanged()
     state.revise(it => remove_machine(edit it, known))
     on.close()
   }
