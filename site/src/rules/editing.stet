@@ -173,6 +173,10 @@ fn explain(inventory: Inventory, breach: Breach) -> Text {
     }
     :not_running(_, machine) =>
       "{inventory.machines[machine].name} has to be on a host that's running."
+    :moving_together(first, second) =>
+      "{inventory.machines[first].name} and {inventory.machines[second].name} can't move at once."
+    :moving_while_pinned(machine) =>
+      "{inventory.machines[machine].name} can't be pinned while it's moving."
   }
 }
 

@@ -52,3 +52,13 @@ test "only an empty host can be removed" {
   remove_host(edit inventory, HostId(1))
   expect inventory == sample([10], [(0, 1)])
 }
+
+test "an inventory can't have two moves under way, or a pinned machine that's moving" {
+  var inventory = sample([10, 10], [(0, 1), (0, 1)])
+  for id in [m0, m1] { inventory.machines[id].moving_to = HostId(1) }
+  expect approve(inventory) fails Problem { sentence: "m0 and m1 can't move at once." }
+  set_pinned(edit inventory, m0, true)
+  expect approve(inventory) succeeds
+  inventory.machines[m1].is_pinned = true
+  expect approve(inventory) fails Problem { sentence: "m1 can't be pinned while it's moving." }
+}

@@ -38,6 +38,7 @@ pub fn Fleet.start_move(edit self, id: MachineId, to: HostId) {
   if host.is_off { fail Refusal.not_running }
   if has_backup_on(@inventory, id, to) { fail Refusal.meets_backup }
   if not has_room(@inventory, to, host, machine) { fail Refusal.no_room }
+  if @inventory.machines.any((_, other) => other.moving_to is not none) { fail Refusal.busy }
   @inventory.machines[id].moving_to = to
 }
 
@@ -137,7 +138,7 @@ pub spec fn may_move(inventory: Inventory, id: MachineId, to: HostId) -> Bool {
   machine = inventory.machines.get(id) else return false
   host = inventory.hosts.get(to) else return false
   not machine.is_pinned
-    and machine.moving_to is none
+    and (every _, it in inventory.machines { it.moving_to is none })
     and machine.host != to
     and not host.is_off
     and fits(inventory, to, host, machine)

@@ -59,3 +59,12 @@ test "a shutdown changes nothing but its own host" {
   expected.hosts[h1].is_off = true
   expect fleet.inventory == expected
 }
+
+test "a second machine can't move until the first has arrived" {
+  var fleet = Fleet(sample([10, 10], [(0, 1), (0, 1)]))
+  fleet.start_move(m0, h1)
+  expect fleet.start_move(MachineId(1), h1) fails Refusal.busy
+  expect fleet.carry_out(:move(MachineId(1), h1)) fails Refusal.busy
+  fleet.carry_out(:move(m0, h1))
+  expect fleet.start_move(MachineId(1), h1) succeeds
+}

@@ -1,5 +1,6 @@
-// The brief's three rules. They're stated once for the prover, in terms of the records' fields
-// alone, and the code that looks for a breach is proved to agree with that statement.
+// The brief's three rules, and ours that machines move one at a time. They're stated once for the
+// prover, in terms of the records' fields alone, and the code that looks for a breach is proved to
+// agree with that statement.
 import ./demand { Hour, Resource, hours_in_day }
 import ./inventory { Host, HostId, Inventory, Machine, MachineId }
 
@@ -7,6 +8,8 @@ pub type Breach =
   | overloaded(host: HostId, resource: Resource, hour: Hour, load: Int)
   | backups_together(first: MachineId, second: MachineId, host: HostId)
   | not_running(host: HostId, machine: MachineId)
+  | moving_together(first: MachineId, second: MachineId)
+  | moving_while_pinned(machine: MachineId)
 
 // What a machine asks of a host. It counts in full where it is, and where it's moving to.
 pub spec fn share(machine: Machine, host: HostId, resource: Resource, hour: Hour) -> Int {
@@ -50,8 +53,21 @@ pub spec fn strands_nothing(inventory: Inventory) -> Bool {
   }
 }
 
+// At most one move is under way, and no pin stops it from being finished.
+pub spec fn moves_one_at_a_time(inventory: Inventory) -> Bool {
+  every id, machine in inventory.machines {
+    if machine.moving_to is not none {
+      not machine.is_pinned
+        and every other, it in inventory.machines { other == id or it.moving_to is none }
+    }
+  }
+}
+
 pub spec fn is_safe(inventory: Inventory) -> Bool {
-  is_within_capacity(inventory) and keeps_backups_apart(inventory) and strands_nothing(inventory)
+  is_within_capacity(inventory)
+    and keeps_backups_apart(inventory)
+    and strands_nothing(inventory)
+    and moves_one_at_a_time(inventory)
 }
 
 pub fn find_breach(inventory: Inventory) -> Breach? {
@@ -59,6 +75,7 @@ pub fn find_breach(inventory: Inventory) -> Breach? {
 
   if find_stranded(inventory) is some(breach) { return breach }
   if find_backups_together(inventory) is some(breach) { return breach }
+  if find_wrong_move(inventory) is some(breach) { return breach }
   find_overload(inventory)
 }
 
@@ -97,6 +114,20 @@ fn find_stranded(inventory: Inventory) -> Breach? {
     if not inventory.is_running(machine.host) { return :not_running(machine.host, id) }
     if machine.moving_to is some(to) and not inventory.is_running(to) {
       return :not_running(to, id)
+    }
+  }
+
+  none
+}
+
+fn find_wrong_move(inventory: Inventory) -> Breach? {
+  claim (result is none) == moves_one_at_a_time(inventory)
+
+  for id, machine in inventory.machines {
+    if machine.moving_to is none { continue }
+    if machine.is_pinned { return :moving_while_pinned(id) }
+    for other, it in inventory.machines {
+      if other != id and it.moving_to is not none { return :moving_together(id, other) }
     }
   }
 
