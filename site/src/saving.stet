@@ -3,7 +3,7 @@ import json { Json }
 import ./rules/fleet { Fleet, Step }
 import ./rules/inventory { Inventory }
 import ./rules/job { Instruction, Job }
-import ./rules/plan { Plan, replay }
+import ./rules/plan { Plan, is_plan, keeps_what_works, replay }
 
 pub data Saved {
   inventory: Inventory,
@@ -24,15 +24,25 @@ pub fn Saved.new(from: Job) -> Saved {
 }
 
 pub fn Saved.restore(self) -> Job? {
+  claim if result is some(job) {
+    identical(job.plan.fleet.inventory, @inventory)
+      and job.done == @done
+      and keeps_what_works(@steps, job.plan)
+      and job.needs_planning == (@needs_planning or not is_plan(job.plan.fleet, @steps))
+  }
+
   start = Fleet(@inventory) catch _ { return none }
   if Plan.checked(start, @steps) is some(kept) {
     return Job { plan: kept, done: @done, needs_planning: @needs_planning }
   }
 
-  // Steps that can't be taken mean a damaged save. Ones that just fill a retiring host are dropped.
+  // Steps that can't be taken mean a damaged save. Ones that just fill a retiring host, or put off
+  // the move that's under way, are dropped.
   _ = try replay(start, @steps)
   Job { plan: Plan.under_way(start), done: @done, needs_planning: true }
 }
+
+pub proof fn every_job_is_restored_as_it_was(job: Job) { claim Saved(job).restore() == job }
 
 pub fn read_saved(text: Str) -> Saved? {
   saved = try json.try_decode<Saved>(text)

@@ -74,7 +74,7 @@ test "the planner empties as many hosts as can be, and the bound is never too hi
   var rng = random.new(1), misses = 0
   for _ in 0..200 {
     start = Fleet(random_inventory(edit rng))
-    steps = propose(Plan.empty(start))
+    steps = propose(Plan.under_way(start))
     expect Plan.checked(start, steps) is not none
 
     most = most_emptied(endings(start))
@@ -91,7 +91,8 @@ test "the planner fills no marked host, and seldom misses a better plan that fil
   for _ in 0..200 {
     drawn = with_marked_hosts(edit rng)
     start = Fleet(drawn)
-    planned = Plan.checked(start, propose(Plan.empty(start))) else panic("the steps were refused")
+    planned =
+      Plan.checked(start, propose(Plan.under_way(start))) else panic("the steps were refused")
     end = planned.fleet_after(planned.steps.size)
     expect not has_newcomer_on_marked_host(start, end)
 
@@ -136,7 +137,7 @@ test "a fleet of 40 hosts and 400 machines is packed as tightly as it can be" {
   }
 
   start = Fleet(large)
-  steps = propose(Plan.empty(start))
+  steps = propose(Plan.under_way(start))
   expect Plan.checked(start, steps) is not none
   expect 40 - steps.count(step => step is :shut_down(_)) == fewest_hosts(large)
 }

@@ -4,7 +4,7 @@ import random
 import ../rules/demand { peak }
 import ../rules/fleet { Step }
 import ../rules/inventory { Inventory, MachineId }
-import ../rules/plan { Plan, moves_under_way }
+import ../rules/plan { Plan }
 import ./board { Board, Puzzle }
 import ./ordering { Hop, order_moves }
 import ./packing { Search, repack }
@@ -19,9 +19,9 @@ const fuel = 2_000_000
 pub fn propose(current: Plan, seed: Int = 0, must_leave: [MachineId] = []) -> List<Step> {
   start = current.fleet.inventory
   puzzle = Puzzle(start, must_leave)
-  under_way = moves_under_way(start)
+  under_way = Plan.under_way(current.fleet).steps
 
-  kept = if current.steps.is_empty() { under_way } else { current.steps }
+  kept = current.steps
   var best = kept
   var search = Search { rng: random.new(seed), fuel }
   for attempt in 0..max_attempts {

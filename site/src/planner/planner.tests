@@ -7,7 +7,7 @@ fn off(host: Int) -> Step { :shut_down(HostId(host)) }
 
 fn steps_for(inventory: Inventory) -> List<Step> {
   start = Fleet(inventory)
-  steps = propose(Plan.empty(start))
+  steps = propose(Plan.under_way(start))
   if Plan.checked(start, steps) is none { panic("the planner proposed unsafe steps") }
   steps
 }

@@ -2,7 +2,8 @@
 import ./editing { approve }
 import ./fleet { Fleet, Step }
 import ./inventory { Inventory, MachineId }
-import ./plan { Plan, moves_under_way }
+import ./plan { Plan, is_plan, keeps_what_works, move_under_way }
+import ./safety
 
 // A step in the administrator's terms. It has names and not ids, so that a finished step still
 // reads properly after its machine or host has been removed.
@@ -11,12 +12,14 @@ pub data Trip { machine: Text, from: Text, to: Text, is_temporary: Bool }
 
 pub data Job { plan: Plan, done: List<Instruction> = [], needs_planning: Bool = true }
 
-pub fn Job.new(take start: Fleet) -> Job { Job { plan: Plan.empty(start) } }
+pub fn Job.new(take start: Fleet) -> Job { Job { plan: Plan.under_way(start) } }
 
 // Takes a changed inventory. The remaining steps are kept if they still work, for the planner to
 // improve on, and otherwise only a move that's under way is.
 pub fn Job.revise(edit self, inventory: Inventory) {
   claim if fails { identical(self, old self) } else { identical(@plan.fleet.inventory, inventory) }
+  claim succeeds == safety.is_safe(inventory)
+  claim if succeeds { @needs_planning and keeps_what_works(old @plan.steps, @plan) }
   claim @done == old @done
 
   revised = approve(inventory)
@@ -26,7 +29,9 @@ pub fn Job.revise(edit self, inventory: Inventory) {
 
 // Replaces the remaining steps. Returns false, and keeps the old ones, if the new ones don't work.
 pub fn Job.adopt(edit self, steps: [Step]) -> Bool {
-  claim identical(@plan.fleet, old @plan.fleet) and @done == old @done
+  claim identical(@plan.fleet, old @plan.fleet) and @done == old @done and not @needs_planning
+  claim result == is_plan(old @plan.fleet, steps)
+  claim if result { @plan.steps == steps } else { @plan.steps == old @plan.steps }
 
   @needs_planning = false
   @plan = Plan.checked(copy @plan.fleet, steps) else return false
@@ -50,11 +55,15 @@ pub fn Job.cancel_move(edit self) {
   some(:move(machine, _)) = @plan.steps.first() else return
   var canceled = copy @plan.fleet
   canceled.cancel_move(machine)
-  @plan = Plan.checked(canceled, @plan.steps) else Plan.empty(canceled)
+  @plan = Plan.checked(canceled, @plan.steps) else Plan.under_way(canceled)
   @needs_planning = true
 }
 
-pub fn Job.is_moving(self) -> Bool { not moves_under_way(@plan.fleet.inventory).is_empty() }
+pub fn Job.is_moving(self) -> Bool {
+  claim result == any _, machine in @plan.fleet.inventory.machines { machine.moving_to is not none }
+
+  move_under_way(@plan.fleet) is not none
+}
 
 // The machines that this plan takes off a retiring host, and that may only be stopping there. A
 // plan that left one behind would be shorter, so any plan that replaces this one has to move them

@@ -42,3 +42,12 @@ test "a canceled move stays in the plan" {
   job.cancel_move()
   expect job.plan == swap().plan
 }
+
+test "steps that put off a move under way, or leave it out, aren't adopted" {
+  var job = Job(Fleet(sample([10, 10, 10], [(0, 6)])))
+  _ = job.adopt([move(0, 1)])
+  job.start_move()
+  off = Step.shut_down(HostId(2))
+  is_adopted = job.adopt([off, move(0, 1)][..each(0..3)])
+  expect not is_adopted and job.plan.steps == [move(0, 1)]
+}

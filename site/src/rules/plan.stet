@@ -7,22 +7,25 @@ import ./safety { is_safe }
 pub type Plan { pub readonly fleet: Fleet, pub readonly steps: List<Step> }
   claim outcome(@fleet, @steps) is not none
   claim spares_retiring_hosts(@fleet.inventory, @steps)
-
-pub fn Plan.empty(take start: Fleet) -> Plan { Plan { fleet: start, steps: [] } }
+  claim begins_with_move_under_way(@fleet.inventory, @steps)
 
 pub fn Plan.checked(take start: Fleet, steps: [Step]) -> Plan? {
-  claim (result is not none)
-    == (outcome(start, steps) is not none and spares_retiring_hosts(start.inventory, steps))
+  claim (result is not none) == is_plan(start, steps)
   claim if result is some(plan) { identical(plan.fleet, start) and plan.steps == steps }
 
+  if move_under_way(start) is some(step) and steps.first() != step { return none }
   if fills_retiring_host(start.inventory, steps) { return none }
   _ = try replay(start, steps)
   Plan { fleet: start, steps }
 }
 
-// What's left when a plan is given up: just the move that's under way, if there is one.
+// The shortest plan has just the move that's under way, if there is one.
 pub fn Plan.under_way(take start: Fleet) -> Plan {
-  Plan.checked(start, moves_under_way(start.inventory)) else Plan.empty(start)
+  claim identical(result.fleet, start)
+  claim result.steps.size <= 1 and result.steps.first() == move_under_way(start)
+
+  step = move_under_way(start) else return Plan { fleet: start, steps: [] }
+  Plan { fleet: start, steps: [step] }
 }
 
 // Ticks off the first step.
@@ -42,9 +45,19 @@ pub fn Plan.fleet_after(self, count: Size) -> Fleet {
 
 pub fn Plan.final_inventory(self) -> Inventory { @fleet_after(@steps.size).inventory }
 
-// The steps that would finish the moves that have been started.
-pub fn moves_under_way(inventory: Inventory) -> List<Step> {
-  inventory.machines.filter_map((id, machine) => machine.moving_to.map(to => Step.move(id, to)))
+// The step that would finish the move that has been started.
+pub fn move_under_way(current: Fleet) -> Step? {
+  claim match result {
+    some(:move(id, to)) => current.inventory.machines.get(id)?.moving_to == to
+    some(:shut_down(_)) => false
+    none => every _, machine in current.inventory.machines { machine.moving_to is none }
+  }
+
+  for id, machine in current.inventory.machines {
+    if machine.moving_to is some(to) { return :move(id, to) }
+  }
+
+  none
 }
 
 fn fills_retiring_host(inventory: Inventory, steps: [Step]) -> Bool {
@@ -86,6 +99,28 @@ pub spec fn outcome(start: Fleet, steps: [Step]) -> Fleet? {
 
   first = steps.first() else return start
   outcome(try after_step(start, first), steps[1..])
+}
+
+pub spec fn is_plan(start: Fleet, steps: [Step]) -> Bool {
+  outcome(start, steps) is not none
+    and spares_retiring_hosts(start.inventory, steps)
+    and begins_with_move_under_way(start.inventory, steps)
+}
+
+// The plan has the earlier steps if they still work, and otherwise just the move that's under way.
+pub spec fn keeps_what_works(earlier: [Step], plan: Plan) -> Bool {
+  if is_plan(plan.fleet, earlier) {
+    plan.steps == earlier
+  } else {
+    plan.steps.size == Int(move_under_way(plan.fleet) is not none)
+  }
+}
+
+// Only the first step can be ticked off or canceled, so a move that came later would be stuck.
+pub spec fn begins_with_move_under_way(inventory: Inventory, steps: [Step]) -> Bool {
+  every id, machine in inventory.machines {
+    if machine.moving_to is some(to) { steps.first() == Step.move(id, to) }
+  }
 }
 
 // A move to a host that's marked "Switch off first" is a temporary stop, or is under way already.

@@ -1,0 +1,22 @@
+import ./rules/inventory { HostId, MachineId }
+import ./rules/samples { sample }
+
+const finish = Step.move(MachineId(0), HostId(1))
+
+fn saved_while_moving(steps: [Step]) -> Saved {
+  var inventory = sample([10, 10, 10], [(0, 1), (0, 1)])
+  inventory.machines[MachineId(0)].moving_to = HostId(1)
+  Saved { inventory, steps, done: [:shut_down("spare")], needs_planning: false }
+}
+
+test "saved steps that put off a move under way are planned again" {
+  job = saved_while_moving([:shut_down(HostId(2)), finish]).restore() else panic("it's safe")
+  expect job.plan.steps == [finish] and job.needs_planning and job.done.size == 1
+}
+
+test "a save with two moves under way isn't read" {
+  var saved = saved_while_moving([finish, :move(MachineId(1), HostId(1))])
+  expect read_saved(json.encode(saved)) == saved
+  saved.inventory.machines[MachineId(1)].moving_to = HostId(1)
+  expect read_saved(json.encode(saved)) is none
+}
