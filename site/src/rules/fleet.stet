@@ -55,11 +55,7 @@ pub fn Fleet.cancel_move(edit self, id: MachineId) {
 pub fn Fleet.carry_out(edit self, step: Step) {
   claim succeeds == is_allowed(old @inventory, step)
   claim if fails { identical(self, old self) }
-  claim if succeeds and step is :move(id, to) {
-    is_placed(old @inventory, @inventory, id, to, none)
-  }
-
-  claim if succeeds and step is :shut_down(id) { is_switched_off(old @inventory, @inventory, id) }
+  claim if succeeds { is_carried_out(old @inventory, @inventory, step) }
   claim harms_nothing(old @inventory, @inventory)
 
   match step {
@@ -143,6 +139,13 @@ pub spec fn may_move(inventory: Inventory, id: MachineId, to: HostId) -> Bool {
     and not host.is_off
     and fits(inventory, to, host, machine)
     and avoids_backups(inventory, id, to)
+}
+
+pub spec fn is_carried_out(before: Inventory, after: Inventory, step: Step) -> Bool {
+  match step {
+    :move(id, to) => is_placed(before, after, id, to, none)
+    :shut_down(id) => is_switched_off(before, after, id)
+  }
 }
 
 // One machine has this place now, and everything else is as it was.

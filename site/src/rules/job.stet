@@ -1,8 +1,8 @@
 // A consolidation in progress: the steps that have been ticked off, and the plan for the rest.
 import ./editing { approve }
-import ./fleet { Fleet, Step }
+import ./fleet { Fleet, Step, is_carried_out, is_placed }
 import ./inventory { Inventory, MachineId }
-import ./plan { Plan, is_plan, keeps_what_works, move_under_way }
+import ./plan { Plan, is_plan, keeps_what_works, move_under_way, outcome }
 import ./safety
 
 // A step in the administrator's terms. It has names and not ids, so that a finished step still
@@ -39,19 +39,59 @@ pub fn Job.adopt(edit self, steps: [Step]) -> Bool {
 }
 
 pub fn Job.tick_off(edit self) {
+  claim if (old @plan.steps).is_empty() {
+    identical(self, old self)
+  } else {
+    @done == old @done + [(old self).remaining()[0]]
+      and @plan.steps == old @plan.steps[1..]
+      and is_carried_out(old @plan.fleet.inventory, @plan.fleet.inventory, old @plan.steps[0])
+      and @needs_planning == old @needs_planning
+  }
+
+  // A printed list stays right, since no step's number or wording changes.
+  claim @done + @remaining() == old @done + (old self).remaining()
+
   @done.push(@remaining().first() else return)
   @plan.advance() catch _ { panic("a plan's first step is never refused") }
 }
 
 pub fn Job.start_move(edit self) {
+  spec before = old @plan.fleet.inventory
+  claim match (old @plan.steps).first() {
+    some(:move(id, to)) =>
+      is_placed(before, @plan.fleet.inventory, id, before.machines[id].host, to)
+    else => identical(self, old self)
+  }
+
+  claim @plan.steps == old @plan.steps
+    and @done == old @done
+    and @needs_planning == old @needs_planning
+
   some(:move(machine, to)) = @plan.steps.first() else return
   var started = copy @plan.fleet
   started.start_move(machine, to) catch _ { return }
+  prove is_plan(started, @plan.steps)
   @plan = Plan.checked(started, @plan.steps) else panic("a started move can be finished")
 }
 
 // The fleet may have been edited since the move began, so that it couldn't begin again.
 pub fn Job.cancel_move(edit self) {
+  spec before = old @plan.fleet.inventory
+  claim match (old @plan.steps).first() {
+    some(:move(id, _)) => is_placed(
+      before,
+      @plan.fleet.inventory,
+      id,
+      before.machines[id].host,
+      none,
+    )
+      and keeps_what_works(old @plan.steps, @plan)
+      and @needs_planning
+    else => identical(self, old self)
+  }
+
+  claim not @is_moving() and @done == old @done
+
   some(:move(machine, _)) = @plan.steps.first() else return
   var canceled = copy @plan.fleet
   canceled.cancel_move(machine)
@@ -81,10 +121,31 @@ pub fn Job.must_leave(self) -> List<MachineId> {
 }
 
 pub fn Job.remaining(self) -> List<Instruction> {
+  claim never panics
+  claim result.size == @plan.steps.size
+  claim every at, instruction in result { describes(instruction, @plan, at) }
+
   inventory = @plan.fleet.inventory
   var places = Map.of_pairs(inventory.machines.map((id, machine) => (id, machine.host)))
   var instructions = List<Instruction>()
   for at, step in @plan.steps {
+    invariant instructions.size == at
+    invariant every earlier in 0..at { describes(instructions[earlier], @plan, earlier) }
+    invariant outcome(@plan.fleet, @plan.steps[..at]) is some(then)
+      and every id, _ in inventory.machines {
+        places.get(id) == then.inventory.machines.get(id)?.host
+      }
+
+    proof plan.takes_each_step_in_turn(@plan.fleet, @plan.steps, at)
+    prove if step is :move(_, to) {
+      outcome(@plan.fleet, @plan.steps[..at]) is some(then) and then.inventory.hosts.keys().has(to)
+    }
+
+    prove if step is :move(_, to) { inventory.hosts.has(to) }
+    prove every id, _ in inventory.machines {
+      places.get(id) is some(host) and inventory.hosts.has(host)
+    }
+
     instructions.push(match step {
       :shut_down(host) => :shut_down(inventory.hosts[host].name)
       :move(machine, to) => :move(Trip {
@@ -97,6 +158,23 @@ pub fn Job.remaining(self) -> List<Instruction> {
   }
 
   instructions
+}
+
+// The instruction names the step's machine, the host that it's on when the step's turn comes, and
+// the host that it goes to. That's a temporary stop just when the machine moves again.
+spec fn describes(instruction: Instruction, planned: Plan, at: Int) -> Bool {
+  step = planned.steps.get(at) else return false
+  then = outcome(planned.fleet, planned.steps[..at])?.inventory else return false
+  later = planned.steps[at + 1..]
+  match (step, instruction) {
+    (:shut_down(id), :shut_down(name)) => then.hosts.get(id)?.name == name
+    (:move(id, to), :move(trip)) => then.machines.get(id) is some(machine)
+      and machine.name == trip.machine
+      and then.hosts.get(machine.host)?.name == trip.from
+      and then.hosts.get(to)?.name == trip.to
+      and trip.is_temporary == any next in later { next is :move(moved, _) and moved == id }
+    else => false
+  }
 }
 
 // Every step as plain text, for a ticket or a printout.

@@ -51,3 +51,12 @@ test "steps that put off a move under way, or leave it out, aren't adopted" {
   is_adopted = job.adopt([off, move(0, 1)][..each(0..3)])
   expect not is_adopted and job.plan.steps == [move(0, 1)]
 }
+
+test "a canceled move that couldn't begin again is dropped" {
+  var job = swap()
+  job.start_move()
+  job.revise(Inventory { ..job.plan.fleet.inventory, fill_limit: 50 })
+  expect job.plan.steps == [move(0, 2)]
+  job.cancel_move()
+  expect job.plan.steps == [] and not job.is_moving() and job.needs_planning
+}

@@ -40,10 +40,16 @@ pub fn Plan.advance(edit self) {
 
 // The fleet as it will be once this many steps are done.
 pub fn Plan.fleet_after(self, count: Size) -> Fleet {
+  claim identical(some(result), outcome(@fleet, @steps[..count]))
+
   replay(@fleet, @steps[..count]) else panic("a plan's steps can all be carried out")
 }
 
-pub fn Plan.final_inventory(self) -> Inventory { @fleet_after(@steps.size).inventory }
+pub fn Plan.final_inventory(self) -> Inventory {
+  claim outcome(@fleet, @steps) is some(end) and identical(result, end.inventory)
+
+  @fleet_after(@steps.size).inventory
+}
 
 // The step that would finish the move that has been started.
 pub fn move_under_way(current: Fleet) -> Step? {
@@ -160,5 +166,18 @@ proof fn ends_at_its_last_move(start: Fleet, steps: [Step], id: MachineId) {
 
   if steps.first() is some(first) and after_step(start, first) is some(next) {
     ends_at_its_last_move(next, steps[1..], id)
+  }
+}
+
+// Steps that work can be stopped after any one of them.
+pub proof fn takes_each_step_in_turn(start: Fleet, steps: [Step], at: Int) {
+  require outcome(start, steps) is not none and 0 <= at < steps.size
+  claim outcome(start, steps[..at]) is some(before)
+    and outcome(start, steps[..at + 1]) is some(after)
+    and fleet.is_allowed(before.inventory, steps[at])
+    and fleet.is_carried_out(before.inventory, after.inventory, steps[at])
+
+  if at > 0 and after_step(start, steps[0]) is some(next) {
+    takes_each_step_in_turn(next, steps[1..], at - 1)
   }
 }
