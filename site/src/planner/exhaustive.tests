@@ -1,7 +1,7 @@
 // Compares the planner with a search that tries every series of moves, on small and crowded fleets.
 import random { Rng }
 import ../rules/fleet { Fleet }
-import ../rules/inventory { HostId, Inventory, MachineId }
+import ../rules/inventory { Host, HostId, Inventory, MachineId, Wish }
 import ../rules/job { Job }
 import ../rules/plan { Plan }
 import ../rules/safety { find_breach }
@@ -31,33 +31,72 @@ fn with_marked_hosts(edit rng: Rng) -> Inventory {
   drawn
 }
 
+// A fleet as it may be in the middle of a job, with a large host off and a move under way.
+fn partway_through(edit rng: Rng) -> Fleet {
+  var drawn = if rng.chance(0.3) { with_marked_hosts(edit rng) } else { random_inventory(edit rng) }
+  var hosts = drawn.hosts.map((id, host) => (id, host))
+  off = Host {
+    name: "off",
+    memory: 9900,
+    processors: 9900,
+    wish: Wish.all[rng.below(3)],
+    is_off: true,
+  }
+
+  hosts.insert(rng.below(5), (HostId(4), off))
+  drawn.hosts = Map.of_pairs(hosts)
+
+  var start = Fleet(drawn)
+  start.start_move(MachineId(rng.below(6)), HostId(rng.below(4))) catch _ {
+    return partway_through(edit rng)
+  }
+
+  // A limit that's lowered afterward doesn't stop the move.
+  if rng.chance(0.2) { Fleet(Inventory { ..start.inventory, fill_limit: 60 }) } else { start }
+}
+
 fn places(fleet: Fleet) -> List<HostId> {
   fleet.inventory.machines.map((_, machine) => machine.host)
 }
 
 fn has_newcomer_on_marked_host(start: Fleet, end: Fleet) -> Bool {
-  end.inventory.machines.any(
-    (id, machine) => machine.host != start.inventory.machines[id].host
+  end.inventory.machines.any((id, machine) => {
+    was = start.inventory.machines[id]
+    machine.host != (was.moving_to else was.host)
       and end.inventory.hosts[machine.host].wish == :retire
+  })
+}
+
+// How many marked hosts a plan empties, how many hosts in all, and how many moves it takes.
+data Ending { marked: Int, emptied: Int, moves: Int }
+
+fn Ending.new(start: Fleet, end: Fleet, moves: Int) -> Ending {
+  used = places(end)
+  empty = start.inventory.hosts.filter(
+    (id, host) => not host.is_off and host.wish != :keep and not used.has(id)
   )
+  Ending { marked: empty.count((_, host) => host.wish == :retire), emptied: empty.size, moves }
 }
 
-fn emptied(fleet: Fleet) -> (Int, Int) {
-  used = places(fleet)
-  empty = fleet.inventory.hosts.filter((id, host) => host.wish != :keep and not used.has(id))
-  (empty.count((_, host) => host.wish == :retire), empty.size)
-}
+fn Ending.hosts(self) -> (Int, Int) { (@marked, @emptied) }
 
-// For each way that a plan could end, how many marked hosts are empty, and how many hosts in all.
-fn endings(start: Fleet) -> List<(Int, Int)> {
-  var seen = Set.of([places(start)]), waiting: List<Fleet> = [start], found = List<(Int, Int)>()
-  while waiting.pop() is some(fleet) {
-    if not has_newcomer_on_marked_host(start, fleet) { found.push(emptied(fleet)) }
+// Each way that a plan could end. The search is breadth first, so it gets there in the fewest
+// moves.
+fn endings(start: Fleet) -> List<Ending> {
+  // The start isn't counted as seen, since a machine that's moving may arrive and then go back.
+  var seen = Set<List<HostId>>(), waiting = Deque<(Fleet, Int)>(), found = List<Ending>()
+  waiting.push_back((start, 0))
+  while waiting.pop_front() is some((fleet, moves)) {
+    is_moving = fleet.inventory.machines.any((_, machine) => machine.moving_to is not none)
+    if not is_moving and not has_newcomer_on_marked_host(start, fleet) {
+      found.push(Ending(start, fleet, moves))
+    }
+
     for machine, _ in fleet.inventory.machines {
       for host, _ in fleet.inventory.hosts {
         var next = copy fleet
         next.carry_out(:move(machine, host)) catch _ { continue }
-        if seen.add(places(next)) { waiting.push(next) }
+        if seen.add(places(next)) { waiting.push_back((next, moves + 1)) }
       }
     }
   }
@@ -65,46 +104,56 @@ fn endings(start: Fleet) -> List<(Int, Int)> {
   found
 }
 
-fn most_emptied(possible: [(Int, Int)]) -> Int {
-  possible.map(ending => ending.1).max() else panic("a plan can end where it starts")
+// Where the planner and the bound fall short of the best. A fleet is known by its hosts' memory.
+data Shortfalls {
+  missed_hosts: List<List<Int>> = [],
+  extra_moves: List<Int> = [],
+  // A bound that's too low is safe, but the page can't then say that a plan is the best.
+  loose_bounds: Int = 0,
+}
+
+fn Shortfalls.add(edit self, start: Fleet) {
+  steps = propose(Plan.under_way(start))
+  planned = Plan.checked(start, steps) else panic("the steps were refused")
+  end = planned.fleet_after(steps.size)
+  proposed = Ending(start, end, steps.count(step => step is :move(_, _)))
+  expect not has_newcomer_on_marked_host(start, end)
+  expect steps.count(step => step is :shut_down(_)) == proposed.emptied
+
+  possible = endings(start)
+  most = possible.map(it => it.emptied).max() else panic("a plan can end where it starts")
+  expect fewest_hosts(start.inventory) <= 4 - most
+  if fewest_hosts(start.inventory) < 4 - most { @loose_bounds += 1 }
+
+  best = possible.max_by(it => (it.hosts(), -it.moves)) else panic("there's an ending")
+  if proposed.hosts() != best.hosts() {
+    @missed_hosts.push(start.inventory.hosts.map((_, host) => Int(host.memory)))
+  } else if proposed.moves != best.moves {
+    @extra_moves.push(proposed.moves - best.moves)
+  }
 }
 
 test "the planner empties as many hosts as can be, and the bound is never too high" {
   set_time_limit(5m)
-  var rng = random.new(1), misses = 0
-  for _ in 0..200 {
-    start = Fleet(random_inventory(edit rng))
-    steps = propose(Plan.under_way(start))
-    expect Plan.checked(start, steps) is not none
-
-    most = most_emptied(endings(start))
-    expect fewest_hosts(start.inventory) <= 4 - most
-    if steps.count(step => step is :shut_down(_)) < most { misses += 1 }
-  }
-
-  expect misses == 0
+  var rng = random.new(1), found = Shortfalls {}
+  for _ in 0..200 { found.add(Fleet(random_inventory(edit rng))) }
+  expect found == Shortfalls { loose_bounds: 20 }
 }
 
 test "the planner fills no marked host, and seldom misses a better plan that fills none" {
   set_time_limit(5m)
-  var rng = random.new(3), missed = List<List<Int>>()
-  for _ in 0..200 {
-    drawn = with_marked_hosts(edit rng)
-    start = Fleet(drawn)
-    planned =
-      Plan.checked(start, propose(Plan.under_way(start))) else panic("the steps were refused")
-    end = planned.fleet_after(planned.steps.size)
-    expect not has_newcomer_on_marked_host(start, end)
-
-    possible = endings(start)
-    expect fewest_hosts(drawn) <= 4 - most_emptied(possible)
-    if emptied(end) != possible.max() {
-      missed.push(drawn.hosts.map((_, host) => Int(host.memory)))
-    }
-  }
+  var rng = random.new(3), found = Shortfalls {}
+  for _ in 0..200 { found.add(Fleet(with_marked_hosts(edit rng))) }
 
   // In this fleet, room for one temporary stop has to be made by another, which isn't tried.
-  expect missed == [[1600, 1600, 800, 800]]
+  expect found == Shortfalls { missed_hosts: [[1600, 1600, 800, 800]], loose_bounds: 51 }
+}
+
+test "the planner and the bound do as well with a host off and a move under way" {
+  set_time_limit(5m)
+  var rng = random.new(5), found = Shortfalls {}
+  for _ in 0..200 { found.add(partway_through(edit rng)) }
+  expect found == Shortfalls { loose_bounds: 31 }
 }
 
 test "a job that's planned again at every moment leaves no newcomer on a marked host" {
