@@ -5,3 +5,17 @@ expect fewest_hosts(sample([10, 10, 20], [(0, 7), (1, 7), (2, 6)])) == 1
 expect fewest_hosts(sample([10, 10, 20], [(0, 7), (1, 7), (2, 7)])) == 2
 expect fewest_hosts(sample([9, 9, 9], [(0, 1), (1, 1), (2, 1)], [(0, 1), (1, 2)])) == 2
 expect fewest_hosts(sample([9, 9, 9], [(0, 1), (1, 1), (2, 1)], [(0, 1), (1, 2), (2, 0)])) == 3
+
+test "a host that's off gives no room, and isn't counted for being kept" {
+  var inventory = sample([10, 10, 99], [(0, 7), (1, 7)])
+  inventory.hosts[HostId(2)].is_off = true
+  if each(false, true) { inventory.hosts[HostId(2)].wish = :keep }
+  expect fewest_hosts(inventory) == 2
+}
+
+test "a move under way may leave its new host above the fill limit" {
+  var inventory = Inventory { ..sample([10, 10], [(0, 4), (1, 4)]), fill_limit: 50 }
+  expect fewest_hosts(inventory) == 2
+  inventory.machines[MachineId(0)].moving_to = HostId(1)
+  expect fewest_hosts(inventory) == 1
+}

@@ -57,7 +57,12 @@ pub fn Machine.demand(self, resource: Resource, hour: Hour) -> Amount {
 // A moving machine is on both hosts until its move is done.
 pub fn Machine.is_on(self, host: HostId) -> Bool { @host == host or @moving_to == host }
 
+// Where the machine will be once any move that's under way is done.
+pub fn Machine.destination(self) -> HostId { @moving_to else @host }
+
 pub fn Inventory.is_running(self, host: HostId) -> Bool { @hosts.get(host)?.is_off == false }
+
+pub fn Inventory.running_count(self) -> Int { @hosts.count((_, host) => not host.is_off) }
 
 pub fn Inventory.has_running_host(self) -> Bool { @hosts.any((_, host) => not host.is_off) }
 
