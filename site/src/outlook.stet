@@ -1,21 +1,30 @@
 // What the rest of a job will achieve, in figures and in words.
-import ./planner/bound { fewest_hosts }
+import ./planner/bound { is_unbeatable, needs_hosts }
 import ./rules/demand { Resource, hours_in_day }
 import ./rules/inventory { Inventory }
 import ./rules/job { Job }
+import ./rules/plan { Plan, outcome }
 
 // A longer list of names is cut short.
 const most_names = 6
+
+// The page states these two as facts about every possible plan, so each has a claim.
+const all_are_needed = "Every running host is needed"
+const none_is_better = "No plan could switch off more."
 
 pub data Figure { key label: Text, now: Text, after: Text }
 pub data Outlook { headline: Text, detail: Text, figures: List<Figure> }
 
 pub fn Outlook.new(job: Job) -> Outlook {
+  claim if result.headline == all_are_needed {
+    needs_hosts(job.plan.fleet, job.plan.fleet.inventory.running_count())
+  }
+
   now = job.plan.fleet.inventory
   end = job.plan.final_inventory()
 
   var figures: List<Figure> = [
-    Figure { label: "Hosts running", now: "{running(now)}", after: "{running(end)}" },
+    Figure { label: "Hosts running", now: "{now.running_count()}", after: "{end.running_count()}" },
   ]
   for resource in Resource.all {
     figures.push(Figure {
@@ -29,24 +38,24 @@ pub fn Outlook.new(job: Job) -> Outlook {
     return Outlook { headline: "Planning…", detail: "Looking for hosts to empty.", figures }
   }
 
-  is_best = running(end) <= fewest_hosts(now)
+  is_best = is_unbeatable(job.plan.fleet, end.running_count())
   sentences = [proposal(job), missed_wishes(end), verdict(job, is_best)]
   Outlook {
-    headline: headline(job, running(end), is_best),
+    headline: headline(job, end.running_count(), is_best),
     detail: sentences.filter(it => not it.is_empty()).join(" "),
     figures,
   }
 }
 
 fn headline(job: Job, running_at_end: Int, is_best: Bool) -> Text {
-  running_now = running(job.plan.fleet.inventory)
+  running_now = job.plan.fleet.inventory.running_count()
   finished = job.done.count(instruction => instruction is :shut_down(_))
   if running_at_end < running_now {
     "Switch off {running_now - running_at_end} of {running_now.with_noun("host", "hosts")}"
   } else if finished > 0 and job.plan.steps.is_empty() {
     "All done: {finished.with_noun("host", "hosts")} switched off"
   } else if is_best {
-    "Every running host is needed"
+    all_are_needed
   } else {
     "No way was found to empty a host"
   }
@@ -85,13 +94,21 @@ fn missed_wishes(end: Inventory) -> Text {
 }
 
 fn verdict(job: Job, is_best: Bool) -> Text {
+  proved require if is_best { switches_off_the_most(job.plan) }
+  claim if result == none_is_better { switches_off_the_most(job.plan) }
+
   if job.plan.steps.is_empty() and not job.done.any(instruction => instruction is :shut_down(_)) {
     advice(job.plan.fleet.inventory)
   } else if is_best {
-    "No plan could switch off more."
+    none_is_better
   } else {
     "No way was found to switch off more."
   }
+}
+
+spec fn switches_off_the_most(planned: Plan) -> Bool {
+  outcome(planned.fleet, planned.steps) is some(end)
+    and needs_hosts(planned.fleet, end.inventory.running_count())
 }
 
 fn advice(inventory: Inventory) -> Text {
@@ -106,8 +123,6 @@ fn advice(inventory: Inventory) -> Text {
   choices = listed(changes, conjunction: "or")
   "{choices[..1].upper_ascii()}{choices[1..]} may make room."
 }
-
-fn running(inventory: Inventory) -> Int { inventory.hosts.count((_, host) => not host.is_off) }
 
 // The whole fleet's demand in its busiest hour, as a share of what the running hosts have.
 fn percent_used(inventory: Inventory, resource: Resource) -> Int {

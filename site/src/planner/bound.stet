@@ -11,6 +11,27 @@ part proofs/bound
 // What a host can give of one resource in one hour.
 data Offer { host: HostId, room: Size, must_run: Bool }
 
+// True if it's certain that no plan leaves fewer hosts running than this.
+pub fn is_unbeatable(start: Fleet, running: Int) -> Bool {
+  claim if result { needs_hosts(start, running) }
+
+  fewest = fewest_hosts(start.inventory)
+  prove every steps: List<Step> {
+    if outcome(start, steps) is some(end) { fewest <= end.inventory.running_count() }
+  } by {
+    no_steps_beat_a_lower_bound(start, steps, fewest)
+  }
+
+  running <= fewest
+}
+
+// Any steps that the rules allow leave at least this many hosts running.
+pub spec fn needs_hosts(start: Fleet, count: Int) -> Bool {
+  every steps: List<Step> {
+    if outcome(start, steps) is some(end) { count <= end.inventory.running_count() }
+  }
+}
+
 // No plan can leave fewer hosts running than this, though there may be none that leaves so few.
 pub fn fewest_hosts(inventory: Inventory) -> Int {
   claim is_lower_bound(inventory, result)
@@ -35,26 +56,6 @@ pub fn fewest_hosts(inventory: Inventory) -> Int {
   }
 
   fewest
-}
-
-pub proof fn no_steps_beat_a_lower_bound(start: Fleet, steps: [Step], count: Int) {
-  require is_lower_bound(start.inventory, count)
-  claim if outcome(start, steps) is some(end) { count <= end.inventory.running_count() }
-
-  if outcome(start, steps) is some(end) {
-    prove every id, _ in start.inventory.hosts {
-      every resource: Resource {
-        every hour: Hour {
-          settled_load(end.inventory, id, resource, hour)
-            <= ceiling(start.inventory, id, resource, hour)
-        }
-      }
-    } by {
-      no_steps_overfill_a_host(start, steps, id, resource, hour)
-    }
-
-    prove could_end_as(start.inventory, end.inventory)
-  }
 }
 
 pub spec fn is_lower_bound(start: Inventory, count: Int) -> Bool {

@@ -17,6 +17,9 @@ const fuel = 2_000_000
 // unless others save a host or a move, so that someone who's halfway through isn't sent another way
 // for nothing. Other steps also have to move each machine that's in `must_leave`.
 pub fn propose(current: Plan, seed: Int = 0, must_leave: [MachineId] = []) -> List<Step> {
+  claim result == current.steps or is_better(current.fleet.inventory, result, current.steps)
+  claim result == current.steps or every id in must_leave { result.any(step => step.moves(id)) }
+
   start = current.fleet.inventory
   puzzle = Puzzle(start, must_leave)
   under_way = Plan.under_way(current.fleet).steps
@@ -36,9 +39,25 @@ pub fn propose(current: Plan, seed: Int = 0, must_leave: [MachineId] = []) -> Li
   if cost(start, best).0 < cost(start, kept).0 { best } else { kept }
 }
 
+spec fn is_better(inventory: Inventory, steps: [Step], other: [Step]) -> Bool {
+  more_marked = marked_shutdowns(inventory, steps) - marked_shutdowns(inventory, other)
+  if more_marked != 0 { return more_marked > 0 }
+  if shutdowns(steps) != shutdowns(other) { return shutdowns(steps) > shutdowns(other) }
+  steps.size < other.size
+}
+
+spec fn shutdowns(steps: [Step]) -> Int { steps.count(step => step is :shut_down(_)) }
+
+spec fn marked_shutdowns(inventory: Inventory, steps: [Step]) -> Int {
+  steps.count(step => step is :shut_down(host) and inventory.hosts.get(host)?.wish == :retire)
+}
+
 // What matters most comes first: the hosts that were asked for, the number of hosts, and the number
 // of moves. The memory that has to be copied only breaks ties.
 fn cost(inventory: Inventory, steps: [Step]) -> ((Int, Int, Int), Int) {
+  claim result.0
+    == (-marked_shutdowns(inventory, steps), -shutdowns(steps), steps.size - shutdowns(steps))
+
   var retired = 0, emptied = 0, moves = 0, copied = 0
   for step in steps {
     match step {

@@ -47,6 +47,26 @@ spec fn is_backup_group(inventory: Inventory, group: [MachineId]) -> Bool {
   }
 }
 
+proof fn no_steps_beat_a_lower_bound(start: Fleet, steps: [Step], count: Int) {
+  require is_lower_bound(start.inventory, count)
+  claim if outcome(start, steps) is some(end) { count <= end.inventory.running_count() }
+
+  if outcome(start, steps) is some(end) {
+    prove every id, _ in start.inventory.hosts {
+      every resource: Resource {
+        every hour: Hour {
+          settled_load(end.inventory, id, resource, hour)
+            <= ceiling(start.inventory, id, resource, hour)
+        }
+      }
+    } by {
+      no_steps_overfill_a_host(start, steps, id, resource, hour)
+    }
+
+    prove could_end_as(start.inventory, end.inventory)
+  }
+}
+
 proof fn every_ending_covers_the_demand(
   start: Inventory,
   end: Inventory,
