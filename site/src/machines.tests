@@ -1,5 +1,7 @@
 import test_tabs { BrowserTab, css, open_tab, role }
-import ./helpers { go_to, open_squeeze, problem, settle, squeeze_steps, steps_done, steps_left }
+import ./helpers {
+  go_to, open_rows, open_squeeze, problem, settle, squeeze_steps, steps_done, steps_left,
+}
 
 with test_tabs
 
@@ -191,6 +193,30 @@ test "the form pins a machine, and a later edit leaves it pinned" {
   tab.click("Edit shop")
   tab.click("Save")
   expect tab.is_checked("Pin shop")
+}
+
+test "a form changes only what was typed, and keeps every pin, backup and mark" {
+  rows = [
+    "host,east,64,16,,,keep",
+    "host,west,48.5,12,,,retire",
+    "host,attic,32,8,,,off",
+    `"machine","db","8.25 office","2 night","east","mail; web","pinned"`,
+    "machine,mail,4,1 evening,west,db,pinned",
+    "machine,web,2,1,west,db,",
+  ]
+
+  (screen, name) =
+    each(("Machines", "db"), ("Machines", "web"), ("Hosts", "east"), ("Hosts", "west"))
+  tab = open_rows(rows)
+  go_to(tab, screen)
+  tab.click("Edit {name}")
+  tab.type("Name", "renamed")
+  tab.click("Save")
+  tab.click("Fleet")
+  tab.click("Export as a spreadsheet")
+  settle()
+  expect tab.downloads()[0].text().lines()[1..].join("\n")
+    == rows.join("\n").replace(name, "renamed")
 }
 
 test "the refusal of a long figure fits a phone" {
