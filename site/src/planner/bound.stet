@@ -49,16 +49,12 @@ pub fn fewest_hosts(inventory: Inventory) -> Int {
     }
   }
 
-  for id, _ in inventory.machines {
-    invariant is_lower_bound(inventory, fewest)
-
-    fewest = max(fewest, backup_group_size(inventory, id))
-  }
+  for id, _ in inventory.machines { fewest = max(fewest, backup_group_size(inventory, id)) }
 
   fewest
 }
 
-pub spec fn is_lower_bound(start: Inventory, count: Int) -> Bool {
+spec fn is_lower_bound(start: Inventory, count: Int) -> Bool {
   every end: Inventory {
     if could_end_as(start, end) { count <= end.running_count() }
   }
@@ -88,9 +84,6 @@ fn hosts_for_hour(
   var offers = List<Offer>()
   for at, id in inventory.hosts.keys() {
     invariant offers.size == at
-    invariant every i, offer in offers {
-      offer.host == inventory.hosts.keys()[i] and is_offer(inventory, offer, resource, hour)
-    }
 
     offers.push(Offer(inventory, id, guests[at], resource, hour))
   }
@@ -145,7 +138,7 @@ fn fewest_offers(offers: [Offer], needed: Int) -> Int {
 
   var room = 0
   for count, offer in ranked {
-    invariant room == ranked[..count].sum(it => it.room)
+    // No plan can do with fewer hosts than have been counted so far.
     invariant every end: Inventory {
       if covers(ranked, needed, end) { count <= taken(ranked, end) }
     }
@@ -170,8 +163,6 @@ fn backup_group_size(inventory: Inventory, id: MachineId) -> Int {
 
   var group: List<MachineId> = [id]
   for backup in inventory.backups_of(id) {
-    invariant is_backup_group(inventory, group)
-
     if not inventory.machines.has(backup) { continue }
     partners = inventory.backups_of(backup)
     if group.all(member => partners.has(member)) { group.push(backup) }

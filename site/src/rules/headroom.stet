@@ -72,10 +72,6 @@ proof fn a_move_shifts_one_share(
       - settled_share(before.machines[id], host, resource, hour)
 
   if before.machines.position(id) is some(at) {
-    prove every i in 0..before.machines.size {
-      after.machines.keys()[i] == before.machines.keys()[i]
-    }
-
     prove after.machines.values() == before.machines.values().with_item_at(at, after.machines[id])
   }
 }

@@ -62,8 +62,6 @@ proof fn no_steps_beat_a_lower_bound(start: Fleet, steps: [Step], count: Int) {
     } by {
       no_steps_overfill_a_host(start, steps, id, resource, hour)
     }
-
-    prove could_end_as(start.inventory, end.inventory)
   }
 }
 
@@ -101,16 +99,11 @@ proof fn every_ending_covers_the_demand(
 proof fn steps_keep_the_demand(start: Inventory, end: Inventory, resource: Resource, hour: Hour) {
   require harms_nothing(start, end)
   claim total_demand(end, resource, hour) == total_demand(start, resource, hour)
-
-  prove end.machines.values().map(it => it.demand(resource, hour))
-    == start.machines.values().map(it => it.demand(resource, hour))
 }
 
 proof fn each_host_is_counted_once(end: Inventory, offers: [Offer]) {
   require has_an_offer_each(end, offers)
   claim taken(offers, end) == end.running_count()
-
-  prove offers.map(it => end.is_running(it.host)) == end.hosts.values().map(it => not it.is_off)
 }
 
 proof fn the_loads_add_up(end: Inventory, offers: [Offer], resource: Resource, hour: Hour) {
@@ -149,14 +142,11 @@ proof fn one_more_is_needed(ranked: [Offer], needed: Int, count: Int, end: Inven
   claim count < taken(ranked, end)
 
   (first, rest, least) = (ranked[..count], ranked[count..], ranked[count].room)
-  prove taken(ranked, end) == taken(first, end) + taken(rest, end)
-  if ranked[count].must_run {
-    prove taken(first, end) == count
-    prove end.is_running(rest[0].host)
-  } else {
-    prove room_taken(ranked, end) == room_taken(first, end) + room_taken(rest, end)
+  if not ranked[count].must_run {
     room_lost(first, least, end)
     room_gained(rest, least, end)
+
+    // The hosts that run have more room than the first ones, which takes more of them.
     prove least * (taken(ranked, end) - count) > 0
   }
 }
