@@ -1,8 +1,9 @@
+import json
 import ./examples { Example }
 import ./planner/planner { propose }
 import ./rules/editing { remove_machine, set_backups, set_pinned }
 import ./rules/inventory { FillLimit, Wish }
-import ./saving { Saved }
+import ./saving { Saved, read_saved }
 
 // The example has three hosts and three machines.
 type Pick = Int where 0 <= it <= 2
@@ -37,6 +38,7 @@ test "whatever happens to a job, it can be planned, saved and drawn within its s
 
     is_planned = not job.needs_planning or job.adopt(propose(job.plan))
     expect is_planned and Saved(job).restore() == job
+    expect read_saved(json.encode(Saved(job))) == Saved(job)
     for frame in frames(job.plan) {
       drawn = Scene(job, frame, :memory)
       expect drawn.blocks.all(
