@@ -26,7 +26,8 @@ The owner has confirmed the first two.
 
 - **A fleet that breaks a rule already is refused,** and the page says which host, hour or pair is at fault. It doesn't plan a way out of an overload, since the first move would start on a host that's over capacity.
 - **Hourly demand is one day that repeats,** and each step has to fit in all 24 hours. So a step is safe at any time, but a move that would fit only at night isn't proposed.
-- **Machines move one at a time.**
+- **Machines move one at a time,** and a move that's under way is always the next step. Saved steps that put it off are planned again, and a save that has two such moves isn't read.
+- **A form is refused if another tab has changed its machine or host since it was opened,** as saving it would undo that change. Steps that were taken meanwhile don't count.
 - **Backups are mutual, and don't chain.** If A backs up B and B backs up C, then A and C may share a host.
 - **A temporary stop on a marked host stays temporary for as long as the plan works,** even if leaving the machine there would save a move or a host. But if a pin or an edit spoils the plan, the machine is treated like any other on that host, and moves only if the host can be emptied.
 - **The fill limit applies to the host that a machine moves to.** One that's fuller already may stay so.
@@ -38,25 +39,43 @@ These are proved of every fleet that the page can hold, whether it was typed, im
 - No host is asked for more memory or processors than it has, in any hour. A moving machine counts in full against both of its hosts.
 - Machines that back each other up never share a host, even during a move.
 - A host that's marked as switched off has no machine on it or moving to it.
+- At most one machine is moving, and it isn't pinned.
 
-These are proved too.
+These are proved too, as far as each one says.
+
+### Steps and plans
 
 - A step is refused exactly when it would break one of those rules, pass the fill limit, move a pinned machine or stop a kept host, or when it makes no sense, as with a move to where the machine is.
-- No plan loses a machine, changes its demand, forgets a backup or moves a pinned machine.
+- A move changes only where its machine is, and a shutdown only switches off its host. So no plan adds or loses a machine or a host, or changes a name, a demand, a capacity, a pin, a backup, a mark or the fill limit.
+- No plan leaves a host above the fill limit in any hour, unless it was at least that full to begin with, counting a move under way as done.
 - No plan sends a machine to stay on a host marked "Switch off first", apart from a move that's already under way. So whatever is on such a host at the end was on it, or moving to it, at the start.
+- A move that's under way is the first step of every plan, including after an edit, a search or a reload.
 - Every step of a plan can be taken in its turn. The search for a plan isn't proved. Its answer is checked on every call, by replaying it under the rules, and isn't used if it fails.
-- Rounding never makes a demand smaller, or a capacity larger, than the number that was read, and changes it by less than a hundredth. Finding that number's digits and decimal point in the text is only tested, as is making a day out of such numbers.
+- An edit or a canceled move keeps the steps if they still work. The search replaces them only with ones that switch off more marked hosts, or as many of those and more hosts in all, or as many of both in fewer moves.
+
+### What the page says
+
+- Each worded step has the names of its machine, the host that it's on when its turn comes, and the host that it goes to, or else of the host to switch off. It's a "temporary stop" just when that machine moves again later. Making a numbered sentence of those parts is only tested.
+- Ticking off a step carries out the first one and no other, and changes no step's wording or place in the list. Starting or canceling a move changes nothing in the fleet but where the first step's machine is moving to.
+- If the page says "No plan could switch off more" or "Every running host is needed", then no steps that the rules allow would do better. That takes the pins, the kept hosts and the fill limit as given, and doesn't consider canceling a move or switching a host back on. That the page does say so when it could is only tested.
 - A host's status is "Can switch off" only when it's empty.
+
+### Edits and saves
+
+- Adding, changing, pinning or removing a machine or a host does just that. Every other machine and host stays as it was, as do the backups among the others and the fill limit. A machine's backups become just those that were chosen and still exist.
+- Such an edit is refused exactly when it would break one of the four rules, when its name is blank, taken or has a semicolon, when what it changes has been removed, when a form pins a moving machine or puts it elsewhere, or when a host to remove isn't empty. "Can't move" is never refused.
+- Any job that's saved is restored as it was. Writing it as JSON and reading that back is only tested, and a save that was altered by hand isn't checked for repeated names.
+- Rounding never makes a demand smaller, or a capacity larger, than the number that was read, and changes it by less than a hundredth. Finding that number's digits and decimal point in the text is only tested, as is making a day out of such numbers.
 
 ## What's only tested
 
-- **That the search finds a good plan.** It's a heuristic, and may miss a host or take more moves than it needs. On 200 small random fleets it empties as many hosts as an exhaustive search. On 200 more that have marked hosts, it does as well on all but one. It's also tried on 40 hosts with 400 machines, a size that took about two seconds in Chromium.
+- **That the search finds a good plan.** It's a heuristic, and may miss a host or take more moves than it needs. It's compared with an exhaustive search on 600 small random fleets: 200 plain, 200 with marked hosts, and 200 with a host off and a move under way. On all but one, it empties as many hosts in as few moves. It's also tried on 40 hosts with 400 machines, a size that took about two seconds in Chromium.
+- **How often the page can tell that no plan is better.** Its lower bound is exact on 498 of those 600 fleets. On the rest, it says only that no way was found.
 - **That replanning doesn't leave a machine at its temporary stop on a marked host.** It's tried at every moment of 1,000 small random jobs.
-- **"No plan could switch off more"** and "Every running host is needed". They come from a lower bound, which is compared with the same exhaustive search.
-- **All that goes into the rules and comes out of them:** reading forms and spreadsheets, saving, Undo, the wording and numbering of steps, and the figures and drawings.
+- **All that goes into the rules and comes out of them:** which rule each button calls, reading forms and spreadsheets, refusing a form that another tab has overtaken, the browser's storage, Undo, the rest of the summary, and the figures and drawings.
 
 ## The code
 
-In `site/src`, `rules/` has the types and their claims, `planner/` has the search, `state.stet` has the job in progress, and `views/` has the screens.
+In `site/src`, `rules/` has the types and their claims, `planner/` has the search and the proved lower bound, `state.stet` has the job in progress, and `views/` has the screens.
 
 The page uses Stet's look, data tables, dialogs, menus, tabs, toasts, tooltips, shortcuts, MultiSelect, uploads, icons and undo. It leaves out `extra/sortable`, since steps are safe only in their planned order and the rack's blocks are placed to scale, and `extra/panes`, since the page scrolls as a whole and its columns stack on a phone.
