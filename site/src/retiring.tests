@@ -1,6 +1,8 @@
 // What the page does with a host that's marked "Switch off first".
 import test_tabs { BrowserTab, css }
-import ./helpers { go_to, open_rows, open_saved, settle, sheet_of, steps_done, steps_left }
+import ./helpers {
+  go_to, open_rows, open_saved, open_squeeze, settle, sheet_of, steps_done, steps_left,
+}
 import ./rules/inventory { HostId, MachineId }
 import ./saving { Saved }
 import ./spreadsheet { read_fleet }
@@ -110,4 +112,14 @@ test "a temporary stop on a marked host isn't made a stay, though that would sav
   tab.click("Replan from here")
   settle()
   expect steps_done(tab) + steps_left(tab) == planned
+}
+
+test "a machine leaves its temporary stop on a marked host, though a pin has spoiled the plan" {
+  tab = open_squeeze()
+  tab.click(each("Mark started", "Mark done"))
+  tab.click("Pin ledger, on north")
+  if each(false, true) { tab.reload() }
+  settle()
+  expect steps_done(tab) + steps_left(tab)
+    == ["Move shop from south to relic temporary stop", "Move shop from relic to south"]
 }
