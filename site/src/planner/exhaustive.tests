@@ -1,9 +1,10 @@
 // Compares the planner with a search that tries every series of moves, on small and crowded fleets.
 import random { Rng }
+import ../rules/editing { remove_machine, set_pinned }
 import ../rules/fleet { Fleet }
 import ../rules/inventory { Host, HostId, Inventory, MachineId, Wish }
 import ../rules/job { Job }
-import ../rules/plan { Plan }
+import ../rules/plan { Plan, replay }
 import ../rules/safety { find_breach }
 import ../rules/samples { sample }
 import ./bound { fewest_hosts }
@@ -163,8 +164,7 @@ test "a job that's planned again at every moment leaves no newcomer on a marked 
     start = Fleet(with_marked_hosts(edit rng))
     var job = Job(start)
     loop {
-      is_adopted = job.adopt(propose(job.plan, must_leave: job.must_leave()))
-      expect is_adopted
+      plan_again(edit job)
       step = copy (job.plan.steps.first() else break)
       if step is :move(_, _) and not job.is_moving() { job.start_move() } else { job.tick_off() }
     }
@@ -174,6 +174,71 @@ test "a job that's planned again at every moment leaves no newcomer on a marked 
   }
 
   expect stops >= 20
+}
+
+fn plan_again(edit job: Job) {
+  is_adopted = job.adopt(propose(job.plan, must_leave: job.must_leave()))
+  expect is_adopted
+}
+
+// The machines that end on a marked host which they weren't on at the start, though an unmarked one
+// could take them if it were left running.
+fn stranded(start: Fleet, planned: Plan) -> List<MachineId> {
+  end = replay(planned.fleet, planned.steps.filter(step => step is :move(_, _)))
+    else panic("no move depends on a shutdown")
+  hosts = end.inventory.hosts
+  end.inventory.machines.keys().filter(id => {
+    place = end.inventory.machines[id].host
+    hosts[place].wish == :retire
+      and place != start.inventory.machines[id].host
+      and hosts.any((to, host) => host.wish != :retire and replay(end, [:move(id, to)]) is not none)
+  })
+}
+
+// Each pin, removal, mark and fill limit that could spoil a plan. Every machine is renamed too.
+fn edits_of(take inventory: Inventory) -> List<Inventory> {
+  for id in inventory.machines.keys() { inventory.machines[id].name += " renamed" }
+  var edits: List<Inventory> = [Inventory { ..inventory, fill_limit: 70 }]
+  for id, _ in inventory.machines {
+    var pinned = copy inventory, without = copy inventory
+    set_pinned(edit pinned, id, true)
+    remove_machine(edit without, id)
+    edits.extend([pinned, without])
+  }
+
+  for id, _ in inventory.hosts {
+    var kept = copy inventory
+    kept.hosts[id].wish = :keep
+    edits.push(kept)
+  }
+
+  edits
+}
+
+test "no edit, at any moment of a job, strands a machine on a marked host" {
+  set_time_limit(5m)
+  var rng = random.new(6), tried = 0
+  while tried < 15 {
+    start = Fleet(with_marked_hosts(edit rng))
+    var job = Job(start)
+    plan_again(edit job)
+    if not job.plan.steps.any(
+      step => step is :move(_, to) and start.inventory.hosts[to].wish == :retire
+    ) {
+      continue
+    }
+
+    tried += 1
+    while copy job.plan.steps.first() is some(step) {
+      if step is :move(_, _) and not job.is_moving() { job.start_move() } else { job.tick_off() }
+      for inventory in edits_of(job.plan.fleet.inventory) {
+        var edited = copy job
+        edited.revise(inventory)
+        plan_again(edit edited)
+        expect stranded(start, edited.plan) == []
+      }
+    }
+  }
 }
 
 test "a fleet of 40 hosts and 400 machines is packed as tightly as it can be" {
