@@ -14,7 +14,7 @@ The page opens on an example. Press **Play the plan** to watch it, or click a st
 2. Click a machine to pin it. You can also keep a host running, have one switched off first, or leave headroom with a fill limit. Each change plans again from where the machines are now.
 3. Do the steps in order, and mark each one done. If a move fails, **Can't move** pins that machine and finds another way. **Replan from here** searches afresh, and Undo takes back a tick or an edit.
 
-A plan that still works is replaced only by one that empties more of the hosts that you asked for, empties more hosts, or takes fewer moves. If a fleet can't shrink, the page suggests fewer pins, fewer kept hosts or a higher fill limit, naming only those that apply. A host's name opens a chart of its day.
+A plan that still works is replaced only by one that takes more machines on from temporary stops on marked hosts, empties more of the hosts that you asked for, empties more hosts, or takes fewer moves. If a fleet can't shrink, the page suggests fewer pins, fewer kept hosts or a higher fill limit, naming only those that apply. A host's name opens a chart of its day.
 
 **A figure may have any number of decimals. Demand is rounded up, and capacity down, to the hundredth.** So a machine of 0.125 GB counts as 0.13, and a host of 255.875 GB as 255.87. A host that such figures fill to the brim may then be refused as overloaded. Once rounded, a figure can be at most 1000000, and a capacity has to be at least 0.01. A figure that's refused gets its reason, and a shape button leaves it as it is.
 
@@ -29,7 +29,7 @@ The owner has confirmed the first two.
 - **Machines move one at a time,** and a move that's under way is always the next step. Saved steps that put it off are planned again, and a save that has two such moves isn't read.
 - **A form is refused if another tab has changed its machine or host since it was opened,** as saving it would undo that change. Steps that were taken meanwhile don't count.
 - **Backups are mutual, and don't chain.** If A backs up B and B backs up C, then A and C may share a host.
-- **A temporary stop on a marked host stays temporary for as long as the plan works,** even if leaving the machine there would save a move or a host. But if a pin or an edit spoils the plan, the machine is treated like any other on that host, and moves only if the host can be emptied.
+- **A temporary stop on a marked host stays temporary,** even if a pin or an edit spoils the plan, and even if leaving the machine there would save a move or a host. It stays there only while it's pinned, or no room is found for it.
 - **The fill limit applies to the host that a machine moves to.** One that's fuller already may stay so.
 
 ## The rules, and what's proved
@@ -51,7 +51,7 @@ These are proved too, as far as each one says.
 - No plan sends a machine to stay on a host marked "Switch off first", apart from a move that's already under way. So whatever is on such a host at the end was on it, or moving to it, at the start.
 - A move that's under way is the first step of every plan, including after an edit, a search or a reload.
 - Every step of a plan can be taken in its turn. The search for a plan isn't proved. Its answer is checked on every call, by replaying it under the rules, and isn't used if it fails.
-- An edit or a canceled move keeps the steps if they still work. The search replaces them only with ones that switch off more marked hosts, or as many of those and more hosts in all, or as many of both in fewer moves.
+- An edit or a canceled move keeps the steps if they still work. The search replaces them only with better ones. What counts is, in this order: more machines taken on from temporary stops on marked hosts, more marked hosts switched off, more hosts in all, and fewer moves. Knowing which machines are at such a stop is only tested.
 
 ### What the page says
 
@@ -71,7 +71,7 @@ These are proved too, as far as each one says.
 
 - **That the search finds a good plan.** It's a heuristic, and may miss a host or take more moves than it needs. It's compared with an exhaustive search on 600 small random fleets: 200 plain, 200 with marked hosts, and 200 with a host off and a move under way. On all but one, it empties as many hosts in as few moves. It's also tried on 40 hosts with 400 machines, a size that took about two seconds in Chromium.
 - **How often the page can tell that no plan is better.** Its lower bound is exact on 498 of those 600 fleets. On the rest, it says only that no way was found.
-- **That replanning doesn't leave a machine at its temporary stop on a marked host.** It's tried at every moment of 1,000 small random jobs.
+- **That replanning doesn't leave a machine at its temporary stop on a marked host.** It's tried at every moment of 1,000 small random jobs, and in 15 more after each pin, removal or kept host that could spoil the plan.
 - **All that goes into the rules and comes out of them:** which rule each button calls, reading forms and spreadsheets, refusing a form that another tab has overtaken, the browser's storage, Undo, the rest of the summary, and the figures and drawings.
 
 ## The code

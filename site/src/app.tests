@@ -60,7 +60,8 @@ test "a move that fails pins its machine, and the steps that needed it go" {
   tab.click("Can't move")
   expect steps_left(tab) == []
   settle()
-  expect steps_done(tab) == squeeze_steps[..1] and steps_left(tab) == []
+  expect steps_done(tab) == squeeze_steps[..1]
+  expect steps_left(tab) == ["Move shop from relic to south"]
 }
 
 test "undoing a pin while the planner is at work brings back the old plan" {

@@ -183,7 +183,9 @@ test "the table's switch pins a machine, unless it's moving" {
   tab.click("Pin ledger")
   settle()
   expect not tab.is_checked("Pin shop") and tab.is_checked("Pin ledger")
-  expect cells(tab, 3) == ["", "relic", ""]
+  expect cells(tab, 3) == ["", "", ""]
+  go_to(tab, "Plan")
+  expect steps_left(tab) == [squeeze_steps[0], "Move shop from relic to south"]
 }
 
 test "the form pins a machine, and a later edit leaves it pinned" {

@@ -123,3 +123,14 @@ test "a machine leaves its temporary stop on a marked host, though a pin has spo
   expect steps_done(tab) + steps_left(tab)
     == ["Move shop from south to relic temporary stop", "Move shop from relic to south"]
 }
+
+test "a machine that couldn't leave its temporary stop does so once it's unpinned" {
+  tab = open_squeeze()
+  tab.click("Mark done")
+  for pin in ["Pin shop, on relic", "Pin ledger, on north"] { tab.click(pin) }
+  settle()
+  expect steps_left(tab) == []
+  tab.click("Pin shop, on relic")
+  settle()
+  expect steps_left(tab) == ["Move shop from relic to south"]
+}

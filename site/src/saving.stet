@@ -2,7 +2,7 @@
 import json { Json }
 import ./rules/fleet { Fleet, Step }
 import ./rules/inventory { Inventory }
-import ./rules/job { Instruction, Job }
+import ./rules/job { Instruction, Job, Stop, last_trip }
 import ./rules/plan { Plan, is_plan, keeps_what_works, replay }
 
 pub data Saved {
@@ -10,6 +10,7 @@ pub data Saved {
   steps: List<Step>,
   done: List<Instruction>,
   needs_planning: Bool,
+  stops: List<Stop>? = none,
 }
 
 pub Saved is Json
@@ -20,6 +21,7 @@ pub fn Saved.new(from: Job) -> Saved {
     steps: from.plan.steps,
     done: from.done,
     needs_planning: from.needs_planning,
+    stops: from.stops,
   }
 }
 
@@ -32,14 +34,22 @@ pub fn Saved.restore(self) -> Job? {
   }
 
   start = Fleet(@inventory) catch _ { return none }
+  stops = @stops else @stops_by_name()
   if Plan.checked(start, @steps) is some(kept) {
-    return Job { plan: kept, done: @done, needs_planning: @needs_planning }
+    return Job { plan: kept, done: @done, needs_planning: @needs_planning, stops }
   }
 
   // Steps that can't be taken mean a damaged save. Ones that just fill a retiring host, or put off
   // the move that's under way, are dropped.
   _ = try replay(start, @steps)
-  Job { plan: Plan.under_way(start), done: @done, needs_planning: true }
+  Job { plan: Plan.under_way(start), done: @done, needs_planning: true, stops }
+}
+
+// An earlier version of the page saved no stops, but its finished steps show them.
+fn Saved.stops_by_name(self) -> List<Stop> {
+  @inventory.machines
+    .filter((_, machine) => last_trip(@done, machine.name)?.is_temporary == true)
+    .map((id, machine) => Stop { machine: id, host: machine.host })
 }
 
 pub proof fn every_job_is_restored_as_it_was(job: Job) { claim Saved(job).restore() == job }

@@ -20,3 +20,12 @@ test "a save with two moves under way isn't read" {
   saved.inventory.machines[MachineId(1)].moving_to = HostId(1)
   expect read_saved(json.encode(saved)) is none
 }
+
+test "a save from before stops were kept gets them from its finished steps" {
+  var job = Job(Fleet(sample([10, 10, 10], [(0, 1), (0, 1)])))
+  _ = job.adopt([finish, :move(MachineId(1), HostId(1)), :move(MachineId(0), HostId(2))])
+  for _ in 0..2 { job.tick_off() }
+  expect job.stops == [Stop { machine: MachineId(0), host: HostId(1) }]
+  (earlier, _) = json.encode(Saved(job)).cut_text(`,"stops"`)
+  expect read_saved(earlier + `}`)?.restore() == job
+}

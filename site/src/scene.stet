@@ -3,7 +3,7 @@
 import ./rules/demand { Resource }
 import ./rules/fleet { Step }
 import ./rules/inventory { HostId, Inventory, MachineId }
-import ./rules/job { Instruction, Job, Trip }
+import ./rules/job { Job, last_trip }
 import ./rules/plan { Plan }
 import ./usage { Usage }
 
@@ -129,14 +129,6 @@ fn guests_by_arrival(inventory: Inventory, host: HostId, past: [Step]) -> List<M
       past.find_last_where(step => step.moves(id)) else -1,
     )
   )
-}
-
-fn last_trip(history: [Instruction], machine: Str) -> Trip? {
-  for instruction in reverse history {
-    if instruction is :move(trip) and trip.machine == machine { return trip }
-  }
-
-  none
 }
 
 table role_of(was_last_move_temporary: Bool?, will_move: Bool) -> Role {

@@ -19,7 +19,7 @@ pub data Piece {
   home: Size,
   backups: List<Size>,
   is_pinned: Bool,
-  must_leave: Bool,
+  must_leave: Bool = false,
 }
 
 pub fn Piece.may_end_on(self, host: Size, is_open: [Bool]) -> Bool {
@@ -29,7 +29,7 @@ pub fn Piece.may_end_on(self, host: Size, is_open: [Bool]) -> Bool {
 pub data Puzzle { hosts: List<Bin>, machines: List<Piece> }
 
 // A machine that's moving is taken to have arrived.
-pub fn Puzzle.new(inventory: Inventory, must_leave: [MachineId] = []) -> Puzzle {
+pub fn Puzzle.new(inventory: Inventory) -> Puzzle {
   running = inventory.hosts.filter((_, host) => not host.is_off)
   all_memory = F64(running.values().sum(host => host.memory))
   all_processors = F64(running.values().sum(host => host.processors))
@@ -56,7 +56,6 @@ pub fn Puzzle.new(inventory: Inventory, must_leave: [MachineId] = []) -> Puzzle 
     backups: inventory.backups_of(id)
       .filter_map(backup => inventory.machines.position(backup).map(at => Size(at))),
     is_pinned: machine.is_pinned,
-    must_leave: must_leave.has(id),
   })
 
   Puzzle { hosts, machines }

@@ -14,14 +14,19 @@ const fresh_starts = 6
 const fuel = 2_000_000
 
 // Returns the best steps that it finds from where the plan's fleet is now. Those are the plan's own
-// unless others save a host or a move, so that someone who's halfway through isn't sent another way
-// for nothing. Other steps also have to move each machine that's in `must_leave`.
+// unless others move more of the machines in `must_leave`, or save a host or a move, so that
+// someone who's halfway through isn't sent another way for nothing.
 pub fn propose(current: Plan, seed: Int = 0, must_leave: [MachineId] = []) -> List<Step> {
-  claim result == current.steps or is_better(current.fleet.inventory, result, current.steps)
-  claim result == current.steps or every id in must_leave { result.any(step => step.moves(id)) }
+  claim result == current.steps
+    or is_better(current.fleet.inventory, must_leave, result, current.steps)
+
+  // No host or move is saved by stranding a machine.
+  claim if every id in must_leave { sends_on(current.fleet.inventory, current.steps, id) } {
+    every id in must_leave { sends_on(current.fleet.inventory, result, id) }
+  }
 
   start = current.fleet.inventory
-  puzzle = Puzzle(start, must_leave)
+  puzzle = Puzzle(start)
   under_way = Plan.under_way(current.fleet).steps
 
   kept = current.steps
@@ -30,20 +35,35 @@ pub fn propose(current: Plan, seed: Int = 0, must_leave: [MachineId] = []) -> Li
   for attempt in 0..max_attempts {
     if search.fuel <= 0 { break }
     order = hosts_to_try(puzzle, attempt, edit search)
-    found = empty_hosts(puzzle, order, edit search)
-    if not must_leave.all(id => found.any(step => step.moves(id))) { continue }
-    steps = under_way + found
-    if cost(start, steps) < cost(start, best) { best = steps }
+    steps = under_way + empty_hosts(puzzle, must_leave, order, edit search)
+    if cost(start, must_leave, steps) < cost(start, must_leave, best) { best = steps }
   }
 
-  if cost(start, best).0 < cost(start, kept).0 { best } else { kept }
+  if cost(start, must_leave, best).0 < cost(start, must_leave, kept).0 { best } else { kept }
 }
 
-spec fn is_better(inventory: Inventory, steps: [Step], other: [Step]) -> Bool {
+// True if the steps take the machine away from where it is, or from where it's moving to.
+fn sends_on(inventory: Inventory, steps: [Step], id: MachineId) -> Bool {
+  machine = inventory.machines.get(id) else return false
+  steps.any(step => step is :move(moved, to) and moved == id and to != machine.destination())
+}
+
+spec fn is_better(
+  inventory: Inventory,
+  must_leave: [MachineId],
+  steps: [Step],
+  other: [Step],
+) -> Bool {
+  more_sent = sent_on(inventory, must_leave, steps) - sent_on(inventory, must_leave, other)
+  if more_sent != 0 { return more_sent > 0 }
   more_marked = marked_shutdowns(inventory, steps) - marked_shutdowns(inventory, other)
   if more_marked != 0 { return more_marked > 0 }
   if shutdowns(steps) != shutdowns(other) { return shutdowns(steps) > shutdowns(other) }
   steps.size < other.size
+}
+
+spec fn sent_on(inventory: Inventory, must_leave: [MachineId], steps: [Step]) -> Int {
+  must_leave.count(id => sends_on(inventory, steps, id))
 }
 
 spec fn shutdowns(steps: [Step]) -> Int { steps.count(step => step is :shut_down(_)) }
@@ -52,11 +72,20 @@ spec fn marked_shutdowns(inventory: Inventory, steps: [Step]) -> Int {
   steps.count(step => step is :shut_down(host) and inventory.hosts.get(host)?.wish == :retire)
 }
 
-// What matters most comes first: the hosts that were asked for, the number of hosts, and the number
-// of moves. The memory that has to be copied only breaks ties.
-fn cost(inventory: Inventory, steps: [Step]) -> ((Int, Int, Int), Int) {
+// What matters most comes first: the machines that must leave, the hosts that were asked for, the
+// number of hosts, and the number of moves. The memory that has to be copied only breaks ties.
+fn cost(
+  inventory: Inventory,
+  must_leave: [MachineId],
+  steps: [Step],
+) -> ((Int, Int, Int, Int), Int) {
   claim result.0
-    == (-marked_shutdowns(inventory, steps), -shutdowns(steps), steps.size - shutdowns(steps))
+    == (
+      -sent_on(inventory, must_leave, steps),
+      -marked_shutdowns(inventory, steps),
+      -shutdowns(steps),
+      steps.size - shutdowns(steps),
+    )
 
   var retired = 0, emptied = 0, moves = 0, copied = 0
   for step in steps {
@@ -72,7 +101,8 @@ fn cost(inventory: Inventory, steps: [Step]) -> ((Int, Int, Int), Int) {
     }
   }
 
-  ((-retired, -emptied, moves), copied)
+  sent = must_leave.count(id => sends_on(inventory, steps, id))
+  ((-sent, -retired, -emptied, moves), copied)
 }
 
 // The first attempt starts with the smallest hosts, which tends to empty the most, and the second
@@ -90,20 +120,45 @@ fn hosts_to_try(puzzle: Puzzle, attempt: Int, edit search: Search) -> List<Size>
   ranked.sorted().map(entry => entry.2)
 }
 
-// Empties each host in turn, and passes over any whose machines can't be placed or can't get there.
-fn empty_hosts(puzzle: Puzzle, order: [Size], edit search: Search) -> List<Step> {
+// Sends on each machine that must leave, and then empties each host in turn. It passes over any
+// whose machines can't be placed or can't get there.
+fn empty_hosts(
+  take puzzle: Puzzle,
+  must_leave: [MachineId],
+  order: [Size],
+  edit search: Search,
+) -> List<Step> {
   var goal = Board(puzzle), hops = List<Hop>(), is_open = List.filled(puzzle.hosts.size, true)
+  for machine in 0..puzzle.machines.size {
+    if not must_leave.has(puzzle.machines[machine].id) { continue }
+    puzzle.machines[machine].must_leave = true
+    match rearrange(puzzle, goal, is_open, edit search) {
+      some(found) => (goal, hops) = found
+      none => puzzle.machines[machine].must_leave = false
+    }
+  }
+
   for host in order {
     is_open[host] = false
-    if repack(puzzle, goal, is_open, edit search) is some(tighter)
-        and order_moves(puzzle, tighter) is some(way) {
-      (goal, hops) = (tighter, way)
-    } else {
-      is_open[host] = true
+    match rearrange(puzzle, goal, is_open, edit search) {
+      some(found) => (goal, hops) = found
+      none => is_open[host] = true
     }
   }
 
   as_steps(puzzle, shorten(puzzle, hops, is_open, edit search), is_open)
+}
+
+// A new goal that has every machine where it may end, and the moves that lead there.
+fn rearrange(
+  puzzle: Puzzle,
+  take goal: Board,
+  is_open: [Bool],
+  edit search: Search,
+) -> (Board, List<Hop>)? {
+  tighter = try repack(puzzle, goal, is_open, edit search)
+  way = try order_moves(puzzle, tighter)
+  (tighter, way)
 }
 
 // Emptying hosts one by one stirs up more machines than it has to. Now that the hosts are chosen,
@@ -117,8 +172,8 @@ fn shorten(
   must_move = puzzle.machines.count(piece => not piece.may_end_on(piece.home, is_open))
   for _ in 0..fresh_starts {
     if hops.size == must_move { break }
-    goal = repack(puzzle, Board(puzzle), is_open, edit search) else continue
-    if order_moves(puzzle, goal) is some(way) and way.size < hops.size { hops = way }
+    (_, way) = rearrange(puzzle, Board(puzzle), is_open, edit search) else continue
+    if way.size < hops.size { hops = way }
   }
 
   hops

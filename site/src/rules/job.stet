@@ -1,7 +1,7 @@
 // A consolidation in progress: the steps that have been ticked off, and the plan for the rest.
 import ./editing { approve }
 import ./fleet { Fleet, Step, is_carried_out, is_placed }
-import ./inventory { Inventory, MachineId }
+import ./inventory { HostId, Inventory, MachineId }
 import ./plan { Plan, is_plan, keeps_what_works, move_under_way, outcome }
 import ./safety
 
@@ -10,7 +10,16 @@ import ./safety
 pub type Instruction = move(Trip) | shut_down(host: Text)
 pub data Trip { machine: Text, from: Text, to: Text, is_temporary: Bool }
 
-pub data Job { plan: Plan, done: List<Instruction> = [], needs_planning: Bool = true }
+// A machine, and a host that it was sent to as a temporary stop.
+pub data Stop { machine: MachineId, host: HostId }
+
+pub data Job {
+  plan: Plan,
+  done: List<Instruction> = [],
+  needs_planning: Bool = true,
+  // The stops that were in use when the plan last changed, since the new plan may not show them.
+  stops: List<Stop> = [],
+}
 
 pub fn Job.new(take start: Fleet) -> Job { Job { plan: Plan.under_way(start) } }
 
@@ -23,6 +32,7 @@ pub fn Job.revise(edit self, inventory: Inventory) {
   claim @done == old @done
 
   revised = approve(inventory)
+  @stops = @stops_in(inventory)
   @plan = Plan.checked(revised, @plan.steps) else Plan.under_way(revised)
   @needs_planning = true
 }
@@ -34,6 +44,7 @@ pub fn Job.adopt(edit self, steps: [Step]) -> Bool {
   claim if result { @plan.steps == steps } else { @plan.steps == old @plan.steps }
 
   @needs_planning = false
+  @stops = @stops_in(@plan.fleet.inventory)
   @plan = Plan.checked(copy @plan.fleet, steps) else return false
   true
 }
@@ -52,7 +63,10 @@ pub fn Job.tick_off(edit self) {
   claim @done + @remaining() == old @done + (old self).remaining()
 
   @done.push(@remaining().first() else return)
-  @plan.advance() catch _ { panic("a plan's first step is never refused") }
+  var advanced = copy @plan
+  advanced.advance() catch _ { panic("a plan's first step is never refused") }
+  @stops = @stops_in(advanced.fleet.inventory)
+  @plan = advanced
 }
 
 pub fn Job.start_move(edit self) {
@@ -97,6 +111,7 @@ pub fn Job.cancel_move(edit self) {
   some(:move(machine, _)) = @plan.steps.first() else return
   var canceled = copy @plan.fleet
   canceled.cancel_move(machine)
+  @stops = @stops_in(canceled.inventory)
   @plan = Plan.checked(canceled, @plan.steps) else Plan.under_way(canceled)
   @needs_planning = true
 }
@@ -107,19 +122,36 @@ pub fn Job.is_moving(self) -> Bool {
   move_under_way(@plan.fleet) is not none
 }
 
-// The machines that this plan takes off a retiring host, and that may only be stopping there. A
-// plan that left one behind would be shorter, so any plan that replaces this one has to move them
-// too. Finished steps don't have ids, so after any temporary stop, every machine is in doubt.
+// The machines that are only stopping on a retiring host, and that no pin holds there.
 pub fn Job.must_leave(self) -> List<MachineId> {
   inventory = @plan.fleet.inventory
-  has_stopped = @done.any(it => it is :move(trip) and trip.is_temporary)
+  stops = @stops_in(inventory)
   inventory.machines.keys().filter(id => {
     machine = inventory.machines[id]
-    place = machine.moving_to else machine.host
-    inventory.hosts[place].wish == :retire
-      and (has_stopped or machine.moving_to is not none)
-      and @plan.steps.any(step => step.moves(id) and step != :move(id, place))
+    stops.has(Stop { machine: id, host: machine.destination() })
+      and inventory.hosts[machine.destination()].wish == :retire
+      and not machine.is_pinned
   })
+}
+
+// Of the earlier stops and the next step's, those that are in use in this inventory.
+fn Job.stops_in(self, inventory: Inventory) -> List<Stop> {
+  var stops = copy @stops
+  if @plan.steps.first() is some(:move(machine, host))
+      and @plan.steps[1..].any(later => later.moves(machine))
+      and not stops.has(Stop { machine, host }) {
+    stops.push(Stop { machine, host })
+  }
+
+  stops.filter(stop => inventory.machines.get(stop.machine)?.is_on(stop.host) == true)
+}
+
+pub fn last_trip(history: [Instruction], machine: Str) -> Trip? {
+  for instruction in reverse history {
+    if instruction is :move(trip) and trip.machine == machine { return trip }
+  }
+
+  none
 }
 
 pub fn Job.remaining(self) -> List<Instruction> {

@@ -1,4 +1,4 @@
-import ./editing { Problem, set_pinned }
+import ./editing { Problem, remove_machine, set_pinned }
 import ./inventory { HostId, MachineId }
 import ./samples { sample }
 
@@ -59,4 +59,22 @@ test "a canceled move that couldn't begin again is dropped" {
   expect job.plan.steps == [move(0, 2)]
   job.cancel_move()
   expect job.plan.steps == [] and not job.is_moving() and job.needs_planning
+}
+
+test "a stop is forgotten once its machine has left, turned back or been removed" {
+  var job = swap()
+  job.start_move()
+  var inventory = copy job.plan.fleet.inventory
+  job.revise(inventory)
+  expect job.stops == [Stop { machine: MachineId(0), host: HostId(2) }]
+  match each(0..3) {
+    0 => for _ in 0..3 { job.tick_off() }
+    1 => job.cancel_move()
+    else => {
+      remove_machine(edit inventory, MachineId(0))
+      job.revise(inventory)
+    }
+  }
+
+  expect job.stops == []
 }
