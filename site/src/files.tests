@@ -111,3 +111,13 @@ test "the downloads show how far the job has got" {
   ]
   expect files[1].contains("machine,shop,48,8 evening,relic,,")
 }
+
+test "a move that's under way outlasts an export and an import" {
+  tab = open_squeeze()
+  tab.click("Mark started")
+  choose(tab, "Export as a spreadsheet")
+  other = open_tab("/", browser: "colleague")
+  import_text(other, tab.downloads()[0].text())
+  expect other.texts(css(".peak-memory")) == ["80%", "75%", "84%"]
+  expect other.is_visible("Cancel move")
+}
