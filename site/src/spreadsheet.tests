@@ -1,6 +1,7 @@
 import ./helpers { sheet_of }
-import ./rules/demand { Shape, max_amount, peak, steady }
+import ./rules/demand { Amount, Day, Shape, max_amount, peak, steady }
 import ./rules/inventory { HostId }
+import ./rules/samples { sample }
 
 const sheet = """
   kind,name,memory_gb,cores,host,backups,flags
@@ -31,6 +32,44 @@ test "an export reads back, and has no formulas" {
   found = read_fleet(sheet).inventory
   expect read_fleet(write(found)).inventory == found
   expect not write(found).contains(",=db")
+}
+
+type Place = Int where 0 <= it <= 2
+
+test "any fleet reads back from its export" (
+  names: [Text; 6],
+  hosts: [(Wish, Bool); 3],
+  machines: [(Place, [u8; 24], Bool); 3],
+  pair: (Place, Place),
+  move: (Place, Place),
+  fill_limit: FillLimit,
+) {
+  var drawn = sample([99, 99, 99], machines.map(it => (Int(it.0), 1)))
+  drawn.fill_limit = fill_limit
+  if machines[pair.0].0 != machines[pair.1].0 {
+    drawn.backups.push((MachineId(min(pair.0, pair.1)), MachineId(max(pair.0, pair.1))))
+  }
+
+  for at, (wish, is_off) in hosts {
+    id = HostId(at)
+    host = Host { ..drawn.hosts[id], wish, is_off: is_off and drawn.guests(id).is_empty() }
+    put_host(edit drawn, id, Host { ..host, name: names[at].trim() }) catch _ {
+      drawn.hosts[id] = host
+    }
+  }
+
+  for at, (_, hourly, is_pinned) in machines {
+    id = MachineId(at)
+    processors: Day = List.filled_by(24, hour => Amount(hourly[hour]))
+    machine = Machine { ..drawn.machines[id], processors, is_pinned }
+    _ = put_machine(edit drawn, id, Machine { ..machine, name: names[3 + at].trim() }) catch _ {
+      drawn.machines[id] = machine
+    }
+  }
+
+  var fleet = Fleet(drawn)
+  fleet.start_move(MachineId(move.0), HostId(move.1)) catch _ {}
+  expect read_fleet(write(fleet.inventory), fill_limit) == fleet
 }
 
 test "a mistake is reported with its line" {
