@@ -3,9 +3,12 @@ import csv
 import ./rules/demand { amount_text, day_text, read_capacity, read_day }
 import ./rules/editing { Problem, approve, put_host, put_machine, refuse }
 import ./rules/fleet { Fleet }
-import ./rules/inventory { FillLimit, Host, Inventory, Machine, MachineId, Wish }
+import ./rules/inventory { FillLimit, Host, HostId, Inventory, Machine, MachineId, Wish }
 
 const columns: List<Text> = ["kind", "name", "memory_gb", "cores", "host", "backups", "flags"]
+
+// This goes between a moving machine's two hosts. No name has a semicolon in it.
+const move_separator = "; moving to "
 
 data Row { line: Int, cells: Map<Text, Text> }
 
@@ -22,7 +25,11 @@ pub fn read_fleet(text: Str, fill_limit: FillLimit = 100) -> Fleet {
       "host" => put_host(edit inventory, none, read_host(row))
       "machine" => {
         machine = read_machine(row, inventory)
-        machine_rows.push((put_machine(edit inventory, none, machine), row))
+        id = put_machine(edit inventory, none, machine)
+
+        // Adding a machine never starts a move.
+        inventory.machines[id].moving_to = machine.moving_to
+        machine_rows.push((id, row))
       }
       else => refuse("The kind has to be host or machine.")
     })
@@ -50,12 +57,14 @@ pub fn write(inventory: Inventory) -> Text {
   }
 
   for id, machine in inventory.machines {
+    var place = copy inventory.hosts[machine.host].name
+    if machine.moving_to is some(to) { place += "{move_separator}{inventory.hosts[to].name}" }
     out.write_row([
       "machine",
       machine.name,
       day_text(machine.memory),
       day_text(machine.processors),
-      inventory.hosts[machine.host].name,
+      place,
       inventory.backup_names(id).join("; "),
       if machine.is_pinned { "pinned" } else { "" },
     ])
@@ -104,16 +113,26 @@ fn read_host(row: Row) -> Host {
 }
 
 fn read_machine(row: Row, inventory: Inventory) -> Machine {
-  host = inventory.hosts.keys()
-      .first_where(id => inventory.hosts[id].name.equals_no_case_ascii(row.cell("host")))
-    else refuse("No host is named \"{row.cell("host")}\".")
+  (from, to) = row.cell("host").cut_text(move_separator)
+  host = find_host(inventory, from)
+  moving_to = to.map(name => find_host(inventory, name))
+  if moving_to == host {
+    refuse("A machine can't be moving to the host that it's on.")
+  }
+
   Machine {
     name: row.cell("name"),
     memory: read_day(row.cell("memory_gb")) catch flaw { refuse(flaw.sentence("memory_gb")) },
     processors: read_day(row.cell("cores")) catch flaw { refuse(flaw.sentence("cores")) },
     host,
+    moving_to,
     is_pinned: read_flags(row, ["pinned"]).has("pinned"),
   }
+}
+
+fn find_host(inventory: Inventory, name: Str) -> HostId {
+  inventory.hosts.keys().first_where(id => inventory.hosts[id].name.equals_no_case_ascii(name))
+    else refuse("No host is named \"{name}\".")
 }
 
 // A misspelled flag is refused, since skipping it could move a machine that was meant to be pinned.

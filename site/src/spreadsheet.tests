@@ -94,6 +94,12 @@ test "a mistake is reported with its line" {
     ),
     ("old", "east", "Line 5: The name east is taken."),
     ("West", "north", "Line 6: No host is named \"north\"."),
+    ("West", "West; moving to west", "Line 6: A machine can't be moving to the host that it's on."),
+    (
+      "West",
+      "West; moving to east",
+      "=db and web back each other up, so they can't both be on east.",
+    ),
     ("West", "old", "web has to be on a host that's running."),
     ("4 night", "17 night", "east would need 17 cores at 01:00, and has only 16 cores."),
   )
