@@ -168,6 +168,13 @@ test "a stroke on the chart sets each hour that it crosses, and ends when it's l
   expect tab.value("Processors (cores)") == "5 7.5 10" + " 8".repeat(21)
 }
 
+test "a click on the chart leaves a day that's one number short" {
+  tab = open_form("shop")
+  tab.type("Processors (cores)", "3 ".repeat(23))
+  tab.click(css(".sketch-processors"))
+  expect tab.value("Processors (cores)") == "3 ".repeat(23)
+}
+
 test "a backup that's typed but not picked isn't silently dropped" {
   tab = open_form("shop")
   tab.type(css("#backups"), "batch")
