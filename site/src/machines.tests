@@ -2,6 +2,7 @@ import test_tabs { BrowserTab, css, open_tab, role }
 import ./helpers {
   go_to, open_rows, open_squeeze, problem, settle, squeeze_steps, steps_done, steps_left,
 }
+import ./rules/demand { Shape }
 
 with test_tabs
 
@@ -173,6 +174,20 @@ test "a click on the chart leaves a day that's one number short" {
   tab.type("Processors (cores)", "3 ".repeat(23))
   tab.click(css(".sketch-processors"))
   expect tab.value("Processors (cores)") == "3 ".repeat(23)
+}
+
+test "no control of a demand field rewrites text that can't be read, and each fills a blank" {
+  set_time_limit(2m)
+  tab = open_form("shop")
+  controls = Shape.all.map(shape => "Memory: {shape.label}") + [css(".sketch-memory")]
+  expect tab.count(css(`[aria-label="Memory by hour"] :is(button, svg)`)) == controls.size
+  for control in controls {
+    for typed in ["lots", "-1", "1000001", "6 ofice", "1 2 3", " "] {
+      tab.type("Memory (GB)", typed)
+      tab.click(control)
+      expect (tab.value("Memory (GB)") != typed) == typed.is_blank()
+    }
+  }
 }
 
 test "a backup that's typed but not picked isn't silently dropped" {
