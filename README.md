@@ -16,7 +16,7 @@ The page opens on an example. Press **Play the plan** to watch it, or click a st
 
 A plan that still works is replaced only by one that takes more machines on from temporary stops on marked hosts, empties more of the hosts that you asked for, empties more hosts, or takes fewer moves. If a fleet can't shrink, the page suggests fewer pins, fewer kept hosts or a higher fill limit, naming only those that apply. A host's name opens a chart of its day.
 
-**A figure may have any number of decimals. Demand is rounded up, and capacity down, to the hundredth.** So a machine of 0.125 GB counts as 0.13, and a host of 255.875 GB as 255.87. A host that such figures fill to the brim may then be refused as overloaded. Once rounded, a figure can be at most 1000000, and a capacity has to be at least 0.01. A figure that's refused gets its reason, and a shape button leaves it as it is.
+**A figure may have any number of decimals. Demand is rounded up, and capacity down, to the hundredth.** So a machine of 0.125 GB counts as 0.13, and a host of 255.875 GB as 255.87. A host that such figures fill to the brim may then be refused as overloaded. Once rounded, a figure can be at most 1000000, and a capacity has to be at least 0.01. A figure that's refused gets its reason, and the shape buttons and the chart leave it as it is.
 
 **A host that's marked "Switch off first" is never a machine's last stop,** even if fewer hosts are then switched off. It may be a temporary stop, and a move to it that's under way can be finished. Any other plan that would fill it is replaced, when you mark the host or when a saved job opens. The page names a marked host that it couldn't empty.
 

@@ -7,9 +7,8 @@ pub view DemandField(resource: Resource, edit text: Text) {
   live day: Day? = read_day(@text) catch _ { none }
 
   // Text that can't be read is left for its author to mend.
-  fn reshape(shape: Shape) {
-    highest = if @text.is_blank() { whole } else { peak(@day else return) }
-    @text = day_text(shape.day(highest))
+  fn rewrite(changed: Day) {
+    if @day is not none or @text.is_blank() { @text = day_text(changed) }
   }
 
   <div class="demand" role="group" aria-label="{resource.label} by hour">
@@ -23,12 +22,12 @@ pub view DemandField(resource: Resource, edit text: Text) {
           class="small"
           aria-label="{resource.label}: {shape.label}"
           aria-pressed={@day is some(day) and shape_of(day) == shape}
-          on.click={reshape(shape)}
+          on.click={rewrite(shape.day(peak(@day else steady(whole))))}
         >
           {shape.label}
         </button>
       }
     </div>
-    <SketchPad day={@day else steady(0)} resource={resource} on.draw={@text = day_text(value)}/>
+    <SketchPad day={@day else steady(0)} resource={resource} on.draw={rewrite(value)}/>
   </div>
 }
