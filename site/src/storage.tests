@@ -1,6 +1,6 @@
 // What becomes of the saved job when something goes wrong in the browser.
-import test_tabs { open_tab, role }
-import ./helpers { open_squeeze, settle }
+import test_tabs { open_blank_tab, role }
+import ./helpers { go_to, open_squeeze, settle }
 
 with test_tabs
 
@@ -14,4 +14,24 @@ test "a save that can't be read is still there, and still reported, after a relo
     settle()
     expect tab.has_text(role(:alert), "couldn't be read") and tab.stored(:local, "job") == newer
   }
+}
+
+test "only a change of hers replaces a save, whatever is wrong with it" {
+  good = open_squeeze().stored(:local, "job") else panic("it's saved")
+  bad: Text = each(
+    good.first_bytes(good.size / 2),
+    good.replace("retire", "drain"),
+    good.replace(`"memory":8000`, `"memory":100`),
+    good.replace(`"is_pinned":false`, `"is_pinned":true`),
+  )
+
+  tab = open_blank_tab(browser: "other")
+  tab.store(:local, "job", bad)
+  tab.visit("/")
+  settle()
+  for control in ["Replan from here", "Play the plan", "atlas", "Close"] { tab.click(control) }
+  for screen in ["Hosts", "Machines"] { go_to(tab, screen) }
+  expect tab.stored(:local, "job") == bad and tab.count(role(:alert)) == 1
+  tab.click("Enter your own")
+  expect tab.stored(:local, "job") != bad and tab.count(role(:alert)) == 0
 }
