@@ -28,6 +28,7 @@ The owner has confirmed the first two.
 - **Hourly demand is one day that repeats,** and each step has to fit in all 24 hours. So a step is safe at any time, but a move that would fit only at night isn't proposed.
 - **Machines move one at a time,** and a move that's under way is always the next step. Saved steps that put it off are planned again, and a save that has two such moves isn't read.
 - **A spreadsheet keeps a move that's under way,** as `south; moving to relic` in the machine's host cell. It doesn't keep the steps or the fill limit.
+- **A save that can't be read is left as it is** until you change something. Meanwhile the page says so, and shows an example.
 - **A form is refused if another tab has changed its machine or host since it was opened,** as saving it would undo that change. Steps that were taken meanwhile don't count.
 - **Backups are mutual, and don't chain.** If A backs up B and B backs up C, then A and C may share a host.
 - **A temporary stop on a marked host stays temporary,** even if a pin or an edit spoils the plan, and even if leaving the machine there would save a move or a host. It stays there only while it's pinned, or no room is found for it.

@@ -30,9 +30,9 @@ view Page() {
   <div on.keydown={if @listener.press(event, @available) is some(chosen) { commands.run(chosen) }}>
     <TopBar/>
     <main>
-      if state.was_save_unreadable and state.is_example {
+      if state.is_save_unreadable and state.is_example {
         <p class="alert warning" role="alert">
-          "Your saved fleet couldn't be read, so this is an example."
+          "Your saved fleet couldn't be read, so this is an example. Any change here will replace it."
         </p>
       }
       <tabs.Panel id="screens" class="screen">

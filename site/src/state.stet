@@ -20,10 +20,6 @@ live store = storage.slot(
 )
 
 pub var current = saved_job()
-
-// The slot forgets this at its next save, which comes as soon as the example has been planned.
-pub var was_save_unreadable = @store.is_unreadable
-
 var history = undo.History<Job>.new(max_steps: 100)
 
 // Each press of Replan searches with a new seed, so it may find what an earlier search missed.
@@ -32,6 +28,7 @@ var requested_seed: Int? = none
 pub live now = @current.plan.fleet.inventory
 pub live remaining = @current.remaining()
 pub live is_example = examples.inventories.has(@now)
+pub live is_save_unreadable = @store.is_unreadable
 pub live can_undo = @history.can_undo()
 pub live can_redo = @history.can_redo()
 
@@ -54,7 +51,8 @@ task keep_planned {
     )
   }
 
-  save()
+  // A save that can't be read may be her only copy, so nothing but a change of hers replaces it.
+  if not @is_save_unreadable { save() }
 }
 
 // Puts another job in this one's place. It asks first if there's work to lose, since Undo doesn't
