@@ -1,6 +1,6 @@
 // What becomes of the saved job when something goes wrong in the browser.
-import test_tabs { open_blank_tab, role }
-import ./helpers { go_to, open_squeeze, settle }
+import test_tabs { BrowserTab, TabStorageArea, open_blank_tab, role }
+import ./helpers { go_to, open_squeeze, settle, squeeze_steps, steps_left }
 
 with test_tabs
 
@@ -34,4 +34,23 @@ test "only a change of hers replaces a save, whatever is wrong with it" {
   expect tab.stored(:local, "job") == bad and tab.count(role(:alert)) == 1
   tab.click("Enter your own")
   expect tab.stored(:local, "job") != bad and tab.count(role(:alert)) == 0
+}
+
+// A browser that's killed loses its latest writes. Those to :unsent come back after the page opens.
+fn crash_after(tab: BrowserTab, work: fn()) {
+  areas: List<TabStorageArea> = [:local, :unsent]
+  on_disk = areas.filter_map(area => tab.stored(area, "job").map(text => (area, text)))
+  work()
+  settle()
+  recovered = tab.stored(:unsent, "job")
+  for (area, text) in on_disk { tab.store(area, "job", text) }
+  tab.reload()
+  if recovered is some(text) { tab.store(:unsent, "job", text) }
+  settle()
+}
+
+test "a tick outlasts a crash of the browser" {
+  tab = open_squeeze()
+  crash_after(tab, () => tab.click("Mark done"))
+  expect steps_left(tab) == squeeze_steps[1..]
 }
