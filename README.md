@@ -1,6 +1,6 @@
 # Server Consolidation Planner
 
-A web page that packs virtual machines onto fewer hosts, and finds an order of moves that never overloads one. It runs in the browser, keeps your fleet there, and has no server. It's written in Stet, whose pages are experimental.
+A web page that packs virtual machines onto fewer hosts, and finds an order of moves that never overloads one. It runs in the browser, keeps your fleet there even through a crash, and has no server. It's written in Stet, whose pages are experimental.
 
     stet run --watch    # serves the page, and needs Node 22.15 or later
     stet prove          # proves the claims

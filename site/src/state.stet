@@ -16,7 +16,18 @@ live store = storage.slot(
   "job",
   Saved(Example.server_room.job()),
   from_text: read_saved,
-  on.outside_change: follow_other_tab(),
+  on.outside_change: follow_store(),
+)
+
+// A browser that's killed can lose a minute of what's in `store`, but it recovers this area. It's
+// only a copy, so that earlier versions of the page and this one all keep the job in one place.
+live spare = storage.slot(
+  "job",
+  Saved(Example.server_room.job()),
+  from_text: read_saved,
+  area: :unsent,
+  shows_notice: false,
+  on.outside_change: recover(),
 )
 
 pub var current = saved_job()
@@ -128,14 +139,26 @@ fn change<E>(make_change: fn(edit Job) fails E) fails E {
   save()
 }
 
-fn save() { @store.set(Saved(@current)) }
+fn save() {
+  saved = Saved(@current)
+  @store.set(saved)
+  @spare.set(saved)
+}
 
 fn saved_job() -> Job {
   @store.value.restore() else panic("it was checked as it was read")
 }
 
-// Undo would erase the other tab's work, unless all that it did was to plan.
-fn follow_other_tab() {
+// Undo would erase another tab's work, unless all that it did was to plan.
+fn follow_store() {
   if @store.value.inventory != @now or @store.value.done != @current.done { @history.clear() }
   @current = saved_job()
+}
+
+// Another tab saves both slots, so they differ only when the spare has come back after a crash.
+fn recover() {
+  if @spare.found is some(recovered) and recovered != @store.value {
+    @store.set(recovered)
+    follow_store()
+  }
 }

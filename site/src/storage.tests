@@ -52,5 +52,6 @@ fn crash_after(tab: BrowserTab, work: fn()) {
 test "a tick outlasts a crash of the browser" {
   tab = open_squeeze()
   crash_after(tab, () => tab.click("Mark done"))
+  if each(false, true) { tab.reload() }
   expect steps_left(tab) == squeeze_steps[1..]
 }
