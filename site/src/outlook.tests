@@ -34,6 +34,18 @@ test "the page doesn't say that every host is needed unless it knows" {
   expect tab.texts(css("h1")) == ["No way was found to empty a host"]
 }
 
+test "a host isn't called needed just because a move to it is under way" {
+  // m0 can't be sent back past the limit, but canceling its move would leave h1 empty.
+  var moving = Inventory { ..sample([10, 10], [(0, 4), (0, 6)]), fill_limit: 90 }
+  moving.machines[MachineId(0)].moving_to = HostId(1)
+  moving.machines[MachineId(1)].is_pinned = true
+  tab = open_with(Job(Fleet(moving)))
+  expect tab.texts(css("h1")) == ["No way was found to empty a host"]
+  tab.click("Cancel move")
+  settle()
+  expect tab.texts(css("h1")) == ["Switch off 1 of 2 hosts"]
+}
+
 test "there's no advice until there's something to change" {
   tab = open_rows([
     "host,a,16.009,4,,,", "machine,x,8.0000000000000000000001,1,a,,",
