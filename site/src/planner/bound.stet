@@ -25,8 +25,20 @@ pub fn is_unbeatable(start: Fleet, running: Int) -> Bool {
   running <= fewest
 }
 
-// Any steps that the rules allow leave at least this many hosts running.
+// At least this many hosts stay running, whether a move under way is finished or canceled.
 pub spec fn needs_hosts(start: Fleet, count: Int) -> Bool {
+  steps_need_hosts(start, count) and every id, machine in start.inventory.machines {
+    if machine.moving_to is not none { steps_need_hosts(after_cancel(start, id), count) }
+  }
+}
+
+fn after_cancel(take current: Fleet, id: MachineId) -> Fleet {
+  current.cancel_move(id)
+  current
+}
+
+// Any steps that the rules allow leave at least this many hosts running.
+spec fn steps_need_hosts(start: Fleet, count: Int) -> Bool {
   every steps: List<Step> {
     if outcome(start, steps) is some(end) { count <= end.inventory.running_count() }
   }
