@@ -59,7 +59,7 @@ These are proved too, as far as each one says.
 
 - Each worded step has the names of its machine, the host that it's on when its turn comes, and the host that it goes to, or else of the host to switch off. It's a "temporary stop" just when that machine moves again later. Making a numbered sentence of those parts is only tested.
 - Ticking off a step carries out the first one and no other, and changes no step's wording or place in the list. Starting or canceling a move changes nothing in the fleet but where the first step's machine is moving to.
-- If the page says "No plan could switch off more" or "Every running host is needed", then no steps that the rules allow would do better. That takes the pins, the kept hosts and the fill limit as given, and doesn't consider canceling a move or switching a host back on. That the page does say so when it could is only tested.
+- If the page says "No plan could switch off more" or "Every running host is needed", then no steps that the rules allow would do better, even after canceling a move that's under way. That takes the pins, the kept hosts and the fill limit as given, and doesn't consider switching a host back on. That the page does say so when it could is only tested.
 - A host's status is "Can switch off" only when it's empty.
 
 ### Edits and saves

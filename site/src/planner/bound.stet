@@ -3,7 +3,7 @@ import ../rules/demand { Hour, Resource, hours_in_day }
 import ../rules/fleet { Fleet, Step, harms_nothing }
 import ../rules/headroom { ceiling, no_steps_overfill_a_host, settled_load, settled_share }
 import ../rules/inventory { HostId, Inventory, Machine, MachineId }
-import ../rules/plan { outcome }
+import ../rules/plan { move_under_way, outcome }
 import ../rules/safety { is_safe }
 
 part proofs/bound
@@ -14,6 +14,17 @@ data Offer { host: HostId, room: Size, must_run: Bool }
 // True if it's certain that no plan leaves fewer hosts running than this.
 pub fn is_unbeatable(start: Fleet, running: Int) -> Bool {
   claim if result { needs_hosts(start, running) }
+
+  if move_under_way(start) is some(:move(id, _))
+      and not is_at_bound(after_cancel(start, id), running) {
+    return false
+  }
+
+  is_at_bound(start, running)
+}
+
+fn is_at_bound(start: Fleet, running: Int) -> Bool {
+  claim if result { steps_need_hosts(start, running) }
 
   fewest = fewest_hosts(start.inventory)
   prove every steps: List<Step> {
