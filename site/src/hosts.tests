@@ -74,6 +74,8 @@ test "a host stays off through an edit, until it's said to be back on" {
   tab.click("Save")
   go_to(tab, "Plan")
   expect steps_left(tab) == ["Switch off relic"]
+  tab.click("Mark done")
+  expect tab.texts(css("h1")) == ["All done: 1 host switched off"]
 }
 
 test "a host that's kept running leaves the plan" {
