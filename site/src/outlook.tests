@@ -2,6 +2,7 @@ import test_tabs { css }
 import ./helpers { go_to, open_rows, open_squeeze, open_with, settle }
 import ./rules/fleet { Fleet }
 import ./rules/inventory { HostId, MachineId }
+import ./rules/job { Instruction }
 import ./rules/samples { sample }
 
 with test_tabs
@@ -79,4 +80,20 @@ test "the advice names just what applies, for every mix of pins, kept hosts and 
   full.hosts[HostId(2)].wish = :keep
   full.hosts[HostId(2)].is_off = true
   expect open_with(Job(Fleet(full))).texts(css(".detail")).join("") == expected
+}
+
+test "the last headline counts the hosts that are off, however often each has been switched" (
+  hosts: [(Bool, Bool); 3],
+) {
+  var inventory = sample([10, 10, 10], []), done = List<Instruction>()
+  for at, (was_off_before, is_off) in hosts {
+    inventory.hosts[HostId(at)].is_off = is_off
+    for _ in 0..Int(was_off_before) + Int(is_off) { done.push(:shut_down("h{at}")) }
+  }
+
+  said = Outlook(Job { ..Job(Fleet(inventory)), done, needs_planning: false }).headline
+  match hosts.count(((_, is_off)) => is_off) {
+    0 => expect not said.contains("switched off")
+    off => expect said == "All done: {off.with_noun("host", "hosts")} switched off"
+  }
 }
