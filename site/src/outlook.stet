@@ -49,17 +49,19 @@ pub fn Outlook.new(job: Job) -> Outlook {
 
 fn headline(job: Job, running_at_end: Int, is_best: Bool) -> Text {
   running_now = job.plan.fleet.inventory.running_count()
-  finished = job.done.count(instruction => instruction is :shut_down(_))
+  off = job.plan.fleet.inventory.hosts.size - running_now
   if running_at_end < running_now {
     "Switch off {running_now - running_at_end} of {running_now.with_noun("host", "hosts")}"
-  } else if finished > 0 and job.plan.steps.is_empty() {
-    "All done: {finished.with_noun("host", "hosts")} switched off"
+  } else if off > 0 and has_switched_off(job) and job.plan.steps.is_empty() {
+    "All done: {off.with_noun("host", "hosts")} switched off"
   } else if is_best {
     all_are_needed
   } else {
     "No way was found to empty a host"
   }
 }
+
+fn has_switched_off(job: Job) -> Bool { job.done.any(instruction => instruction is :shut_down(_)) }
 
 fn proposal(job: Job) -> Text {
   var hosts = List<Text>(), moves = 0, stops = 0
@@ -97,7 +99,7 @@ fn verdict(job: Job, is_best: Bool) -> Text {
   proved require if is_best { switches_off_the_most(job.plan) }
   claim if result == none_is_better { switches_off_the_most(job.plan) }
 
-  if job.plan.steps.is_empty() and not job.done.any(instruction => instruction is :shut_down(_)) {
+  if job.plan.steps.is_empty() and not has_switched_off(job) {
     advice(job.plan.fleet.inventory)
   } else if is_best {
     none_is_better
