@@ -101,6 +101,17 @@ test "the keys look ahead and undo" {
   expect steps_left(tab) == squeeze_steps
 }
 
+test "a plan that a pin has made worse isn't called better" {
+  tab = open_squeeze()
+  for _ in 0..2 { tab.click("Pin batch, on relic") }
+  tab.press("r")
+  settle()
+  tab.click("Mark done")
+  tab.click("Can't move")
+  settle()
+  expect tab.count(css(".shutdown")) == 0 and not tab.is_visible("Found a better plan.")
+}
+
 test "nothing that's pressed at random breaks the page" {
   set_time_limit(5m)
   tab = open_squeeze()
