@@ -1,4 +1,4 @@
-import test_tabs { css, open_tab, role }
+import test_tabs { css, open_tab, role, wait }
 import ./helpers { go_to, open_squeeze, settle, squeeze_steps, steps_done, steps_left }
 
 with test_tabs
@@ -110,6 +110,20 @@ test "a plan that a pin has made worse isn't called better" {
   tab.click("Can't move")
   settle()
   expect tab.count(css(".shutdown")) == 0 and not tab.is_visible("Found a better plan.")
+}
+
+test "the key for replanning answers just when its button can be pressed, and only once" {
+  tab = open_squeeze()
+  tab.click("Mark started")
+  tab.click(each("Mark done", "Cancel move", "Can't move", "Pin batch, on relic"))
+  can_replan = not tab.is_disabled("Replan from here")
+  tab.press("r")
+  settle()
+  expect tab.screen().contains("better plan") == can_replan
+  wait(1m)
+  tab.click("Pin ledger, on north")
+  settle()
+  expect not tab.screen().contains("better plan")
 }
 
 test "nothing that's pressed at random breaks the page" {
