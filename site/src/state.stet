@@ -120,6 +120,7 @@ pub fn start_move() { change(it => it.start_move()) }
 pub fn cancel_move() { change(it => it.cancel_move()) }
 
 pub fn replan() {
+  if @current.needs_planning { return }
   @requested_seed = Random.below(1_000_000)
   @current.needs_planning = true
 }
