@@ -93,6 +93,7 @@ test "a mistake is reported with its line" {
       "Line 2: For cores, 23 is the wrong count of hours. Give one number, or 24 with spaces between.",
     ),
     ("old", "east", "Line 5: The name east is taken."),
+    ("old", "east\u{a0}", "Line 5: The name east\u{a0} is taken."),
     ("West", "north", "Line 6: No host is named \"north\"."),
     ("West", "West; moving to west", "Line 6: A machine can't be moving to the host that it's on."),
     (
