@@ -135,3 +135,25 @@ test "any figure is read, as the hundredth above for demand and the one below fo
     }
   }
 }
+
+// Each is "Büro Süd" to a reader of the page, which shows a run of spaces as one.
+const spellings: List<Str> = [
+  "Büro Süd", "BÜRO SÜD", "Bu\u{308}ro Su\u{308}d", "Büro  Süd", "Büro\tSüd", "Büro\u{a0}Süd",
+  "Büro Süd\u{a0}", "\u{feff}Büro Süd",
+]
+
+test "every spelling of a name means the same host or machine, and no other name does" {
+  (a, b) = (spellings[each(0..spellings.size)], spellings[each(0..spellings.size)])
+  (host, machine) = ("host,{a},9,9,,,", "machine,{a},1,1,{a},,")
+  expect read_fleet(sheet_of([host, "host,{b},9,9,,,"])) fails Problem { .. }
+  expect read_fleet(sheet_of([host, machine, "machine,{b},1,1,{a},,"])) fails Problem { .. }
+
+  found = read_fleet(sheet_of([
+    "host,Buro Sud,9,9,,,",
+    "machine,BüroSüd,1,1,Buro Sud,{b},",
+    host,
+    "machine,{a},1,1,{b},,",
+  ])).inventory
+  expect found.machines[MachineId(1)].host == HostId(1)
+  expect found.backups == [(MachineId(0), MachineId(1))]
+}
