@@ -1,7 +1,7 @@
 // Reads and writes an inventory as CSV, with a row for each host and each machine.
 import csv
 import ./rules/demand { amount_text, day_text, read_capacity, read_day }
-import ./rules/editing { Problem, approve, put_host, put_machine, refuse }
+import ./rules/editing { Problem, approve, name_key, put_host, put_machine, refuse }
 import ./rules/fleet { Fleet }
 import ./rules/inventory { FillLimit, Host, HostId, Inventory, Machine, MachineId, Wish }
 
@@ -131,7 +131,8 @@ fn read_machine(row: Row, inventory: Inventory) -> Machine {
 }
 
 fn find_host(inventory: Inventory, name: Str) -> HostId {
-  inventory.hosts.keys().first_where(id => inventory.hosts[id].name.equals_no_case_ascii(name))
+  wanted = name_key(name)
+  inventory.hosts.keys().first_where(id => name_key(inventory.hosts[id].name) == wanted)
     else refuse("No host is named \"{name}\".")
 }
 
@@ -152,8 +153,9 @@ fn read_flags(row: Row, allowed: [Text]) -> List<Text> {
 fn read_backups(row: Row, id: MachineId, edit inventory: Inventory) {
   for name in row.cell("backups").split(';') {
     if name.is_blank() { continue }
+    wanted = name_key(name)
     backup = inventory.machines.keys()
-        .first_where(other => inventory.machines[other].name.equals_no_case_ascii(name.trim()))
+        .first_where(other => name_key(inventory.machines[other].name) == wanted)
       else refuse("No machine is named \"{name.trim()}\".")
     if backup == id { refuse("A machine can't be its own backup.") }
     if not inventory.backups_of(id).has(backup) { inventory.backups.push((id, backup)) }

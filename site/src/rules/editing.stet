@@ -11,7 +11,7 @@ pub data Problem { sentence: Text }
 pub fn put_host(edit inventory: Inventory, id: HostId?, host: Host) {
   spec before = old inventory
   spec is_name_free = every other, it in before.hosts {
-    other == id or not it.name.equals_no_case_ascii(host.name)
+    other == id or name_key(it.name) != name_key(host.name)
   }
 
   spec is_gone = id is some(known) and not before.hosts.has(known)
@@ -184,8 +184,12 @@ fn explain(inventory: Inventory, breach: Breach) -> Text {
 fn check_name(name: Str, taken: [Text]) {
   if unicode.trim(name).is_empty() { refuse("Give it a name.") }
   if name.has(';') { refuse("A name can't have a semicolon in it.") }
-  if taken.any(other => other.equals_no_case_ascii(name)) { refuse("The name {name} is taken.") }
+  wanted = name_key(name)
+  if taken.any(other => name_key(other) == wanted) { refuse("The name {name} is taken.") }
 }
+
+// Two names are the same if they differ only in case, in spacing or in how an accent was typed.
+pub fn name_key(name: Str) -> Text { unicode.words(unicode.name_key(name)).join(" ") }
 
 fn unused(ids: [Int]) -> Int { (ids.max() else -1) + 1 }
 
@@ -193,7 +197,7 @@ spec fn is_valid_name(name: Str) -> Bool { not unicode.trim(name).is_empty() and
 
 spec fn may_put_machine(inventory: Inventory, id: MachineId?, machine: Machine) -> Bool {
   is_name_free = every other, it in inventory.machines {
-    other == id or not it.name.equals_no_case_ascii(machine.name)
+    other == id or name_key(it.name) != name_key(machine.name)
   }
 
   is_valid_name(machine.name)
