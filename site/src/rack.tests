@@ -72,6 +72,13 @@ test "a host's day stacks its machines, at the moment that's being looked at" {
   expect tab.attribute(slab, "y") == "10" and tab.attribute(slab, "height") == "75"
 }
 
+test "the keyboard can find what a machine needs in one hour" {
+  tab = open_squeeze()
+  tab.press_in("relic", "enter")
+  for _ in 0..6 { tab.press("right") }
+  expect tab.has_text(css("dialog"), "batch: 7.2 cores at 06:00")
+}
+
 test "a host's small chart is drawn against its capacity" {
   tab = open_squeeze()
   chart = css(`[data-tip="48 of 64 GB all day"] path`)
