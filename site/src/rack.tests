@@ -79,6 +79,23 @@ test "the keyboard can find what a machine needs in one hour" {
   expect tab.has_text(css("dialog"), "batch: 7.2 cores at 06:00")
 }
 
+test "the keyboard can reach all that the tips say" {
+  tab = open_squeeze()
+  tab.press_in("Move shop from south to relic temporary stop", "enter")
+
+  // A button shows its tip when it has the focus, and a small chart's is a caption in the dialog.
+  unreachable = tab.texts(css("[data-tip]:not(button, .usage)"))
+  tab.press_in("relic", "enter")
+  var readings = Set<Text>()
+  for _ in 0..24 {
+    for reading in tab.texts(css(".readings li")) { _ = readings.add(reading) }
+    tab.press("right")
+  }
+
+  reached = readings.keys().sum(reading => tab.count(css(`[data-tip="` + reading + `"]`)))
+  expect (reached, unreachable) == (tab.count(css("dialog [data-tip]")), [])
+}
+
 test "a host's small chart is drawn against its capacity" {
   tab = open_squeeze()
   chart = css(`[data-tip="48 of 64 GB all day"] path`)
