@@ -14,7 +14,7 @@ The page opens on an example. Press **Play the plan** to watch it, or click a st
 2. Click a machine to pin it. You can also keep a host running, have one switched off first, or leave headroom with a fill limit. Each change plans again from where the machines are now.
 3. Do the steps in order, and mark each one done. If a move fails, **Can't move** pins that machine and finds another way. **Replan from here** searches afresh, and Undo takes back a tick or an edit.
 
-A plan that still works is replaced only by one that takes more machines on from temporary stops on marked hosts, empties more of the hosts that you asked for, empties more hosts, or takes fewer moves. If a fleet can't shrink, the page suggests fewer pins, fewer kept hosts or a higher fill limit, naming only those that apply. A host's name opens a chart of its day.
+A plan that still works is replaced only by one that takes more machines on from temporary stops on marked hosts, empties more of the hosts that you asked for, empties more hosts, or takes fewer moves. If a fleet can't shrink, the page suggests fewer pins, fewer kept hosts or a higher fill limit, naming only those that apply. A host's name opens a chart of its day, with a slider for each hour's figures.
 
 **A figure may have any number of decimals. Demand is rounded up, and capacity down, to the hundredth.** So a machine of 0.125 GB counts as 0.13, and a host of 255.875 GB as 255.87. A host that such figures fill to the brim may then be refused as overloaded. Once rounded, a figure can be at most 1000000, and a capacity has to be at least 0.01. A figure that's refused gets its reason, and the shape buttons and the chart leave it as it is.
 

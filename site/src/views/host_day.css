@@ -5,6 +5,8 @@ figcaption b { color: var(--foreground); }
 
 svg { display: block; width: 100%; height: 13rem; border-top: 2px dashed var(--muted-foreground); background: var(--muted); }
 
+.readings { margin: 0.5rem 0 0; padding: 0; list-style: none; font-size: 0.85rem; }
+.readings li { margin: 0; }
 .key { display: flex; flex-wrap: wrap; gap: 0.3rem 1rem; margin: 0; padding: 0; }
 .key li { display: flex; align-items: center; gap: 0.35rem; margin: 0; }
 .key span { width: 0.75rem; height: 0.75rem; border-radius: 3px; }

@@ -9,17 +9,24 @@ import ./day_chart { HourAxis }
 data Slab { layer: Int, hour: Hour, bottom: F64, height: F64, tip: Text }
 
 pub view HostDay(inventory: Inventory, id: HostId, moment: Str, on.close) {
+  var hour: Hour = 0
+
   host = inventory.hosts.get(id) else return
   guests = inventory.guests(id)
 
   <dialog.Dialog class="host-day" aria-label="A day on {host.name}" on.close={on.close()}>
     <div class="stack">
       <hgroup><h2>"A day on {host.name}"</h2><p>{moment}</p></hgroup>
+      <label>
+        "Figures at {hour_text(@hour)}"
+        <input type="range" autofocus min="0" max={hours_in_day - 1} value={edit @hour}/>
+      </label>
       <div class="pairs">
         for resource in Resource.all {
           <StackedChart
             used={Usage(inventory, id, resource)}
             slabs={stack(inventory, id, resource)}
+            hour={@hour}
           />
         }
       </div>
@@ -38,7 +45,7 @@ pub view HostDay(inventory: Inventory, id: HostId, moment: Str, on.close) {
   </dialog.Dialog>
 }
 
-view StackedChart(used: Usage, slabs: [Slab]) {
+view StackedChart(used: Usage, slabs: [Slab], hour: Hour) {
   <figure>
     <figcaption><b>{used.resource.label}</b> " {used.summary()}"</figcaption>
     <svg viewBox="0 0 24 100" preserveAspectRatio="none" aria-hidden="true">
@@ -54,6 +61,9 @@ view StackedChart(used: Usage, slabs: [Slab]) {
       }
     </svg>
     <HourAxis/>
+    <ul class="readings">
+      for slab in slabs.filter(it => it.hour == hour) key slab.layer { <li>{slab.tip}</li> }
+    </ul>
   </figure>
 }
 

@@ -52,7 +52,7 @@ pub view Steps() {
           class.shutdown={instruction is :shut_down(_)}
         >
           <span class="marker">"{@done.size + at + 1}"</span>
-          <button class="plain" on.click={preview.show_step(at)}>
+          <button class="plain" data-tip={tip_for(instruction)} on.click={preview.show_step(at)}>
             <Wording instruction={instruction}/>
           </button>
           if at == 0 and state.current.plan.steps.first() is some(step) { <Actions step={step}/> }
@@ -61,6 +61,11 @@ pub view Steps() {
     </ol>
     if @total == 0 and not @is_planning { <p class="empty">"There are no steps to take."</p> }
   </section>
+}
+
+fn tip_for(instruction: Instruction) -> Str? {
+  :move(trip) = instruction else return none
+  if trip.is_temporary { "It waits there to make room, and moves again later" } else { none }
 }
 
 view Wording(instruction: Instruction) {
@@ -73,7 +78,7 @@ view Wording(instruction: Instruction) {
         "Move " <b>{trip.machine}</b> " from {trip.from} to {trip.to}"
         if trip.is_temporary {
           " "
-          <span class="stop" data-tip="It waits there to make room, and moves again later">
+          <span class="stop">
             "temporary stop"
           </span>
         }
