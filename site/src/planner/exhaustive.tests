@@ -255,3 +255,19 @@ test "a fleet of 40 hosts and 400 machines is packed as tightly as it can be" {
   expect Plan.checked(start, steps) is not none
   expect 40 - steps.count(step => step is :shut_down(_)) == fewest_hosts(large)
 }
+
+// Half of each host is free, so a machine seldom has to push another out.
+fn roomy(hosts: Int) -> Fleet {
+  var rng = random.new(7)
+  machines = List.filled_by(10 * hosts, at => (at % hosts, 2 + rng.below(20)))
+  var drawn = sample(List.filled(hosts, 256), machines)
+  for at in 0..hosts { drawn.hosts[HostId(at)].processors = 6400 }
+  Fleet(drawn)
+}
+
+test "a roomy fleet of 100 hosts and 1,000 machines is planned in good time" {
+  set_time_limit(1m)
+  start = roomy(100)
+  steps = propose(Plan.under_way(start))
+  expect 100 - steps.count(step => step is :shut_down(_)) == fewest_hosts(start.inventory)
+}
