@@ -257,11 +257,11 @@ test "a fleet of 40 hosts and 400 machines is packed as tightly as it can be" {
 }
 
 // Half of each host is free, so a machine seldom has to push another out.
-fn roomy(hosts: Int) -> Fleet {
+fn roomy(hosts: Int, guests: Int = 10) -> Fleet {
   var rng = random.new(7)
-  machines = List.filled_by(10 * hosts, at => (at % hosts, 2 + rng.below(20)))
-  var drawn = sample(List.filled(hosts, 256), machines)
-  for at in 0..hosts { drawn.hosts[HostId(at)].processors = 6400 }
+  machines = List.filled_by(guests * hosts, at => (at % hosts, 2 + rng.below(20)))
+  var drawn = sample(List.filled(hosts, 256 * guests / 10), machines)
+  for at in 0..hosts { drawn.hosts[HostId(at)].processors = 640 * guests }
   Fleet(drawn)
 }
 
@@ -270,4 +270,13 @@ test "a roomy fleet of 100 hosts and 1,000 machines is planned in good time" {
   start = roomy(100)
   steps = propose(Plan.under_way(start))
   expect 100 - steps.count(step => step is :shut_down(_)) == fewest_hosts(start.inventory)
+}
+
+test "1,000 machines are planned in good time, whether on few hosts or many" {
+  set_time_limit(2m)
+  for hosts in [4, 20, 200] {
+    start = roomy(hosts, guests: 1000 / hosts)
+    steps = propose(Plan.under_way(start))
+    expect hosts - steps.count(step => step is :shut_down(_)) == fewest_hosts(start.inventory)
+  }
 }
