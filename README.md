@@ -72,7 +72,7 @@ These are proved too, as far as each one says.
 
 ## What's only tested
 
-- **That the search finds a good plan.** It's a heuristic, and may miss a host or take more moves than it needs. It's compared with an exhaustive search on 600 small random fleets: 200 plain, 200 with marked hosts, and 200 with a host off and a move under way. On all but one, it empties as many hosts in as few moves. It's also tried on 40 hosts with 400 machines, a size that took about two seconds in Chromium.
+- **That the search finds a good plan.** It's a heuristic, and may miss a host or take more moves than it needs. It's compared with an exhaustive search on 600 small random fleets: 200 plain, 200 with marked hosts, and 200 with a host off and a move under way. On all but one, it empties as many hosts in as few moves. It's also tried on up to 200 hosts and 1,000 machines. In Chromium, 40 hosts with 400 machines took a second or two, and 100 with 1,000 took seven.
 - **How often the page can tell that no plan is better.** Its lower bound is exact on 498 of those 600 fleets. On the rest, it says only that no way was found.
 - **That replanning doesn't leave a machine at its temporary stop on a marked host.** It's tried at every moment of 1,000 small random jobs, and in 15 more after each pin, removal or kept host that could spoil the plan.
 - **All that goes into the rules and comes out of them:** which rule each button calls, reading forms and spreadsheets, refusing a form that another tab has overtaken, the browser's storage, Undo, the rest of the summary, and the figures and drawings.

@@ -9,10 +9,8 @@ pub fn order_moves(puzzle: Puzzle, goal: Board) -> List<Hop>? {
 
   // Each round delivers a machine, which then never moves again. That's why the loop ends.
   var is_fixed = puzzle.machines.map(piece => piece.is_pinned)
-  loop {
-    wanted = hops_wanted(puzzle, now, goal)
-    if wanted.is_empty() { return hops }
-
+  var wanted = hops_wanted(puzzle, now, goal)
+  while not wanted.is_empty() {
     round: List<Hop> = if direct_hop(puzzle, now, wanted) is some(hop) {
       [hop]
     } else {
@@ -23,8 +21,18 @@ pub fn order_moves(puzzle: Puzzle, goal: Board) -> List<Hop>? {
 
     for hop in round { now.place(puzzle, hop.machine, hop.to) }
     is_fixed[round[round.size - 1].machine] = true
+
+    // A direct move leaves the other moves as they were, but a temporary stop doesn't.
+    if round.size == 1 {
+      wanted.retain(hop => hop.machine != round[0].machine)
+    } else {
+      wanted = hops_wanted(puzzle, now, goal)
+    }
+
     hops.append(round)
   }
+
+  hops
 }
 
 // The moves off each host are kept together, so that a job that stops halfway has emptied some
@@ -42,9 +50,12 @@ fn hops_wanted(puzzle: Puzzle, now: Board, goal: Board) -> List<Hop> {
 // A move off a host that others are waiting for goes first. Any other move could take the spare
 // room that two machines need to pass each other.
 fn direct_hop(puzzle: Puzzle, now: Board, wanted: [Hop]) -> Hop? {
+  var is_awaited = List.filled(puzzle.hosts.size, false)
+  for hop in wanted { is_awaited[hop.to] = true }
+
   var fallback: Hop? = none
   for hop in wanted {
-    is_urgent = wanted.any(other => other.to == hop.from)
+    is_urgent = is_awaited[hop.from]
     if (is_urgent or fallback is none) and now.fits(puzzle, hop.machine, hop.to) {
       if is_urgent { return hop }
       fallback = hop
