@@ -16,7 +16,7 @@ test "a breach is explained with names and numbers" {
 test "a machine may keep its own name, but not take another's" {
   var inventory = sample([10], [(0, 1), (0, 1)])
   expect put_machine(edit inventory, m0, copy inventory.machines[m0]) == m0
-  renamed = Machine { ..inventory.machines[m0], name: each("M1", " ", "a;b") }
+  renamed = Machine { ..inventory.machines[m0], name: each("M1", " ", "\u{200d}", "a;b") }
   expect put_machine(edit inventory, m0, renamed) fails Problem { .. }
 }
 
