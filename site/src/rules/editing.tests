@@ -20,6 +20,18 @@ test "a machine may keep its own name, but not take another's" {
   expect put_machine(edit inventory, m0, renamed) fails Problem { .. }
 }
 
+test "no character that can't be seen makes a name, or makes one different" {
+  for code in 0..=0xffff {
+    unseen = Char.of(u32(code)) else continue
+    if not "{unseen}".is_blank() and not unicode.is_default_ignorable(unseen) { continue }
+    var inventory = sample([10], [])
+    for name in ["{unseen}", "{unseen} {unseen}", "{unseen}h0", "h0 {unseen}"] {
+      host = Host { ..inventory.hosts[HostId(0)], name }
+      expect put_host(edit inventory, none, host) fails Problem { .. }
+    }
+  }
+}
+
 test "a moving machine can be renamed, but not put elsewhere" {
   var inventory = sample([10, 10], [(0, 1)])
   renamed = Machine { ..inventory.machines[m0], name: "web" }
