@@ -30,7 +30,7 @@ The owner has confirmed the first two.
 - **A spreadsheet keeps a move that's under way,** as `south; moving to relic` in the machine's host cell. It doesn't keep the steps, which stops are temporary, or the fill limit. An import takes the limit that the page has, which on a first visit is the example's 90%.
 - **A save that can't be read is left as it is** until you change something. Meanwhile the page says so, and shows an example.
 - **A form is refused if another tab has changed its machine or host since it was opened,** as saving it would undo that change. Steps that were taken meanwhile don't count.
-- **Names that differ only in case, in spacing or in how an accent was typed are the same name.**
+- **Names that differ only in case, spacing, invisible characters or how an accent was typed are the same name.**
 - **Backups are mutual, and don't chain.** If A backs up B and B backs up C, then A and C may share a host.
 - **A temporary stop on a marked host stays temporary,** even if a pin or an edit spoils the plan, and even if leaving the machine there would save a move or a host. It stays there only while it's pinned, or no room is found for it.
 - **The fill limit applies to the host that a machine moves to.** One that's fuller already may stay so.

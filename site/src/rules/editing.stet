@@ -182,18 +182,26 @@ fn explain(inventory: Inventory, breach: Breach) -> Text {
 
 // Steps and spreadsheets refer to things by name, and a semicolon separates the names in a cell.
 fn check_name(name: Str, taken: [Text]) {
-  if unicode.trim(name).is_empty() { refuse("Give it a name.") }
+  if name_key(name).is_empty() { refuse("Give it a name.") }
   if name.has(';') { refuse("A name can't have a semicolon in it.") }
   wanted = name_key(name)
   if taken.any(other => name_key(other) == wanted) { refuse("The name {name} is taken.") }
 }
 
-// Two names are the same if they differ only in case, in spacing or in how an accent was typed.
-pub fn name_key(name: Str) -> Text { unicode.words(unicode.name_key(name)).join(" ") }
+// Names that read the same have the same key, whatever their case, their spacing, their invisible
+// characters and the way that their accents were typed.
+pub fn name_key(name: Str) -> Text {
+  var visible = ""
+  for character in name.chars {
+    if not unicode.is_default_ignorable(character) { visible.push_char(character) }
+  }
+
+  unicode.words(unicode.name_key(visible)).join(" ")
+}
 
 fn unused(ids: [Int]) -> Int { (ids.max() else -1) + 1 }
 
-spec fn is_valid_name(name: Str) -> Bool { not unicode.trim(name).is_empty() and not name.has(';') }
+spec fn is_valid_name(name: Str) -> Bool { not name_key(name).is_empty() and not name.has(';') }
 
 spec fn may_put_machine(inventory: Inventory, id: MachineId?, machine: Machine) -> Bool {
   is_name_free = every other, it in inventory.machines {
