@@ -7,7 +7,7 @@ import ./board { Board, Puzzle, slot_count }
 // How many machines may push others out, before the search gives up on emptying one host.
 const pushes_per_host = 120
 
-// The fuel limits a whole search by its work and not by the clock, so a plan can be repeated.
+// The fuel limits a whole search's pushes by count and not by the clock, so a plan can be repeated.
 pub data Search { rng: Rng, fuel: Int }
 
 // Returns `goal` with every machine on a host that's open, or none if it finds no way. A retiring

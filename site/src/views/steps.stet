@@ -78,9 +78,7 @@ view Wording(instruction: Instruction) {
         "Move " <b>{trip.machine}</b> " from {trip.from} to {trip.to}"
         if trip.is_temporary {
           " "
-          <span class="stop">
-            "temporary stop"
-          </span>
+          <span class="stop">"temporary stop"</span>
         }
       }
     }
