@@ -34,6 +34,13 @@ test "an export reads back, and has no formulas" {
   expect not write(found).contains(",=db")
 }
 
+test "the first row settles the separator, whatever is in the cells" {
+  separator = each(",", ";", "\t", "|")
+  name = "a{each("\t\n", "|\n", ",\n").repeat(9)}a"
+  text = each("", "\u{feff}", "\r\n") + sheet_of([`host,"NAME",8,2,,,`]).replace(",", separator)
+  expect read_fleet(text.replace("NAME", name)).inventory.hosts[HostId(0)].name == name
+}
+
 type Place = Int where 0 <= it <= 2
 
 test "any fleet reads back from its export" (
