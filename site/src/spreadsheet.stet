@@ -74,7 +74,9 @@ pub fn write(inventory: Inventory) -> Text {
 }
 
 fn read_rows(text: Str) -> List<Row> {
-  var reader = csv.named_reader(text, csv.guess_separator(text)), rows = List<Row>()
+  // The other rows could mislead the guess, since a name may have tabs or commas in it.
+  (header, _) = text.trim().cut('\n')
+  var reader = csv.named_reader(text, csv.guess_separator(header)), rows = List<Row>()
   reader.rename_columns(name => name.trim().lower_ascii())
 
   // Every column is needed, since a misspelled one would lose the backups or the pins without a
