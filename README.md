@@ -66,7 +66,7 @@ These are proved too, as far as each one says.
 ### Edits and saves
 
 - Adding, changing, pinning or removing a machine or a host does just that. Every other machine and host stays as it was, as do the backups among the others and the fill limit. A machine's backups become just those that were chosen and still exist.
-- Such an edit is refused exactly when it would break one of the four rules, when its name is blank, taken or has a semicolon, when what it changes has been removed, when a form pins a moving machine or puts it elsewhere, or when a host to remove isn't empty. "Can't move" is never refused. Which names count as the same is only tested.
+- Such an edit is refused exactly when it would break one of the four rules, when its name is blank, taken or has a semicolon, when what it changes has been removed, when a form pins a moving machine or puts it elsewhere, or when a host to remove isn't empty. "Can't move" is never refused. Which names count as blank, or as the same, is only tested.
 - Any job that's saved is restored as it was. Writing it as JSON and reading that back is only tested, and a save that was altered by hand isn't checked for repeated names.
 - Rounding never makes a demand smaller, or a capacity larger, than the number that was read, and changes it by less than a hundredth. Finding that number's digits and decimal point in the text is only tested, as is making a day out of such numbers.
 
