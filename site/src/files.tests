@@ -121,3 +121,44 @@ test "a move that's under way outlasts an export and an import" {
   expect other.texts(css(".peak-memory")) == ["80%", "75%", "84%"]
   expect other.is_visible("Cancel move")
 }
+
+// With no wish for a, it's the host to empty.
+const after_host_a: List<Str> = [
+  "host,b,64,16,,,", "machine,x,4,1,a,,", "machine,y,4,1,b,,", "machine,z,4,1,b,,",
+]
+
+test "a host's wish is refused if it's in the wrong cell, or contradicted" {
+  (row, expected) = each(
+    ("host,a,32,16,,keep,", `Line 2: A host's backups cell has to be empty, but it has "keep".`),
+    ("host,a,32,16,,,keep retire", "Line 2: A host can't have both keep and retire."),
+  )
+
+  tab = open_squeeze()
+  saved = tab.stored(:local, "job")
+  import_text(tab, sheet_of([row] + after_host_a))
+  expect problem(tab) == expected
+  tab.click("Cancel")
+  expect steps_left(tab) == squeeze_steps
+  expect tab.stored(:local, "job") == saved and tab.is_disabled("Undo")
+
+  import_text(tab, sheet_of(["host,a,32,16,,,keep"] + after_host_a))
+  expect steps_left(tab) == ["Move y from b to a", "Move z from b to a", "Switch off b"]
+}
+
+const with_extra_column = """
+  kind,name,memory_gb,cores,host,backups,flags,
+  host,a,32,16,,,,
+  host,b,64,16,,,,
+  machine,x,4,1,a,,,pinned
+  """
+
+test "a column with no heading has to be empty, but one with her own heading is ignored" {
+  tab = open_squeeze()
+  import_text(tab, with_extra_column)
+  expect problem(tab) == `Line 4: Column 8 has no heading, but it has "pinned".`
+  tab.click("Cancel")
+
+  (wrong, right) = each(("pinned", ""), ("flags,", "flags,notes"))
+  import_text(tab, with_extra_column.replace(wrong, right))
+  expect tab.attribute("Pin x, on a", "aria-pressed") == "false"
+}
