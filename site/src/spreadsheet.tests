@@ -164,3 +164,70 @@ test "every spelling of a name means the same host or machine, and no other name
   expect found.machines[MachineId(1)].host == HostId(1)
   expect found.backups == [(MachineId(0), MachineId(1))]
 }
+
+// The first and last columns have no heading, and one row is empty.
+const grid: List<Str> = [
+  ",kind,name,memory_gb,cores,host,backups,flags,notes,",
+  ",host,a,32,16,,,,,",
+  ",host,b,32,16,,,keep,,",
+  ",host,c,32,16,,,retire,,",
+  ",host,d,32,16,,,off,,",
+  ",,,,,,,,,",
+  ",machine,x,4,1,a,,,,",
+]
+
+const name_column = 2
+const notes_column = 8
+
+fn grid_with(added: fn(Int, Int) -> Text) -> Text {
+  var lines = List<Text>()
+  for row, line in grid {
+    cells = line.split(',').list()
+    lines.push(List.filled_by(cells.size, at => "{cells[at]}{added(row, at)}").join(","))
+  }
+
+  lines.join("\n")
+}
+
+fn has_flag(inventory: Inventory, name: Str, flag: Str) -> Bool {
+  inventory.machines.any((_, it) => it.name == name and flag == "pinned" and it.is_pinned)
+    or inventory.hosts.any(
+      (_, it) => it.name == name and (flag == it.wish.name or (flag == "off" and it.is_off))
+    )
+}
+
+test "a flag in any cell is obeyed, or refused with its line, unless it's in a name or a note" {
+  (row, column) = (each(1..grid.size), each(0..10))
+  if column == name_column { return }
+  for flag in ["keep", "retire", "off", "pinned"] {
+    text = grid_with((r, c) => if (r, c) == (row, column) { " {flag}" } else { "" })
+    found = read_fleet(text).inventory catch problem {
+      expect column != notes_column and problem.sentence.starts_with("Line {row + 1}: ")
+      continue
+    }
+
+    if column == notes_column {
+      expect found == read_fleet(grid.join("\n")).inventory
+    } else {
+      cells = grid[row].split(',').list()
+      for wish in "{flag} {cells[column]}".words() {
+        expect has_flag(found, cells[name_column], wish)
+      }
+    }
+  }
+}
+
+test "cells and headings of only spaces are empty" {
+  spaces = each(" ", "   ", "\u{a0}")
+  text =
+    grid_with((row, column) => if grid[row].split(',').list()[column] == "" { spaces } else { "" })
+  expect read_fleet(text) == read_fleet(grid.join("\n"))
+  expect read_fleet("{text}pinned") fails Problem { .. }
+}
+
+test "off goes with either wish, but not with both" {
+  wish = each(Wish.keep, Wish.retire)
+  host = read_fleet(sheet_of(["host,a,1,1,,,off {wish.name}"])).inventory.hosts[HostId(0)]
+  expect host.is_off and host.wish == wish
+  expect read_fleet(sheet_of(["host,a,1,1,,,Retire off KEEP"])) fails Problem { .. }
+}
