@@ -13,6 +13,7 @@ const move_separator = "; moving to "
 data Row { line: Int, cells: Map<Text, Text> }
 
 fn Row.cell(self, column: Str) -> Text { @cells.get(column) else "" }
+fn Row.kind(self) -> Text { @cell("kind").lower_ascii() }
 
 pub fn read_fleet(text: Str, fill_limit: FillLimit = 100) -> Fleet {
   rows = read_rows(text) catch csv.ParseError(e) { refuse("That isn't a CSV file: {e}") }
@@ -20,8 +21,8 @@ pub fn read_fleet(text: Str, fill_limit: FillLimit = 100) -> Fleet {
 
   // Hosts are read first and backups last, so a row may name one that comes after it.
   var inventory = Inventory { fill_limit }, machine_rows = List<(MachineId, Row)>()
-  for row in rows.sorted_by(it => it.cell("kind").lower_ascii() != "host") {
-    on_line(row, () => match row.cell("kind").lower_ascii() {
+  for row in rows.sorted_by(it => it.kind() != "host") {
+    on_line(row, () => match row.kind() {
       "host" => put_host(edit inventory, none, read_host(row))
       "machine" => {
         machine = read_machine(row, inventory)
@@ -76,7 +77,9 @@ pub fn write(inventory: Inventory) -> Text {
 fn read_rows(text: Str) -> List<Row> {
   // The other rows could mislead the guess, since a name may have tabs or commas in it.
   (header, _) = text.trim().cut('\n')
-  var reader = csv.named_reader(text, csv.guess_separator(header)), rows = List<Row>()
+  separator = csv.guess_separator(header)
+  tidied = clear_blank_headings(text, separator)
+  var reader = csv.named_reader(tidied, separator), rows = List<Row>()
   reader.rename_columns(name => name.trim().lower_ascii())
 
   // Every column is needed, since a misspelled one would lose the backups or the pins without a
@@ -86,19 +89,50 @@ fn read_rows(text: Str) -> List<Row> {
   }
 
   while reader.next() {
-    cells = Map.of(columns, name => (name, csv.unescape_formula((reader.get(name) else "").trim())))
+    for at, cell in reader.row {
+      if reader.names[at].is_empty() and not cell.is_blank() {
+        refuse("Line {reader.line}: Column {at + 1} has no heading, but it has \"{cell.trim()}\".")
+      }
+    }
+
+    cells = Map.of(columns, name => (name, read_cell(reader.get(name) else "")))
     if cells.any((_, cell) => not cell.is_empty()) { rows.push(Row { line: reader.line, cells }) }
   }
 
   rows
 }
 
+// The reader would take two headings of only spaces for the same name.
+fn clear_blank_headings(text: Str, separator: csv.Separator) -> Text {
+  var reader = csv.reader(text, separator), changes = List<csv.Change>()
+  if not reader.next() { return text }
+  for at, heading in reader.row {
+    if heading.is_blank() { changes.push(:set(reader.row_number, at, "")) }
+  }
+
+  csv.with_changes(text, csv.Writer.for_programs(separator), changes) catch csv.MissingRow(_) {
+    panic("that row was just read")
+  }
+}
+
+fn read_cell(cell: Str) -> Text {
+  if cell.is_blank() { "" } else { csv.unescape_formula(cell.trim()) }
+}
+
 fn on_line(row: Row, work: fn() fails Problem) {
   work() catch problem { refuse("Line {row.line}: {problem.sentence}") }
 }
 
+// What's in a cell that its row has no use for may be a wish that was meant for another.
+fn check_empty(row: Row, unused: [Str]) {
+  column = unused.first_where(it => not row.cell(it).is_empty()) else return
+  refuse("A {row.kind()}'s {column} cell has to be empty, but it has \"{row.cell(column)}\".")
+}
+
 fn read_host(row: Row) -> Host {
+  check_empty(row, ["host", "backups"])
   flags = read_flags(row, ["keep", "retire", "off"])
+  if flags.has("keep") and flags.has("retire") { refuse("A host can't have both keep and retire.") }
   Host {
     name: row.cell("name"),
     memory: read_capacity(row.cell("memory_gb")) catch flaw { refuse(flaw.sentence("memory_gb")) },
