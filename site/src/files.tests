@@ -162,3 +162,37 @@ test "a column with no heading has to be empty, but one with her own heading is 
   import_text(tab, with_extra_column.replace(wrong, right))
   expect tab.attribute("Pin x, on a", "aria-pressed") == "false"
 }
+
+// The two machines fit on one host at 85%, but not at 80%.
+const near_limit: List<Str> = [
+  "host,Zürich,100,16,,,", "host,b,100,16,,,", "machine,x,40,1,Zürich,,", "machine,y,45,1,b,,",
+]
+
+fn open_at_80() -> BrowserTab {
+  tab = open_squeeze()
+  tab.type("Fill hosts up to", "80%")
+  settle()
+  tab
+}
+
+fn replace_with(tab: BrowserTab, rows: [Str]) {
+  import_text(tab, sheet_of(rows))
+  tab.click("Replace")
+  settle()
+}
+
+test "an export brings its fill limit to a new browser, and one Undo takes it away" {
+  tab = open_at_80()
+  replace_with(tab, near_limit)
+  expect tab.value("Fill hosts up to") == "80" and tab.is_visible("There are no steps to take.")
+  choose(tab, "Export as a spreadsheet")
+  exported = tab.downloads()[0].text()
+
+  other = open_tab("/", browser: "colleague")
+  import_text(other, exported)
+  expect other.value("Fill hosts up to") == "80"
+  expect other.is_visible("Pin x, on Zürich") and other.is_visible("There are no steps to take.")
+  expect exported.lines().last() == "setting,fill_limit,,,,,80%"
+  other.click("Undo")
+  expect other.value("Fill hosts up to") == "90" and other.is_visible("Enter your own")
+}
