@@ -41,18 +41,22 @@ test "the first row settles the separator, whatever is in the cells" {
   expect read_fleet(text.replace("NAME", name)).inventory.hosts[HostId(0)].name == name
 }
 
+const offered: List<FillLimit> = [100, 95, 90, 85, 80, 75, 70, 60, 50]
+
+type Offer = Int where 0 <= it <= 8
 type Place = Int where 0 <= it <= 2
 
-test "any fleet reads back from its export" (
+test "any fleet reads back from its export, whatever limit the page has" (
   names: [Text; 6],
   hosts: [(Wish, Bool); 3],
   machines: [(Place, [u8; 24], Bool); 3],
   pair: (Place, Place),
   move: (Place, Place),
-  fill_limit: FillLimit,
+  offer: Offer,
+  page_limit: FillLimit,
 ) {
   var drawn = sample([99, 99, 99], machines.map(it => (Int(it.0), 1)))
-  drawn.fill_limit = fill_limit
+  drawn.fill_limit = offered[offer]
   if machines[pair.0].0 != machines[pair.1].0 {
     drawn.backups.push((MachineId(min(pair.0, pair.1)), MachineId(max(pair.0, pair.1))))
   }
@@ -76,7 +80,21 @@ test "any fleet reads back from its export" (
 
   var fleet = Fleet(drawn)
   fleet.start_move(MachineId(move.0), HostId(move.1)) catch _ {}
-  expect read_fleet(write(fleet.inventory), fill_limit) == fleet
+  expect read_fleet(write(fleet.inventory), page_limit) == fleet
+}
+
+test "a limit is taken from any row, just when the page offers it" {
+  (at, sign) = (each(0..3), each("", "%"))
+  for limit in 0..=110 {
+    var rows: List<Text> = ["host,a,9,9,,,", "machine,x,1,1,a,,"]
+    rows.insert(at, "setting,fill_limit,,,,,{limit}{sign}")
+    found = read_fleet(sheet_of([rows.join("\n")]), 90) catch problem {
+      expect not offered.any(it => it == limit) and problem.sentence.starts_with("Line {at + 2}: ")
+      continue
+    }
+
+    expect offered.any(it => it == limit) and found.inventory.fill_limit == limit
+  }
 }
 
 test "a mistake is reported with its line" {
