@@ -22,6 +22,8 @@ A plan that still works is replaced only by one that takes more machines on from
 
 **An import is refused if it would lose a wish:** if a host's row has anything in its host or backups cell, if a column with no heading has anything in it, or if a host has both `keep` and `retire`. The page gives the line and says what's wrong there, and a refused file changes nothing. Cells of only spaces are empty, columns with headings of your own, such as `notes`, are ignored, and `off` goes with either flag.
 
+**An export keeps the fill limit,** in a last row such as `setting,fill_limit,,,,,80%`. An import takes that row anywhere after the headings, and one Undo brings back the old fleet and the old limit. The value has to be one that the page offers, written as `80` or `80%`. Any other value, an unknown setting, a setting given twice, or anything in the row's other four cells is refused. A file without the row takes the page's limit, which the import dialog gives beforehand.
+
 ## Where the brief was silent
 
 The owner has confirmed the first two.
@@ -29,7 +31,7 @@ The owner has confirmed the first two.
 - **A fleet that breaks a rule already is refused,** and the page says which host, hour or pair is at fault. It doesn't plan a way out of an overload, since the first move would start on a host that's over capacity.
 - **Hourly demand is one day that repeats,** and each step has to fit in all 24 hours. So a step is safe at any time, but a move that would fit only at night isn't proposed.
 - **Machines move one at a time,** and a move that's under way is always the next step. Saved steps that put it off are planned again, and a save that has two such moves isn't read.
-- **A spreadsheet keeps a move that's under way,** as `south; moving to relic` in the machine's host cell. It doesn't keep the steps, which stops are temporary, or the fill limit. An import takes the limit that the page has, which on a first visit is the example's 90%.
+- **A spreadsheet keeps a move that's under way,** as `south; moving to relic` in the machine's host cell. It doesn't keep the steps, or which stops are temporary.
 - **A save that can't be read is left as it is** until you change something. Meanwhile the page says so, and shows an example.
 - **A form is refused if another tab has changed its machine or host since it was opened,** as saving it would undo that change. Steps that were taken meanwhile don't count.
 - **Names that differ only in case, spacing, invisible characters or how an accent was typed are the same name.**

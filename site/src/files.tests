@@ -62,6 +62,7 @@ test "measured figures are imported, with demand rounded up and capacity down" {
   expect tab.downloads()[0].text().lines()[1..] == [
     "host,esx1,255.87,32,,,", "host,esx2,255.87,32,,,",
     "machine,dns,0.13,0.34,esx1,,", "machine,db,64,8,esx2,,pinned",
+    "setting,fill_limit,,,,,100%",
   ]
 }
 
@@ -195,4 +196,29 @@ test "an export brings its fill limit to a new browser, and one Undo takes it aw
   expect exported.lines().last() == "setting,fill_limit,,,,,80%"
   other.click("Undo")
   expect other.value("Fill hosts up to") == "90" and other.is_visible("Enter your own")
+}
+
+test "the import dialog gives the limit that a file without one would take" {
+  tab = open_squeeze()
+  limit = each("100%", "75%")
+  tab.type("Fill hosts up to", limit)
+  choose(tab, "Import a spreadsheet…")
+  expect tab.has_text(css("dialog"), "A file without one takes the page's limit, which is {limit}.")
+}
+
+test "a file's limit replaces the page's, unless the file is refused" {
+  set_time_limit(2m)
+  tab = open_at_80()
+  saved = tab.stored(:local, "job")
+  setting = "setting,fill_limit,,,,,85"
+  for (wrong, line) in [(setting.replace("85", "83"), 2), ("{setting}\n{setting}", 3)] {
+    import_text(tab, sheet_of([wrong[..]] + near_limit))
+    expect problem(tab).starts_with("Line {line}: ")
+    tab.click("Cancel")
+    expect tab.value("Fill hosts up to") == "80" and tab.stored(:local, "job") == saved
+  }
+
+  replace_with(tab, [setting] + near_limit)
+  expect tab.value("Fill hosts up to") == "85"
+  expect steps_left(tab) == ["Move x from Zürich to b", "Switch off Zürich"]
 }

@@ -1,9 +1,11 @@
-// Reads and writes an inventory as CSV, with a row for each host and each machine.
+// Reads and writes an inventory as CSV, with a row for each host, each machine and the fill limit.
 import csv
 import ./rules/demand { amount_text, day_text, read_capacity, read_day }
 import ./rules/editing { Problem, approve, name_key, put_host, put_machine, refuse }
 import ./rules/fleet { Fleet }
-import ./rules/inventory { FillLimit, Host, HostId, Inventory, Machine, MachineId, Wish }
+import ./rules/inventory {
+  FillLimit, Host, HostId, Inventory, Machine, MachineId, Wish, fill_limits,
+}
 
 const columns: List<Text> = ["kind", "name", "memory_gb", "cores", "host", "backups", "flags"]
 
@@ -15,12 +17,16 @@ data Row { line: Int, cells: Map<Text, Text> }
 fn Row.cell(self, column: Str) -> Text { @cells.get(column) else "" }
 fn Row.kind(self) -> Text { @cell("kind").lower_ascii() }
 
-pub fn read_fleet(text: Str, fill_limit: FillLimit = 100) -> Fleet {
+// The fleet takes the page's limit, unless the file has its own.
+pub fn read_fleet(text: Str, page_limit: FillLimit = 100) -> Fleet {
   rows = read_rows(text) catch csv.ParseError(e) { refuse("That isn't a CSV file: {e}") }
-  if rows.is_empty() { refuse("That file has no hosts or machines in it.") }
+  if rows.all(row => row.kind() == "setting") {
+    refuse("That file has no hosts or machines in it.")
+  }
 
   // Hosts are read first and backups last, so a row may name one that comes after it.
-  var inventory = Inventory { fill_limit }, machine_rows = List<(MachineId, Row)>()
+  var inventory = Inventory {}, machine_rows = List<(MachineId, Row)>()
+  var file_limit: FillLimit? = none
   for row in rows.sorted_by(it => it.kind() != "host") {
     on_line(row, () => match row.kind() {
       "host" => put_host(edit inventory, none, read_host(row))
@@ -32,11 +38,17 @@ pub fn read_fleet(text: Str, fill_limit: FillLimit = 100) -> Fleet {
         inventory.machines[id].moving_to = machine.moving_to
         machine_rows.push((id, row))
       }
-      else => refuse("The kind has to be host or machine.")
+      "setting" => {
+        limit = read_fill_limit(row)
+        if file_limit is not none { refuse("The setting fill_limit is given twice.") }
+        file_limit = limit
+      }
+      else => refuse("The kind has to be host, machine or setting.")
     })
   }
 
   for (id, row) in machine_rows { on_line(row, () => read_backups(row, id, edit inventory)) }
+  inventory.fill_limit = file_limit else page_limit
   approve(inventory)
 }
 
@@ -71,6 +83,7 @@ pub fn write(inventory: Inventory) -> Text {
     ])
   }
 
+  out.write_row(["setting", "fill_limit", "", "", "", "", "{inventory.fill_limit}%"])
   out.take_text()
 }
 
@@ -164,6 +177,15 @@ fn read_machine(row: Row, inventory: Inventory) -> Machine {
     moving_to,
     is_pinned: read_flags(row, ["pinned"]).has("pinned"),
   }
+}
+
+fn read_fill_limit(row: Row) -> FillLimit {
+  (name, value) = (row.cell("name"), row.cell("flags"))
+  if name.lower_ascii() != "fill_limit" { refuse("\"{name}\" isn't a setting. Use fill_limit.") }
+  check_empty(row, ["memory_gb", "cores", "host", "backups"])
+  choices = fill_limits.map(limit => "{limit}%").join(", ")
+  fill_limits.first_where(limit => value == "{limit}" or value == "{limit}%")
+    else refuse("\"{value}\" isn't a fill limit. Use one of {choices}.")
 }
 
 fn find_host(inventory: Inventory, name: Str) -> HostId {

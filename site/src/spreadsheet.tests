@@ -138,6 +138,28 @@ test "a mistake is reported with its line" {
   panic("the file was accepted")
 }
 
+fn refusal(rows: [Str]) -> Text {
+  _ = read_fleet(sheet_of(rows)) catch problem { return problem.sentence }
+  panic("the file was accepted")
+}
+
+test "a mistake in a setting is reported with its line" {
+  (host, setting) = ("host,a,9,9,,,", "setting,fill_limit,,,,,85")
+  for value in ["83", "0.8", "", "%", "80%%", "80 85"] {
+    expect refusal([host, "setting,fill_limit,,,,,{value}"])
+      == "Line 3: \"{value}\" isn't a fill limit. Use one of 100%, 95%, 90%, 85%, 80%, 75%, 70%, 60%, 50%."
+  }
+
+  expect refusal(["setting,fil_limit,,,,,85", host])
+    == `Line 2: "fil_limit" isn't a setting. Use fill_limit.`
+  expect refusal([setting, host, setting]) == "Line 4: The setting fill_limit is given twice."
+  expect refusal([host, "setting,fill_limit,85,,,,"])
+    == `Line 3: A setting's memory_gb cell has to be empty, but it has "85".`
+}
+
+expect refusal([]) == "That file has no hosts or machines in it."
+expect refusal(["setting,fill_limit,,,,,85"]) == "That file has no hosts or machines in it."
+
 type Hundredths = Int where 1 <= it < max_amount
 type Digit = Int where 0 <= it <= 9
 
@@ -192,6 +214,7 @@ const grid: List<Str> = [
   ",host,d,32,16,,,off,,",
   ",,,,,,,,,",
   ",machine,x,4,1,a,,,,",
+  ",Setting,Fill_Limit,,,,,80%,,",
 ]
 
 const name_column = 2

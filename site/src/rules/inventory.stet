@@ -8,6 +8,9 @@ pub type MachineId = distinct Int
 // How full a move may leave the host that it goes to, in percent.
 pub type FillLimit = Int where 50 <= it <= 100
 
+// The limits that the page offers.
+pub const fill_limits: List<FillLimit> = [100, 95, 90, 85, 80, 75, 70, 60, 50]
+
 // What the administrator wants done with a host.
 pub table Wish | label: Str {
   either       | "Let the planner choose"

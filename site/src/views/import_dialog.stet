@@ -42,6 +42,10 @@ pub view ImportDialog(on.close) {
         " or "
         <code>"off"</code> "."
       </p>
+      <p>
+        "A row such as " <code>"setting,fill_limit,,,,,80%"</code>
+        " sets the fill limit. A file without one takes the page's limit, which is {state.now.fill_limit}%."
+      </p>
       <uploads.DropZone class="empty" on.files={if value.first() is some(file) { load(file) }}>
         <uploads.FileButton
           class="primary"

@@ -1,10 +1,8 @@
 import ../outlook { Outlook }
-import ../rules/inventory { FillLimit }
+import ../rules/inventory { fill_limits }
 import ../state
 import ./rack { Rack }
 import ./steps { Steps }
-
-const fill_limits: List<FillLimit> = [100, 95, 90, 85, 80, 75, 70, 60, 50]
 
 pub view PlanScreen() {
   <Summary/>
