@@ -1,7 +1,7 @@
 import test_tabs { BrowserTab, css, open_tab }
 import ./examples { Example }
 import ./helpers {
-  go_to, open_squeeze, problem, settle, sheet_of, squeeze_steps, steps_done, steps_left,
+  go_to, open_rows, open_squeeze, problem, settle, sheet_of, squeeze_steps, steps_done, steps_left,
 }
 
 with test_tabs
@@ -221,4 +221,17 @@ test "a file's limit replaces the page's, unless the file is refused" {
   replace_with(tab, [setting] + near_limit)
   expect tab.value("Fill hosts up to") == "85"
   expect steps_left(tab) == ["Move x from Zürich to b", "Switch off Zürich"]
+}
+
+test "an export begins with a byte-order mark, and leaves its names alone" {
+  tab = open_rows(["host,Zürich,8,2,,,", "machine,007,1,1,Zürich,,"])
+  choose(tab, "Export as a spreadsheet")
+  exported = tab.downloads()[0].body
+  expect exported[..3] == [0xef, 0xbb, 0xbf]
+  expect exported[3..].utf8_lossy().lines() == [
+    "kind,name,memory_gb,cores,host,backups,flags",
+    "host,Zürich,8,2,,,",
+    "machine,007,1,1,Zürich,,",
+    "setting,fill_limit,,,,,100%",
+  ]
 }
