@@ -24,6 +24,8 @@ A plan that still works is replaced only by one that takes more machines on from
 
 **An export keeps the fill limit,** in a last row such as `setting,fill_limit,,,,,80%`. An import takes that row anywhere after the headings, and one Undo brings back the old fleet and the old limit. The value has to be one that the page offers, written as `80` or `80%`. Any other value, an unknown setting, a setting given twice, or anything in the row's other four cells is refused. A file without the row takes the page's limit, which the import dialog gives beforehand.
 
+An export begins with a byte-order mark, so that a spreadsheet program can tell how its accents are written. **Such a program may change a name like `007`,** which the export leaves as it is, into a number or a date. Check the names before you save the file there.
+
 ## Where the brief was silent
 
 The owner has confirmed the first two.

@@ -84,7 +84,9 @@ pub fn write(inventory: Inventory) -> Text {
   }
 
   out.write_row(["setting", "fill_limit", "", "", "", "", "{inventory.fill_limit}%"])
-  out.take_text()
+
+  // The byte-order mark tells a spreadsheet program how the accents are written.
+  "\u{feff}{out.take_text()}"
 }
 
 fn read_rows(text: Str) -> List<Row> {
