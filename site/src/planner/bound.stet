@@ -3,7 +3,7 @@ import ../rules/demand { Hour, Resource, hours_in_day }
 import ../rules/fleet { Fleet, Step, harms_nothing }
 import ../rules/headroom { ceiling, no_steps_overfill_a_host, settled_load, settled_share }
 import ../rules/inventory { HostId, Inventory, Machine, MachineId }
-import ../rules/plan { move_under_way, outcome }
+import ../rules/plan { after_cancel, move_under_way, outcome }
 import ../rules/safety { is_safe }
 
 part proofs/bound
@@ -41,11 +41,6 @@ pub spec fn needs_hosts(start: Fleet, count: Int) -> Bool {
   steps_need_hosts(start, count) and every id, machine in start.inventory.machines {
     if machine.moving_to is not none { steps_need_hosts(after_cancel(start, id), count) }
   }
-}
-
-fn after_cancel(take current: Fleet, id: MachineId) -> Fleet {
-  current.cancel_move(id)
-  current
 }
 
 // Any steps that the rules allow leave at least this many hosts running.

@@ -2,7 +2,9 @@
 import ./editing { approve }
 import ./fleet { Fleet, Step, is_carried_out, is_placed }
 import ./inventory { HostId, Inventory, MachineId }
-import ./plan { Plan, is_plan, keeps_what_works, move_under_way, outcome }
+import ./plan {
+  Plan, is_needless_return, is_plan, keeps_what_works, move_under_way, other_steps, outcome,
+}
 import ./safety
 
 // A step in the administrator's terms. It has names and not ids, so that a finished step still
@@ -100,11 +102,18 @@ pub fn Job.cancel_move(edit self) {
       id,
       before.machines[id].host,
       none,
-    )
-      and keeps_what_works(old @plan.steps, @plan)
-      and @needs_planning
+    ) and @needs_planning
     else => identical(self, old self)
   }
+
+  // A needless return goes with the canceled move. Any other steps are kept if they still work.
+  spec was = old @plan
+  claim every back in 1..was.steps.size {
+    if is_needless_return(was, back) { @plan.steps == other_steps(was, back) }
+  }
+
+  claim keeps_what_works(was.steps, @plan)
+    or any back in 1..was.steps.size { is_needless_return(was, back) }
 
   claim not @is_moving() and @done == old @done
 

@@ -98,6 +98,11 @@ fn after_step(take current: Fleet, step: Step) -> Fleet? {
   current
 }
 
+pub fn after_cancel(take current: Fleet, id: MachineId) -> Fleet {
+  current.cancel_move(id)
+  current
+}
+
 pub spec fn outcome(start: Fleet, steps: [Step]) -> Fleet? {
   claim if result is some(end) {
     is_safe(end.inventory) and fleet.harms_nothing(start.inventory, end.inventory)
@@ -120,6 +125,24 @@ pub spec fn keeps_what_works(earlier: [Step], plan: Plan) -> Bool {
   } else {
     plan.steps.size == Int(move_under_way(plan.fleet) is not none)
   }
+}
+
+// The step at `back` is the moving machine's next move, and returns it to the host that it's
+// leaving. All the other steps could be taken without it, if the move were canceled.
+pub spec fn is_needless_return(plan: Plan, back: Int) -> Bool {
+  some(:move(id, to)) = plan.steps.first() else return false
+  machine = plan.fleet.inventory.machines.get(id) else return false
+  machine.moving_to == to
+    and 0 < back < plan.steps.size
+    and plan.steps[back] == :move(id, machine.host)
+    and (every at in 1..back { not plan.steps[at].moves(id) })
+    and outcome(after_cancel(plan.fleet, id), other_steps(plan, back)) is not none
+}
+
+pub spec fn other_steps(plan: Plan, back: Int) -> [Step] {
+  require 0 < back < plan.steps.size
+
+  plan.steps[1..back] + plan.steps[back + 1..]
 }
 
 // Only the first step can be ticked off or canceled, so a move that came later would be stuck.
