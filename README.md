@@ -20,6 +20,8 @@ A plan that still works is replaced only by one that takes more machines on from
 
 **A host that's marked "Switch off first" is never a machine's last stop,** even if fewer hosts are then switched off. It may be a temporary stop, and a move to it that's under way can be finished. Any other plan that would fill it is replaced, when you mark the host or when a saved job opens. The page names a marked host that it couldn't empty.
 
+**A move that's under way stays the first step, even if the plan then undoes it.** Canceling is your choice, and the step says "Canceling this move would save moving shop back." It says so exactly when that machine's next move returns it to the host that it's leaving, and all the other steps could still be taken in order without those two. **Cancel move** then leaves the plan less those two moves, or a better one.
+
 **An import is refused if it would lose a wish:** if a host's row has anything in its host or backups cell, if a column with no heading has anything in it, or if a host has both `keep` and `retire`. The page gives the line and says what's wrong there, and a refused file changes nothing. Cells of only spaces are empty, columns with headings of your own, such as `notes`, are ignored, and `off` goes with either flag.
 
 **An export keeps the fill limit,** in a last row such as `setting,fill_limit,,,,,80%`. An import takes that row anywhere after the headings, and one Undo brings back the old fleet and the old limit. The value has to be one that the page offers, written as `80` or `80%`. Any other value, an unknown setting, a setting given twice, or anything in the row's other four cells is refused. A file without the row takes the page's limit, which the import dialog gives beforehand.
@@ -60,13 +62,14 @@ These are proved too, as far as each one says.
 - No plan sends a machine to stay on a host marked "Switch off first", apart from a move that's already under way. So whatever is on such a host at the end was on it, or moving to it, at the start.
 - A move that's under way is the first step of every plan, including after an edit, a search or a reload.
 - Every step of a plan can be taken in its turn. The search for a plan isn't proved. Its answer is checked on every call, by replaying it under the rules, and isn't used if it fails.
-- An edit or a canceled move keeps the steps if they still work. The search replaces them only with better ones. What counts is, in this order: more machines taken on from temporary stops on marked hosts, more marked hosts switched off, more hosts in all, and fewer moves. Knowing which machines are at such a stop is only tested.
+- Canceling a move as the page advises drops that move and its return, and keeps every other step in order. Any other cancel, or an edit, keeps the steps if they still work. The search replaces them only with better ones. What counts is, in this order: more machines taken on from temporary stops on marked hosts, more marked hosts switched off, more hosts in all, and fewer moves. Knowing which machines are at such a stop is only tested.
 
 ### What the page says
 
 - Each worded step has the names of its machine, the host that it's on when its turn comes, and the host that it goes to, or else of the host to switch off. It's a "temporary stop" just when that machine moves again later. Making a numbered sentence of those parts is only tested.
 - Ticking off a step carries out the first one and no other, and changes no step's wording or place in the list. Starting or canceling a move changes nothing in the fleet but where the first step's machine is moving to.
 - If the page says "No plan could switch off more" or "Every running host is needed", then no steps that the rules allow would do better, even after canceling a move that's under way. That takes the pins, the kept hosts and the fill limit as given, and doesn't consider switching a host back on. That the page does say so when it could is only tested.
+- There's advice to cancel exactly when the moving machine's next move returns it to the host that it's leaving, and the rules allow all the other steps, in order, once the move is canceled. Its wording, and showing it beside the step, are only tested.
 - A host's status is "Can switch off" only when it's empty.
 
 ### Edits and saves

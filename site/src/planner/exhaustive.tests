@@ -1,7 +1,7 @@
 // Compares the planner with a search that tries every series of moves, on small and crowded fleets.
 import random { Rng }
 import ../rules/editing { remove_machine, set_pinned }
-import ../rules/fleet { Fleet }
+import ../rules/fleet { Fleet, Step }
 import ../rules/inventory { Host, HostId, Inventory, MachineId, Wish }
 import ../rules/job { Job }
 import ../rules/plan { Plan, replay }
@@ -239,6 +239,48 @@ test "no edit, at any moment of a job, strands a machine on a marked host" {
       }
     }
   }
+}
+
+// Any steps that the rules allow, which go back and forth far more often than the planner's.
+fn wander(start: Fleet, edit rng: Rng) -> Job {
+  var job = Job(start)
+  for _ in 0..30 {
+    host = HostId(rng.below(4))
+    step: Step = if rng.chance(0.2) {
+      :shut_down(host)
+    } else {
+      :move(MachineId(rng.below(6)), host)
+    }
+
+    _ = job.adopt(job.plan.steps + [step])
+  }
+
+  job
+}
+
+test "canceling as advised gets to the same end in two moves fewer, and planning does no worse" {
+  set_time_limit(5m)
+  var rng = random.new(8), advised = 0
+  for _ in 0..200 {
+    var job = wander(partway_through(edit rng), edit rng)
+    if job.advice_to_cancel() is none { continue }
+
+    advised += 1
+    long = copy job.plan
+    job.cancel_move()
+    short = copy job.plan
+    expect short.final_inventory() == long.final_inventory()
+    expect short.steps.size == long.steps.size - 2
+    plan_again(edit job)
+    expect job.plan == short or merit(job.plan) > merit(short)
+  }
+
+  expect advised >= 20
+}
+
+fn merit(planned: Plan) -> (Int, Int, Int) {
+  off = planned.final_inventory().hosts.values().filter(host => host.is_off)
+  (off.count(host => host.wish == :retire), off.size, -planned.steps.size)
 }
 
 test "a fleet of 40 hosts and 400 machines is packed as tightly as it can be" {

@@ -121,8 +121,17 @@ pub fn Job.cancel_move(edit self) {
   var canceled = copy @plan.fleet
   canceled.cancel_move(machine)
   @stops = @stops_in(canceled.inventory)
-  @plan = Plan.checked(canceled, @plan.steps) else Plan.under_way(canceled)
+  @plan = @plan.without_round_trip()
+    else (Plan.checked(canceled, @plan.steps) else Plan.under_way(canceled))
   @needs_planning = true
+}
+
+pub fn Job.advice_to_cancel(self) -> Text? {
+  claim (result is not none) == any back in 1..@plan.steps.size { is_needless_return(@plan, back) }
+
+  some(:move(id, _)) = @plan.steps.first() else return none
+  _ = try @plan.without_round_trip()
+  "Canceling this move would save moving {@plan.fleet.inventory.machines[id].name} back."
 }
 
 pub fn Job.is_moving(self) -> Bool {

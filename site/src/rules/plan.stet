@@ -51,6 +51,20 @@ pub fn Plan.final_inventory(self) -> Inventory {
   @fleet_after(@steps.size).inventory
 }
 
+// What's left if the move under way is canceled, and the move that would undo it is left out. This
+// is none if there's no such move, or if the other steps need the machine out of their way.
+pub fn Plan.without_round_trip(self) -> Plan? {
+  claim (result is not none) == any back in 1..@steps.size { is_needless_return(self, back) }
+  claim every back in 1..@steps.size {
+    if is_needless_return(self, back) { result?.steps == other_steps(self, back) }
+  }
+
+  some(:move(id, _)) = move_under_way(@fleet) else return none
+  back = 1 + (try @steps[1..].find_where(step => step.moves(id)))
+  if @steps[back] != :move(id, @fleet.inventory.machines[id].host) { return none }
+  Plan.checked(after_cancel(@fleet, id), @steps[1..back] + @steps[back + 1..])
+}
+
 // The step that would finish the move that has been started.
 pub fn move_under_way(current: Fleet) -> Step? {
   claim match result {

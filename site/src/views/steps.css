@@ -49,3 +49,4 @@ li {
 .actions { grid-column: 1 / -1; display: flex; flex-flow: row wrap; gap: 0.4rem; margin: 0; padding: 0; border: 0; }
 .actions button:not(.primary, .ghost) { background: var(--card); box-shadow: inset 0 0 0 1px var(--border); }
 .actions p { flex-basis: 100%; font-size: 0.85rem; }
+.advice { font-weight: 600; }

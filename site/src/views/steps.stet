@@ -87,10 +87,12 @@ view Wording(instruction: Instruction) {
 
 view Actions(step: Step) {
   live is_moving = state.current.is_moving()
+  live advice = state.current.advice_to_cancel()
 
   // The second click of a double click is ignored, since it would land on the next step's button.
   <fieldset class="actions" aria-label="Next step" disabled={state.current.needs_planning}>
     if @is_moving { <p>"It's moving now, and counts against both hosts."</p> }
+    if @advice is some(advice) { <p class="advice">{advice}</p> }
     <button class="primary small" on.click={if event.click_count < 2 { state.tick_off() }}>
       <Icon name={icons.check}/>"Mark done"
     </button>
