@@ -191,6 +191,19 @@ pub proof fn no_plan_fills_a_retiring_host(plan: Plan, id: MachineId) {
   ends_at_its_last_move(plan.fleet, plan.steps, id)
 }
 
+// Taking the advice to cancel never leaves a machine somewhere that the plan wouldn't have.
+pub proof fn a_round_trip_changes_no_ending(plan: Plan, id: MachineId) {
+  require plan.fleet.inventory.machines.has(id)
+  claim if plan.without_round_trip() is some(shorter) {
+    shorter.final_inventory().machines[id].host == plan.final_inventory().machines[id].host
+  }
+
+  if plan.without_round_trip() is some(shorter) {
+    ends_at_its_last_move(plan.fleet, plan.steps, id)
+    ends_at_its_last_move(shorter.fleet, shorter.steps, id)
+  }
+}
+
 proof fn ends_at_its_last_move(start: Fleet, steps: [Step], id: MachineId) {
   require start.inventory.machines.has(id)
   claim if outcome(start, steps) is some(end) {
