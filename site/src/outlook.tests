@@ -1,5 +1,5 @@
 import test_tabs { css }
-import ./helpers { go_to, open_rows, open_squeeze, open_with, settle }
+import ./helpers { go_to, open_rows, open_squeeze, open_with, settle, steps_left }
 import ./rules/fleet { Fleet }
 import ./rules/inventory { HostId, MachineId }
 import ./rules/job { Instruction }
@@ -96,4 +96,19 @@ test "the last headline counts the hosts that are off, however often each has be
     0 => expect not said.contains("switched off")
     off => expect said == "All done: {off.with_noun("host", "hosts")} switched off"
   }
+}
+
+test "the summary says why there's a step, when it only clears a temporary stop" {
+  tab = open_squeeze()
+  tab.click("Mark done")
+  tab.click("Can't move")
+  settle()
+  expect steps_left(tab) == ["Move shop from relic to south"]
+  for button in ["Mark started", "Mark done"] {
+    expect tab.has_text(css(".detail"), "This step is there to clear the temporary stop on relic.")
+    expect tab.count(css(".advice")) == 0
+    tab.click(button)
+  }
+
+  expect not tab.has_text(css(".detail"), "temporary stop")
 }
