@@ -1,5 +1,8 @@
 import test_tabs { css }
+import ./examples { Example }
 import ./helpers { go_to, open_rows, open_squeeze, open_with, settle, steps_left }
+import ./planner/planner { propose }
+import ./rules/editing { set_pinned }
 import ./rules/fleet { Fleet }
 import ./rules/inventory { HostId, MachineId }
 import ./rules/job { Instruction }
@@ -111,4 +114,52 @@ test "the summary says why there's a step, when it only clears a temporary stop"
   }
 
   expect not tab.has_text(css(".detail"), "temporary stop")
+}
+
+// Each job that's one tick, start, cancel or pin away, once it has been planned.
+fn jobs_after(job: Job) -> List<Job> {
+  var jobs = List.filled(3, job)
+  jobs[0].tick_off()
+  jobs[1].start_move()
+  jobs[2].cancel_move()
+  for id, machine in job.plan.fleet.inventory.machines {
+    var pinned = copy job, inventory = copy job.plan.fleet.inventory
+    set_pinned(edit inventory, id, not machine.is_pinned)
+    pinned.revise(inventory)
+    jobs.push(pinned)
+  }
+
+  jobs.map(it => planned(it))
+}
+
+fn planned(take job: Job) -> Job {
+  if job.needs_planning {
+    _ = job.adopt(propose(job.plan, must_leave: job.must_leave()))
+  }
+
+  job
+}
+
+test "wherever the tight squeeze gets to, the summary says so just when steps only clear a stop" {
+  var waiting: List<Job> = [planned(Example.tight_squeeze.job())], seen = List<Plan>(), clearing = 0
+  while waiting.pop() is some(job) {
+    if seen.has(job.plan) { continue }
+    seen.push(job.plan)
+    waiting.append(jobs_after(job))
+
+    // Only batch begins on relic, so any other machine is just stopping there.
+    (steps, end, relic) = (job.plan.steps, job.plan.final_inventory(), HostId(2))
+    is_cleared = job.plan.fleet.inventory.guests(relic)
+      .any(id => end.machines[id].name != "batch" and end.machines[id].host != relic)
+    detail = Outlook(job).detail
+    if is_cleared and steps.all(step => step is :move(_, _)) {
+      clearing += 1
+      subject = if steps.size == 1 { "This step is" } else { "These steps are" }
+      expect detail.starts_with("{subject} there to clear the temporary stop on relic.")
+    } else {
+      expect not detail.contains("to clear")
+    }
+  }
+
+  expect clearing >= 6
 }
