@@ -18,7 +18,7 @@ A plan that still works is replaced only by one that takes more machines on from
 
 **A figure may have any number of decimals. Demand is rounded up, and capacity down, to the hundredth.** So a machine of 0.125 GB counts as 0.13, and a host of 255.875 GB as 255.87. A host that such figures fill to the brim may then be refused as overloaded. Once rounded, a figure can be at most 1000000, and a capacity has to be at least 0.01. A figure that's refused gets its reason, and the shape buttons and the chart leave it as it is.
 
-**A host that's marked "Switch off first" is never a machine's last stop,** even if fewer hosts are then switched off. It may be a temporary stop, and a move to it that's under way can be finished. Any other plan that would fill it is replaced, when you mark the host or when a saved job opens. The page names a marked host that it couldn't empty.
+**A host that's marked "Switch off first" is never a machine's last stop,** even if fewer hosts are then switched off. It may be a temporary stop, and a move to it that's under way can be finished. Any other plan that would fill it is replaced, when you mark the host or when a saved job opens. The page names a marked host that it couldn't empty. When the steps switch off no host, but take a machine on from the temporary stop that it's at or moving to on a marked host, the summary says that this is their purpose, and names the host.
 
 **A move that's under way stays the first step, even if the plan then undoes it.** Canceling is your choice, and the step says "Canceling this move would save moving shop back." It says so exactly when that machine's next move returns it to the host that it's leaving, and all the other steps could still be taken in order without those two. **Cancel move** then leaves the plan less those two moves, or a better one.
 

@@ -75,7 +75,7 @@ fn proposal(job: Job) -> Text {
     }
   }
 
-  if hosts.is_empty() { return "" }
+  if hosts.is_empty() { return clearing_stops(job) }
   if moves == 0 { return "Nothing is left on {listed(hosts)}." }
   with_stops = if stops == 0 {
     ""
@@ -84,6 +84,18 @@ fn proposal(job: Job) -> Text {
   }
 
   "Emptying {listed(hosts)} takes {moves.with_noun("move", "moves")}{with_stops}."
+}
+
+// Why there are steps to take, though they switch nothing off.
+fn clearing_stops(job: Job) -> Text {
+  stops = job.stops_to_clear()
+  if stops.is_empty() { return "" }
+  hosts = job.plan.fleet.inventory.hosts
+    .filter((id, _) => stops.any(stop => stop.host == id))
+    .map((_, host) => host.name)
+  subject = if job.plan.steps.size == 1 { "This step is" } else { "These steps are" }
+  noun = if stops.size == 1 { "stop" } else { "stops" }
+  "{subject} there to clear the temporary {noun} on {listed(hosts)}."
 }
 
 fn missed_wishes(end: Inventory) -> Text {

@@ -3,9 +3,9 @@ import ./examples { Example }
 import ./helpers { go_to, open_rows, open_squeeze, open_with, settle, steps_left }
 import ./planner/planner { propose }
 import ./rules/editing { set_pinned }
-import ./rules/fleet { Fleet }
+import ./rules/fleet { Fleet, Step }
 import ./rules/inventory { HostId, MachineId }
-import ./rules/job { Instruction }
+import ./rules/job { Instruction, Stop }
 import ./rules/samples { sample }
 
 with test_tabs
@@ -162,4 +162,14 @@ test "wherever the tight squeeze gets to, the summary says so just when steps on
   }
 
   expect clearing >= 6
+}
+
+test "only the marked hosts whose stops are cleared are named, and each just once" {
+  var inventory = sample([9, 9, 9, 9, 9], [(0, 1), (0, 1), (1, 1), (2, 1), (3, 1)])
+  for marked in 0..3 { inventory.hosts[HostId(marked)].wish = :retire }
+  var job = Job(Fleet(inventory))
+  job.stops = inventory.machines.map((id, machine) => Stop { machine: id, host: machine.host })
+  _ = job.adopt([0, 1, 2, 4].map(id => Step.move(MachineId(id), HostId(4))))
+  expect Outlook(job).detail
+    .starts_with("These steps are there to clear the temporary stops on h0 and h1.")
 }

@@ -152,6 +152,15 @@ pub fn Job.must_leave(self) -> List<MachineId> {
   })
 }
 
+// The stops on retiring hosts that are in use, and that the steps take their machines on from.
+pub fn Job.stops_to_clear(self) -> List<Stop> {
+  inventory = @plan.fleet.inventory
+  @stops_in(inventory).filter(stop => {
+    inventory.hosts[stop.host].wish == :retire
+      and @plan.steps.any(step => step is :move(id, to) and id == stop.machine and to != stop.host)
+  })
+}
+
 // Of the earlier stops and the next step's, those that are in use in this inventory.
 fn Job.stops_in(self, inventory: Inventory) -> List<Stop> {
   var stops = copy @stops
