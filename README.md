@@ -30,17 +30,24 @@ An export begins with a byte-order mark, so that a spreadsheet program can tell 
 
 ## Where the brief was silent
 
-The owner has confirmed the first two.
+The owner has confirmed these.
 
 - **A fleet that breaks a rule already is refused,** and the page says which host, hour or pair is at fault. It doesn't plan a way out of an overload, since the first move would start on a host that's over capacity.
 - **Hourly demand is one day that repeats,** and each step has to fit in all 24 hours. So a step is safe at any time, but a move that would fit only at night isn't proposed.
-- **Machines move one at a time,** and a move that's under way is always the next step. Saved steps that put it off are planned again, and a save that has two such moves isn't read.
+- **A temporary stop on a marked host stays temporary,** even if a pin or an edit spoils the plan, and even if leaving the machine there would save a move or a host. It stays there only while it's pinned, or no room is found for it.
+- **The planner never switches a host on.**
+- **A form's typing is lost** on Escape, on a reload, or when another tab has overtaken it.
+- **A save with two moves under way isn't read.**
+- **A save that was altered by hand isn't checked for repeated names.**
+
+These haven't been confirmed.
+
+- **Machines move one at a time,** and a move that's under way is always the next step. Saved steps that put it off are planned again.
 - **A spreadsheet keeps a move that's under way,** as `south; moving to relic` in the machine's host cell. It doesn't keep the steps, or which stops are temporary.
 - **A save that can't be read is left as it is** until you change something. Meanwhile the page says so, and shows an example.
 - **A form is refused if another tab has changed its machine or host since it was opened,** as saving it would undo that change. Steps that were taken meanwhile don't count.
 - **Names that differ only in case, spacing, invisible characters or how an accent was typed are the same name.**
 - **Backups are mutual, and don't chain.** If A backs up B and B backs up C, then A and C may share a host.
-- **A temporary stop on a marked host stays temporary,** even if a pin or an edit spoils the plan, and even if leaving the machine there would save a move or a host. It stays there only while it's pinned, or no room is found for it.
 - **The fill limit applies to the host that a machine moves to.** One that's fuller already may stay so.
 
 ## The rules, and what's proved
@@ -76,7 +83,7 @@ These are proved too, as far as each one says.
 
 - Adding, changing, pinning or removing a machine or a host does just that. Every other machine and host stays as it was, as do the backups among the others and the fill limit. A machine's backups become just those that were chosen and still exist.
 - Such an edit is refused exactly when it would break one of the four rules, when its name is blank, taken or has a semicolon, when what it changes has been removed, when a form pins a moving machine or puts it elsewhere, or when a host to remove isn't empty. "Can't move" is never refused. Which names count as blank, or as the same, is only tested.
-- Any job that's saved is restored as it was. Writing it as JSON and reading that back is only tested, and a save that was altered by hand isn't checked for repeated names.
+- Any job that's saved is restored as it was. Writing it as JSON and reading that back is only tested.
 - Rounding never makes a demand smaller, or a capacity larger, than the number that was read, and changes it by less than a hundredth. Finding that number's digits and decimal point in the text is only tested, as is making a day out of such numbers.
 
 ## What's only tested
@@ -84,6 +91,7 @@ These are proved too, as far as each one says.
 - **That the search finds a good plan.** It's a heuristic, and may miss a host or take more moves than it needs. It's compared with an exhaustive search on 600 small random fleets: 200 plain, 200 with marked hosts, and 200 with a host off and a move under way. On all but one, it empties as many hosts in as few moves. It's also tried on up to 200 hosts and 1,000 machines. In Chromium, 40 hosts with 400 machines took a second or two, and 100 with 1,000 took seven.
 - **How often the page can tell that no plan is better.** Its lower bound is exact on 498 of those 600 fleets. On the rest, it says only that no way was found.
 - **That replanning doesn't leave a machine at its temporary stop on a marked host.** It's tried at every moment of 1,000 small random jobs, and in 15 more after each pin, removal or kept host that could spoil the plan.
+- **That exporting and importing gives back the same fleet and fill limit,** whatever limit the page has. It's tried on generated fleets. That an import loses no wish is tried with each flag in each cell of a small file.
 - **All that goes into the rules and comes out of them:** which rule each button calls, reading forms, reading and writing spreadsheets, refusing a form that another tab has overtaken, the browser's storage and its recovery after a crash, Undo, the rest of the summary, and the figures and drawings.
 
 ## The code
