@@ -24,7 +24,7 @@ A plan that still works is replaced only by one that takes more machines on from
 
 **An import is refused if it would lose a wish:** if a host's row has anything in its host or backups cell, if a column with no heading has anything in it, or if a host has both `keep` and `retire`. The page gives the line and says what's wrong there, and a refused file changes nothing. Cells of only spaces are empty, columns with headings of your own, such as `notes`, are ignored, and `off` goes with either flag.
 
-**An export keeps the fill limit,** in a last row such as `setting,fill_limit,,,,,80%`. An import takes that row anywhere after the headings, and one Undo brings back the old fleet and the old limit. The value has to be one that the page offers, written as `80` or `80%`. Any other value, an unknown setting, a setting given twice, or anything in the row's other four cells is refused. A file without the row takes the page's limit, which the import dialog gives beforehand.
+**An export keeps the fill limit,** in a last row such as `setting,fill_limit,,,,,80%`. An import takes that row anywhere after the headings, and one Undo brings back the old fleet and the old limit. The value has to be one that the page offers, written as `80` or `80%`. Any other value, an unknown setting, a setting given twice, or anything in the row's other four cells is refused, and so is a file with no hosts or machines. A file without the row takes the page's limit, which the import dialog gives beforehand.
 
 An export begins with a byte-order mark, so that a spreadsheet program can tell how its accents are written. **Such a program may change a name like `007`,** which the export leaves as it is, into a number or a date. Check the names before you save the file there.
 
