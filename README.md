@@ -11,10 +11,10 @@ A web page that packs virtual machines onto fewer hosts, and finds an order of m
 The page opens on an example. Press **Play the plan** to watch it, or click a step to see the hosts at that moment.
 
 1. Enter your **Hosts** and **Machines**, or import a spreadsheet from the **Fleet** menu. Demand can be one number, a peak with a shape such as `6 office`, 24 hourly numbers, or a drawing.
-2. Click a machine to pin it. You can also keep a host running, have one switched off first, or leave headroom with a fill limit. Each change plans again from where the machines are now.
+2. Click a machine to pin it. **Show names** lists each host's machines by their whole names, which pin them too. You can also keep a host running, have one switched off first, leave headroom with a fill limit, or ask to survive the loss of any one host. Each change plans again from where the machines are now.
 3. Do the steps in order, and mark each one done. If a move fails, **Can't move** pins that machine and finds another way. **Replan from here** searches afresh, and Undo takes back a tick or an edit.
 
-A plan that still works is replaced only by one that takes more machines on from temporary stops on marked hosts, empties more of the hosts that you asked for, empties more hosts, or takes fewer moves. If a fleet can't shrink, the page suggests fewer pins, fewer kept hosts or a higher fill limit, naming only those that apply. A host's name opens a chart of its day, with a slider for each hour's figures.
+A plan that still works is replaced only by one that takes more machines on from temporary stops on marked hosts, empties more of the hosts that you asked for, empties more hosts, or takes fewer moves. If a fleet can't shrink, the page suggests fewer pins, fewer kept hosts, a higher fill limit or unticking the box for cover, naming only those that apply. A host's name opens a chart of its day, with a slider for each hour's figures.
 
 **A figure may have any number of decimals. Demand is rounded up, and capacity down, to the hundredth.** So a machine of 0.125 GB counts as 0.13, and a host of 255.875 GB as 255.87. A host that such figures fill to the brim may then be refused as overloaded. Once rounded, a figure can be at most 1000000, and a capacity has to be at least 0.01. A figure that's refused gets its reason, and the shape buttons and the chart leave it as it is.
 
@@ -24,9 +24,24 @@ A plan that still works is replaced only by one that takes more machines on from
 
 **An import is refused if it would lose a wish:** if a host's row has anything in its host or backups cell, if a column with no heading has anything in it, or if a host has both `keep` and `retire`. The page gives the line and says what's wrong there, and a refused file changes nothing. Cells of only spaces are empty, columns with headings of your own, such as `notes`, are ignored, and `off` goes with either flag.
 
-**An export keeps the fill limit,** in a last row such as `setting,fill_limit,,,,,80%`. An import takes that row anywhere after the headings, and one Undo brings back the old fleet and the old limit. The value has to be one that the page offers, written as `80` or `80%`. Any other value, an unknown setting, a setting given twice, or anything in the row's other four cells is refused, and so is a file with no hosts or machines. A file without the row takes the page's limit, which the import dialog gives beforehand.
+**An export keeps the settings,** in two last rows such as `setting,survive_host_loss,,,,,yes` and `setting,fill_limit,,,,,80%`. An import takes those rows anywhere after the headings, and one Undo brings back the old fleet and the old settings. The first is `yes` or `no`. The limit has to be one that the page offers, written as `80`, `80%`, `80 %` or `80.00%`. Any other value, an unknown setting, a setting given twice, or anything in the row's other four cells is refused, and so is a file with no hosts or machines. A file without one of the rows takes the page's setting, which the import dialog gives beforehand.
 
 An export begins with a byte-order mark, so that a spreadsheet program can tell how its accents are written. **Such a program may change a name like `007`,** which the export leaves as it is, into a number or a date. Check the names before you save the file there.
+
+## If a host fails
+
+A running host is **covered** when it has a **restart list**: another running host for each of its unpinned machines, such that, with all of them restarted and nothing else moved, no host exceeds its capacity in any hour and no backups share a host. The fill limit doesn't apply, and a host marked "Switch off first" may be used. A pinned machine stays down with its host. A moving machine counts against both hosts, and if the one that it's leaving fails, it restarts on the other.
+
+The summary always says whether any one host can fail after the plan, or now if no steps are left, and warns of pinned machines that would stay down. A running host's chart has its list for the moment on show, and the downloaded steps end with the list of each host that the plan leaves running.
+
+**With up to five hosts and ten machines, a list is found whenever there is one. Beyond that it may be missed,** so "No cover was found" doesn't mean that there's none.
+
+**Survive the loss of any one host** is unticked on a first visit and in old saves. A change to it is saved, plans again, and can be undone. When it's ticked:
+
+- Every running host is covered right after each "Switch off" step, and at the end of a plan that has one. Between moves, cover isn't promised. Steps that no longer meet this are replaced.
+- The planner may move machines between hosts that stay, or put off a shutdown. If nothing can be switched off, it makes no moves merely for cover. It still finishes a move under way, and sends on a stranded machine.
+- An empty host that stays on for cover is "Standby", and the summary says why. "Can switch off" shows only when doing so would leave the rest covered.
+- Lack of cover never refuses an import or an edit.
 
 ## Where the brief was silent
 
@@ -38,10 +53,7 @@ The owner has confirmed these.
 - **The planner never switches a host on.**
 - **A form's typing is lost** on Escape, on a reload, or when another tab has overtaken it.
 - **A save with two moves under way isn't read.**
-- **A save that was altered by hand isn't checked for repeated names.**
-
-These haven't been confirmed.
-
+- **A save that was altered by hand isn't checked for repeated names.** If it has a fill limit that the page doesn't offer, its export can't be imported.
 - **Machines move one at a time,** and a move that's under way is always the next step. Saved steps that put it off are planned again.
 - **A spreadsheet keeps a move that's under way,** as `south; moving to relic` in the machine's host cell. It doesn't keep the steps, or which stops are temporary.
 - **A save that can't be read is left as it is** until you change something. Meanwhile the page says so, and shows an example.
@@ -49,6 +61,15 @@ These haven't been confirmed.
 - **Names that differ only in case, spacing, invisible characters or how an accent was typed are the same name.**
 - **Backups are mutual, and don't chain.** If A backs up B and B backs up C, then A and C may share a host.
 - **The fill limit applies to the host that a machine moves to.** One that's fuller already may stay so.
+- **Steps that only clear a temporary stop don't change the headline.** The sentence under it names only a stop that a machine is at or moving to.
+- **The sample spreadsheet has no setting rows,** and an older version of the page refuses an export with a setting that it doesn't know.
+
+These haven't been confirmed.
+
+- **If the host that a machine is moving to fails, the machine keeps running where it is,** and that host's list says so.
+- **An empty host is also "Standby" while its shutdown is put off,** and when some other host has no cover even with it running. A kept one is still "Kept running".
+- **The box belongs to the fleet, as the fill limit does,** so "Start empty" and the examples untick it.
+- **`yes` and `no` may be written in capitals,** as a spreadsheet's other words may.
 
 ## The rules, and what's proved
 
