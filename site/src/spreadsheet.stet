@@ -1,5 +1,6 @@
 // Reads and writes an inventory as CSV, with a row for each host, each machine and the fill limit.
 import csv
+import unicode
 import ./rules/demand { amount_text, day_text, read_capacity, read_day }
 import ./rules/editing { Problem, approve, name_key, put_host, put_machine, refuse }
 import ./rules/fleet { Fleet }
@@ -186,7 +187,11 @@ fn read_fill_limit(row: Row) -> FillLimit {
   if name.lower_ascii() != "fill_limit" { refuse("\"{name}\" isn't a setting. Use fill_limit.") }
   check_empty(row, ["memory_gb", "cores", "host", "backups"])
   choices = fill_limits.map(limit => "{limit}%").join(", ")
-  fill_limits.first_where(limit => value == "{limit}" or value == "{limit}%")
+
+  // A spreadsheet program may write 80% as "80.00%" or "80 %".
+  (digits, decimals) = unicode.trim(value.strip_suffix("%") else value).cut('.')
+  is_whole = decimals is none or decimals?.parse_digits(10) == 0
+  fill_limits.first_where(limit => is_whole and digits == "{limit}")
     else refuse("\"{value}\" isn't a fill limit. Use one of {choices}.")
 }
 

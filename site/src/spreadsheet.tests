@@ -84,7 +84,7 @@ test "any fleet reads back from its export, whatever limit the page has" (
 }
 
 test "a limit is taken from any row, just when the page offers it" {
-  (at, sign) = (each(0..3), each("", "%"))
+  (at, sign) = (each(0..3), each("", "%", ".00%", " %", ".0\u{a0}%"))
   for limit in 0..=110 {
     var rows: List<Text> = ["host,a,9,9,,,", "machine,x,1,1,a,,"]
     rows.insert(at, "setting,fill_limit,,,,,{limit}{sign}")
@@ -145,7 +145,9 @@ fn refusal(rows: [Str]) -> Text {
 
 test "a mistake in a setting is reported with its line" {
   (host, setting) = ("host,a,9,9,,,", "setting,fill_limit,,,,,85")
-  for value in ["83", "0.8", "", "%", "80%%", "80 85"] {
+  for value in [
+    "83", "0.8", "", "%", "80%%", "80 85", "80.5%", "80.001%", "80.%", "80.0.0", "8 0%",
+  ] {
     expect refusal([host, "setting,fill_limit,,,,,{value}"])
       == "Line 3: \"{value}\" isn't a fill limit. Use one of 100%, 95%, 90%, 85%, 80%, 75%, 70%, 60%, 50%."
   }
