@@ -9,7 +9,7 @@ pub const slot_count = 2 * hours_in_day
 pub type Slots = List<Int> where it.size == slot_count
 
 // A running host. Its room is what the fill limit allows.
-pub data Bin { id: HostId, room: Slots, bulk: F64, wish: Wish }
+pub data Bin { id: HostId, capacity: Slots, room: Slots, bulk: F64, wish: Wish }
 
 // A machine. Its bulk is one number for its size, by which the search decides what to try first.
 pub data Piece {
@@ -34,14 +34,16 @@ pub fn Puzzle.new(inventory: Inventory) -> Puzzle {
   all_memory = F64(running.values().sum(host => host.memory))
   all_processors = F64(running.values().sum(host => host.processors))
 
-  hosts = running.map((id, host) => Bin {
-    id,
-    room: List.filled_by(
-      slot_count,
-      slot => host.capacity(Resource.all[slot / hours_in_day]) * inventory.fill_limit / 100,
-    ),
-    bulk: F64(host.memory) / all_memory + F64(host.processors) / all_processors,
-    wish: host.wish,
+  hosts = running.map((id, host) => {
+    capacity: Slots =
+      List.filled_by(slot_count, slot => Int(host.capacity(Resource.all[slot / hours_in_day])))
+    Bin {
+      id,
+      capacity,
+      room: capacity.map(amount => amount * inventory.fill_limit / 100),
+      bulk: F64(host.memory) / all_memory + F64(host.processors) / all_processors,
+      wish: host.wish,
+    }
   })
 
   machines = inventory.machines.map((id, machine) => Piece {
@@ -78,6 +80,15 @@ pub fn Board.new(puzzle: Puzzle) -> Board {
 
   for machine, piece in puzzle.machines { board.place(puzzle, machine, piece.home) }
   board
+}
+
+// The same places, with all of each host's capacity to use, as when another host has failed.
+pub fn Board.without_fill_limit(take self, puzzle: Puzzle) -> Board {
+  for host, bin in puzzle.hosts {
+    for slot in 0..slot_count { @free[host][slot] += bin.capacity[slot] - bin.room[slot] }
+  }
+
+  self
 }
 
 pub fn Board.host_of(self, machine: Size) -> Size {
