@@ -1,23 +1,11 @@
 import test_tabs { BrowserTab, css, open_tab }
 import ./examples { Example }
 import ./helpers {
-  go_to, open_rows, open_squeeze, problem, settle, sheet_of, squeeze_steps, steps_done, steps_left,
+  choose, go_to, import_text, open_rows, open_squeeze, problem, settle, sheet_of, squeeze_steps,
+  steps_done, steps_left,
 }
 
 with test_tabs
-
-fn choose(tab: BrowserTab, item: Str) {
-  tab.click("Fleet")
-  tab.click(item)
-  settle()
-}
-
-fn import_text(tab: BrowserTab, text: Str) {
-  choose(tab, "Import a spreadsheet…")
-  tab.add_file("fleet.csv", "text/csv", text.bytes)
-  tab.drop_files(css(".drop-zone"), ["fleet.csv"])
-  settle()
-}
 
 test "someone enters her own fleet from nothing, and gets a plan" {
   tab = open_tab("/")
@@ -109,6 +97,12 @@ test "the downloads show how far the job has got" {
     "3. [ ] Move shop from relic to north",
     "4. [ ] Move batch from relic to north",
     "5. [ ] Switch off relic",
+    "",
+    "If north fails after this plan:",
+    "No cover was found",
+    "",
+    "If south fails after this plan:",
+    "No cover was found",
   ]
   expect files[1].contains("machine,shop,48,8 evening,relic,,")
 }

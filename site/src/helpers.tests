@@ -45,3 +45,26 @@ pub fn go_to(tab: BrowserTab, screen: Str) {
 }
 
 pub fn problem(tab: BrowserTab) -> Text { tab.texts(css("dialog .alert")).join("") }
+
+pub fn choose(tab: BrowserTab, item: Str) {
+  tab.click("Fleet")
+  tab.click(item)
+  settle()
+}
+
+pub fn import_text(tab: BrowserTab, text: Str) {
+  choose(tab, "Import a spreadsheet…")
+  tab.add_file("fleet.csv", "text/csv", text.bytes)
+  tab.drop_files(css(".drop-zone"), ["fleet.csv"])
+  settle()
+}
+
+pub fn cover_note(tab: BrowserTab) -> List<Text> { tab.texts(css(".cover p")) }
+
+// What a host's chart says would happen if it failed.
+pub fn if_it_fails(tab: BrowserTab, host: Str) -> List<Text> {
+  tab.click(css(".host button", text: host))
+  lines = tab.texts(css(".outage li"))
+  tab.click("Close")
+  lines
+}

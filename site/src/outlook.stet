@@ -153,7 +153,7 @@ fn percent_used(inventory: Inventory, resource: Resource) -> Int {
   (peak * 100).ceil_div(capacity)
 }
 
-fn listed(names: [Text], conjunction: Str = "and") -> Text {
+pub fn listed(names: [Text], conjunction: Str = "and") -> Text {
   if names.size == 1 { return names[0] }
   if names.size > most_names {
     return "{names[..most_names].join(", ")} and {names.size - most_names} more"

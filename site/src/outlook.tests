@@ -56,7 +56,7 @@ test "there's no advice until there's something to change" {
     "host,b,16.009,4,,,", "machine,y,8,1,b,,",
   ])
 
-  expect tab.texts(css(".summary hgroup")) == ["Every running host is needed"]
+  expect tab.texts(css("h1, .detail")) == ["Every running host is needed", ""]
   go_to(tab, "Machines")
   tab.click("Pin x")
   go_to(tab, "Plan")

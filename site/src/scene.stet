@@ -1,7 +1,7 @@
 // Lays out the picture of the rack at one moment of a plan. Each host is a shelf and each machine
 // is a block on it. Positions and widths are percentages of the widest shelf.
 import ./rules/demand { Resource }
-import ./rules/fleet { Step }
+import ./rules/fleet { Fleet, Step }
 import ./rules/inventory { HostId, Inventory, MachineId }
 import ./rules/job { Job, last_trip }
 import ./rules/plan { Plan }
@@ -43,7 +43,7 @@ pub data Block {
   amount: Int,
 }
 
-pub data Scene { inventory: Inventory, shelves: List<Shelf>, blocks: List<Block> }
+pub data Scene { fleet: Fleet, shelves: List<Shelf>, blocks: List<Block> }
 
 pub fn frames(plan: Plan) -> List<Frame> {
   var all: List<Frame> = [Frame {}]
@@ -57,7 +57,8 @@ pub fn frames(plan: Plan) -> List<Frame> {
 
 // Each shelf shows its host in the hour when `resource` is most used there.
 pub fn Scene.new(job: Job, frame: Frame, resource: Resource) -> Scene {
-  inventory = inventory_at(job.plan, frame)
+  fleet = fleet_at(job.plan, frame)
+  inventory = fleet.inventory
   (past, future) = (job.plan.steps[..frame.steps_done], job.plan.steps[frame.steps_done..])
   history = job.done + job.remaining()[..frame.steps_done]
   largest = inventory.hosts.map((_, host) => host.capacity(resource)).max() else 1
@@ -101,7 +102,7 @@ pub fn Scene.new(job: Job, frame: Frame, resource: Resource) -> Scene {
 
   // A block slides to its new place only if it keeps its place in the document.
   blocks.sort_by(block => (Int(block.machine), block.is_arriving))
-  Scene { inventory, shelves, blocks }
+  Scene { fleet, shelves, blocks }
 }
 
 // The two blocks of the machine that's moving, if one is.
@@ -110,7 +111,7 @@ pub fn Scene.flight(self) -> (Block, Block)? {
   (try @blocks.first_where(block => block.machine == to.machine and not block.is_arriving), to)
 }
 
-fn inventory_at(plan: Plan, frame: Frame) -> Inventory {
+fn fleet_at(plan: Plan, frame: Frame) -> Fleet {
   var fleet = plan.fleet_after(frame.steps_done)
   if frame.is_moving
       and plan.steps[frame.steps_done] is :move(machine, to)
@@ -118,7 +119,7 @@ fn inventory_at(plan: Plan, frame: Frame) -> Inventory {
     fleet.start_move(machine, to) catch _ { panic("a plan's moves can all be started") }
   }
 
-  fleet.inventory
+  fleet
 }
 
 // Newcomers go at the end of a shelf, so that the others stay still.

@@ -3,6 +3,7 @@ import browser
 import icons { Icon }
 import widgets/menus { Menu, MenuItem }
 import ../examples { Example }
+import ../outages { steps_to_download }
 import ../spreadsheet
 import ../state
 
@@ -16,7 +17,7 @@ pub view FleetMenu(on.import, on.help) {
     </MenuItem>
     <MenuItem
       disabled={state.current.needs_planning}
-      on.click={Files.download(File([state.current.checklist()], "steps.txt"))}
+      on.click={Files.download(File([steps_to_download(state.current)], "steps.txt"))}
     >
       <Icon name={icons.list_checks}/>"Download the steps"
     </MenuItem>

@@ -1,6 +1,9 @@
 // One host's day at the moment that the rack shows, with its machines' demand stacked hour by hour.
 import widgets/dialog
+import ../outages { lines_for }
+import ../rules/cover { Cover }
 import ../rules/demand { Hour, Resource, hour_text, hours_in_day }
+import ../rules/fleet { Fleet }
 import ../rules/inventory { HostId, Inventory }
 import ../usage { Usage }
 import ./day_chart { HourAxis }
@@ -8,9 +11,10 @@ import ./day_chart { HourAxis }
 // One machine's part of one hour's bar, in percent of the host's capacity.
 data Slab { layer: Int, hour: Hour, bottom: F64, height: F64, tip: Text }
 
-pub view HostDay(inventory: Inventory, id: HostId, moment: Str, on.close) {
+pub view HostDay(fleet: Fleet, id: HostId, moment: Str, on.close) {
   var hour: Hour = 0
 
+  inventory = fleet.inventory
   host = inventory.hosts.get(id) else return
   guests = inventory.guests(id)
 
@@ -40,9 +44,21 @@ pub view HostDay(inventory: Inventory, id: HostId, moment: Str, on.close) {
         if guests.is_empty() { <li>"No machine runs here."</li> }
       </ul>
       <small class="muted">"The dashed line is all that the host has."</small>
+      if not host.is_off { <Outage fleet={fleet} id={id}/> }
       <button class="close" on.click={on.close()}>"Close"</button>
     </div>
   </dialog.Dialog>
+}
+
+view Outage(fleet: Fleet, id: HostId) {
+  live lines = lines_for(Cover(fleet), id)
+
+  <section class="outage" aria-labelledby="outage-title">
+    <h3 id="outage-title">"If this host fails"</h3>
+    <ul>
+      for at, line in @lines key at { <li>{line}</li> }
+    </ul>
+  </section>
 }
 
 view StackedChart(used: Usage, slabs: [Slab], hour: Hour) {

@@ -4,6 +4,9 @@ h1 { font-size: 1.9rem; letter-spacing: -0.02em; }
 
 /* There's room for two lines, so that the page doesn't jump while it plans. */
 .detail { max-width: 36rem; min-height: 2lh; }
+.cover { min-height: 1lh; margin-top: 0.25rem; }
+.cover p { margin: 0; }
+.cover p:first-child { font-weight: 600; }
 
 dl { display: flex; gap: clamp(0.9rem, 2.5vw, 2rem); margin: 0; }
 dl div { display: flex; flex-direction: column; justify-content: space-between; gap: 0.25rem; }

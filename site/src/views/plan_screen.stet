@@ -1,3 +1,4 @@
+import ../outages { Assurance }
 import ../outlook { Outlook }
 import ../rules/inventory { fill_limits }
 import ../state
@@ -19,6 +20,7 @@ view Summary() {
     <hgroup aria-live="polite">
       <h1>{@ahead.headline}</h1>
       <p class="detail">{@ahead.detail}</p>
+      <div class="cover">if not state.current.needs_planning { <CoverNote/> }</div>
     </hgroup>
     <dl>
       for figure in @ahead.figures {
@@ -37,4 +39,11 @@ view Summary() {
       </select>
     </label>
   </div>
+}
+
+view CoverNote() {
+  live assurance = Assurance(state.current.plan)
+
+  <p class={if @assurance.is_covered { "success" } else { "warning" }}>{@assurance.sentence}</p>
+  if @assurance.warning is some(warning) { <p class="warning">{warning}</p> }
 }

@@ -48,7 +48,7 @@ pub view Rack() {
   </section>
   if @opened is some(id) {
     <HostDay
-      inventory={preview.shown.inventory}
+      fleet={preview.shown.fleet}
       id={id}
       moment={preview.caption}
       on.close={@opened = none}
@@ -83,7 +83,7 @@ view HostShelf(shelf: Shelf, on.open) {
 }
 
 view MachineBlock(block: Block) {
-  inventory = preview.shown.inventory
+  inventory = preview.shown.fleet.inventory
   machine = inventory.machines.get(block.machine) else return
   host = preview.shown.shelves.get(block.row) else return
   backups = inventory.backups_of(block.machine)

@@ -1,0 +1,80 @@
+// What the page says about a host's failure, in the summary, a host's chart and the download.
+import ./outlook { listed }
+import ./rules/cover { Cover, is_restart_list }
+import ./rules/inventory { HostId, Inventory }
+import ./rules/job { Job }
+import ./rules/plan { Plan, outcome }
+
+// How the fleet would stand a failure once the plan is done.
+pub data Assurance { is_covered: Bool, sentence: Text, warning: Text? }
+
+pub fn Assurance.new(planned: Plan) -> Assurance {
+  claim outcome(planned.fleet, planned.steps) is some(end)
+    and result.is_covered == has_every_list(Cover(end))
+  claim result.is_covered
+    == (result.sentence == "Now, any one host can fail."
+      or result.sentence == "After this plan, any one host can fail.")
+
+  end = Cover(planned.fleet_after(planned.steps.size))
+  inventory = end.fleet.inventory
+  gaps = end.gaps().map(id => inventory.hosts[id].name)
+  when = if planned.steps.is_empty() { "Now" } else { "After this plan" }
+  Assurance {
+    is_covered: gaps.is_empty(),
+    sentence: if gaps.is_empty() {
+      "{when}, any one host can fail."
+    } else {
+      "{when}, no cover was found for {listed(gaps)}."
+    },
+    warning: pinned_warning(inventory),
+  }
+}
+
+spec fn has_every_list(end: Cover) -> Bool {
+  every id, host in end.fleet.inventory.hosts {
+    host.is_off
+      or (end.restart_list(id) is some(list) and is_restart_list(end.fleet.inventory, id, list))
+  }
+}
+
+fn pinned_warning(inventory: Inventory) -> Text? {
+  names = inventory.machines.filter((_, it) => it.is_pinned).map((_, it) => it.name)
+  match names.size {
+    0 => none
+    1 => "{names[0]} is pinned, and would stay down if its host failed."
+    else => "{listed(names)} are pinned, and each would stay down if its host failed."
+  }
+}
+
+// What becomes of each of a running host's machines if it fails.
+pub fn lines_for(cover: Cover, failed: HostId) -> List<Text> {
+  inventory = cover.fleet.inventory
+  list = cover.restart_list(failed) else return ["No cover was found"]
+  guests = inventory.guests(failed)
+  if guests.is_empty() { return ["There's nothing to restart"] }
+  guests.map(id => {
+    machine = inventory.machines[id]
+    if list.get(id) is some(to) {
+      "Restart {machine.name} on {inventory.hosts[to].name}"
+    } else if machine.is_pinned {
+      "{machine.name} is pinned, and stays down"
+    } else {
+      "{machine.name} keeps running on {inventory.hosts[machine.host].name}"
+    }
+  })
+}
+
+// The steps, and then what to do if one of the hosts that they leave running fails.
+pub fn steps_to_download(job: Job) -> Text {
+  end = Cover(job.plan.fleet_after(job.plan.steps.size))
+  when = if job.plan.steps.is_empty() { "now" } else { "after this plan" }
+  var text = job.checklist()
+  for id, host in end.fleet.inventory.hosts {
+    if host.is_off { continue }
+    if not text.is_empty() { text.add("\n") }
+    text.add("If {host.name} fails {when}:\n")
+    for line in lines_for(end, id) { text.add("{line}\n") }
+  }
+
+  text
+}
