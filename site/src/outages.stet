@@ -1,6 +1,6 @@
 // What the page says about a host's failure, in the summary, a host's chart and the download.
 import ./outlook { listed }
-import ./rules/cover { Cover, is_restart_list }
+import ./rules/cover { Cover, has_every_list }
 import ./rules/inventory { HostId, Inventory }
 import ./rules/job { Job }
 import ./rules/plan { Plan, outcome }
@@ -27,13 +27,6 @@ pub fn Assurance.new(planned: Plan) -> Assurance {
       "{when}, no cover was found for {listed(gaps)}."
     },
     warning: pinned_warning(inventory),
-  }
-}
-
-spec fn has_every_list(end: Cover) -> Bool {
-  every id, host in end.fleet.inventory.hosts {
-    host.is_off
-      or (end.restart_list(id) is some(list) and is_restart_list(end.fleet.inventory, id, list))
   }
 }
 

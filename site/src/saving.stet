@@ -39,8 +39,8 @@ pub fn Saved.restore(self) -> Job? {
     return Job { plan: kept, done: @done, needs_planning: @needs_planning, stops }
   }
 
-  // Steps that can't be taken mean a damaged save. Ones that just fill a retiring host, or put off
-  // the move that's under way, are dropped.
+  // Steps that can't be taken mean a damaged save. Ones that just fill a retiring host, lose cover,
+  // or put off the move that's under way, are dropped.
   _ = try replay(start, @steps)
   Job { plan: Plan.under_way(start), done: @done, needs_planning: true, stops }
 }

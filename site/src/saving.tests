@@ -29,3 +29,17 @@ test "a save from before stops were kept gets them from its finished steps" {
   (earlier, _) = json.encode(Saved(job)).cut_text(`,"stops"`)
   expect read_saved(earlier + `}`)?.restore() == job
 }
+
+test "the box is unticked in a save from before there was one" {
+  saved = saved_while_moving([finish])
+  earlier = json.encode(saved).replace(`,"needs_cover":false`, "")
+  expect not earlier.contains("cover") and read_saved(earlier) == saved
+}
+
+test "saved steps that would lose the cover that's asked for are planned again" {
+  var saved = saved_while_moving([finish, :move(MachineId(1), HostId(1))])
+  saved.steps.extend([Step.shut_down(HostId(0)), :shut_down(HostId(2))])
+  saved.inventory.needs_cover = true
+  job = saved.restore() else panic("it's safe")
+  expect job.plan.steps == [finish] and job.needs_planning
+}

@@ -137,6 +137,21 @@ pub fn Cover.gaps(self) -> List<HostId> {
   @fleet.inventory.hosts.keys().filter(id => @is_gap(id))
 }
 
+// True if the page can show a list for every running host. It stops at the first that has none.
+pub fn is_covered(fleet: Fleet) -> Bool {
+  claim result == has_every_list(Cover(fleet))
+
+  cover = Cover(fleet)
+  not fleet.inventory.hosts.any((id, _) => cover.is_gap(id))
+}
+
+pub spec fn has_every_list(cover: Cover) -> Bool {
+  every id, host in cover.fleet.inventory.hosts {
+    host.is_off
+      or (cover.restart_list(id) is some(list) and is_restart_list(cover.fleet.inventory, id, list))
+  }
+}
+
 fn Cover.is_gap(self, host: HostId) -> Bool {
   @fleet.inventory.is_running(host) and @restart_list(host) is none
 }

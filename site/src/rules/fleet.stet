@@ -194,4 +194,5 @@ pub spec fn harms_nothing(before: Inventory, after: Inventory) -> Bool {
     and after.hosts.keys() == before.hosts.keys()
     and after.backups == before.backups
     and after.fill_limit == before.fill_limit
+    and after.needs_cover == before.needs_cover
 }

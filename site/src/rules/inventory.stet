@@ -41,6 +41,8 @@ pub data Inventory {
   // The two machines of a pair back each other up, whichever comes first.
   backups: List<(MachineId, MachineId)> = [],
   fill_limit: FillLimit = 100,
+  // The box "Survive the loss of any one host".
+  needs_cover: Bool = false,
 }
 
 pub fn Host.capacity(self, resource: Resource) -> Capacity {

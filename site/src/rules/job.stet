@@ -1,4 +1,5 @@
 // A consolidation in progress: the steps that have been ticked off, and the plan for the rest.
+import ./cover { Cover, has_every_list }
 import ./editing { approve }
 import ./fleet { Fleet, Step, is_carried_out, is_placed }
 import ./inventory { HostId, Inventory, MachineId }
@@ -60,6 +61,10 @@ pub fn Job.tick_off(edit self) {
       and is_carried_out(old @plan.fleet.inventory, @plan.fleet.inventory, old @plan.steps[0])
       and @needs_planning == old @needs_planning
   }
+
+  // With the box ticked, no host goes off unless there's then a list for each that still runs.
+  spec was = old @plan.fleet.inventory
+  claim if was.needs_cover and @plan.fleet.inventory.hosts != was.hosts { has_every_list(Cover(@plan.fleet)) }
 
   // A printed list stays right, since no step's number or wording changes.
   claim @done + @remaining() == old @done + (old self).remaining()

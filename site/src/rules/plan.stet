@@ -1,5 +1,6 @@
 // A fleet, and a series of steps that is known to work on it. The planner only proposes steps, so
 // nothing that it gets wrong can reach the page.
+import ./cover { is_covered }
 import ./fleet { Fleet, Step }
 import ./inventory { Inventory, MachineId }
 import ./safety { is_safe }
@@ -8,6 +9,7 @@ pub type Plan { pub readonly fleet: Fleet, pub readonly steps: List<Step> }
   claim outcome(@fleet, @steps) is not none
   claim spares_retiring_hosts(@fleet.inventory, @steps)
   claim begins_with_move_under_way(@fleet.inventory, @steps)
+  claim keeps_cover(@fleet, @steps)
 
 pub fn Plan.checked(take start: Fleet, steps: [Step]) -> Plan? {
   claim (result is not none) == is_plan(start, steps)
@@ -16,6 +18,7 @@ pub fn Plan.checked(take start: Fleet, steps: [Step]) -> Plan? {
   if move_under_way(start) is some(step) and steps.first() != step { return none }
   if fills_retiring_host(start.inventory, steps) { return none }
   _ = try replay(start, steps)
+  if loses_cover(start, steps) { return none }
   Plan { fleet: start, steps }
 }
 
@@ -94,6 +97,23 @@ fn fills_retiring_host(inventory: Inventory, steps: [Step]) -> Bool {
   false
 }
 
+fn loses_cover(start: Fleet, steps: [Step]) -> Bool {
+  proved require outcome(start, steps) is not none
+  claim result == not keeps_cover(start, steps)
+
+  if not start.inventory.needs_cover or not steps.any(step => step is :shut_down(_)) {
+    return false
+  }
+
+  var current = start
+  for at, step in steps {
+    current = after_step(current, step) else panic("the steps have been replayed")
+    if (step is :shut_down(_) or at == steps.size - 1) and not is_covered(current) { return true }
+  }
+
+  false
+}
+
 pub fn replay(start: Fleet, steps: [Step]) -> Fleet? {
   claim identical(result, outcome(start, steps))
 
@@ -130,6 +150,21 @@ pub spec fn is_plan(start: Fleet, steps: [Step]) -> Bool {
   outcome(start, steps) is not none
     and spares_retiring_hosts(start.inventory, steps)
     and begins_with_move_under_way(start.inventory, steps)
+    and keeps_cover(start, steps)
+}
+
+// With the box ticked, every running host is covered right after each shutdown, and at the end of
+// steps that have one.
+pub spec fn keeps_cover(start: Fleet, steps: [Step]) -> Bool {
+  every at in 0..steps.size {
+    if start.inventory.needs_cover and steps[at] is :shut_down(_) {
+      ends_covered(start, steps[..at + 1]) and ends_covered(start, steps)
+    }
+  }
+}
+
+spec fn ends_covered(start: Fleet, steps: [Step]) -> Bool {
+  outcome(start, steps) is some(end) and is_covered(end)
 }
 
 // The plan has the earlier steps if they still work, and otherwise just the move that's under way.
@@ -142,7 +177,8 @@ pub spec fn keeps_what_works(earlier: [Step], plan: Plan) -> Bool {
 }
 
 // The step at `back` is the moving machine's next move, and returns it to the host that it's
-// leaving. All the other steps could be taken without it, if the move were canceled.
+// leaving. All the other steps could be taken without it, and keep any cover that's asked for, if
+// the move were canceled.
 pub spec fn is_needless_return(plan: Plan, back: Int) -> Bool {
   some(:move(id, to)) = plan.steps.first() else return false
   machine = plan.fleet.inventory.machines.get(id) else return false
@@ -151,6 +187,7 @@ pub spec fn is_needless_return(plan: Plan, back: Int) -> Bool {
     and plan.steps[back] == :move(id, machine.host)
     and (every at in 1..back { not plan.steps[at].moves(id) })
     and outcome(after_cancel(plan.fleet, id), other_steps(plan, back)) is not none
+    and keeps_cover(after_cancel(plan.fleet, id), other_steps(plan, back))
 }
 
 pub spec fn other_steps(plan: Plan, back: Int) -> [Step] {

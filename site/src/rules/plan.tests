@@ -32,3 +32,33 @@ test "a move under way may end on a marked host, but the machine can't be sent t
   expect Plan.under_way(start).steps == [move(0, 2)]
   expect Plan.checked(start, [move(0, 2), move(0, 1), move(0, 2)]) is none
 }
+
+fn off(host: Int) -> Step { :shut_down(HostId(host)) }
+
+test "with the box ticked, there has to be cover after each shutdown, and at the end" {
+  // m0 can restart only on h3, or on h1 once m1 has left it.
+  var inventory = sample([32, 32, 32, 32], [(0, 24), (1, 12), (2, 12)])
+  inventory.needs_cover = each(false, true)
+  start = Fleet(inventory)
+  expect Plan.checked(start, [move(1, 2), off(3)]) is not none
+  for steps in [[off(3), move(1, 2)][..], [move(1, 2), off(3), move(1, 1)], [off(3)]] {
+    expect (Plan.checked(start, steps) is none) == inventory.needs_cover
+  }
+}
+
+test "cover isn't asked for between moves, or of steps that switch nothing off" {
+  start =
+    Fleet(Inventory { ..sample([32, 32, 32, 32], [(0, 24), (2, 12), (2, 12)]), needs_cover: true })
+  var plan = Plan.checked(start, [off(3), move(1, 1), move(1, 2)]) else panic("it ends covered")
+  plan.advance()
+  expect not is_covered(plan.fleet_after(1)) and Plan.checked(plan.fleet, [move(1, 1)]) is not none
+}
+
+test "a round trip isn't needless if a shutdown's cover depends on it" {
+  var inventory = sample([32, 32, 32, 32], [(0, 24), (1, 12), (2, 12)])
+  inventory.machines[MachineId(1)].moving_to = HostId(2)
+  inventory.needs_cover = each(false, true)
+  steps = [move(1, 2), off(3), move(2, 1), move(1, 1)]
+  plan = Plan.checked(Fleet(inventory), steps) else panic("it's covered")
+  expect (plan.without_round_trip() is none) == inventory.needs_cover
+}
