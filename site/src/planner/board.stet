@@ -26,7 +26,7 @@ pub fn Piece.may_end_on(self, host: Size, is_open: [Bool]) -> Bool {
   is_open[host] and not (@must_leave and host == @home)
 }
 
-pub data Puzzle { hosts: List<Bin>, machines: List<Piece> }
+pub data Puzzle { hosts: List<Bin>, machines: List<Piece>, needs_cover: Bool }
 
 // A machine that's moving is taken to have arrived.
 pub fn Puzzle.new(inventory: Inventory) -> Puzzle {
@@ -60,7 +60,7 @@ pub fn Puzzle.new(inventory: Inventory) -> Puzzle {
     is_pinned: machine.is_pinned,
   })
 
-  Puzzle { hosts, machines }
+  Puzzle { hosts, machines, needs_cover: inventory.needs_cover }
 }
 
 // Where each machine is. One that has been lifted is on no host until it's placed again.

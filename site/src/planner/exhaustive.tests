@@ -1,5 +1,6 @@
 // Compares the planner with a search that tries every series of moves, on small and crowded fleets.
 import random { Rng }
+import ../rules/cover { can_fail }
 import ../rules/editing { remove_machine, set_pinned }
 import ../rules/fleet { Fleet, Step }
 import ../rules/inventory { Host, HostId, Inventory, MachineId, Wish }
@@ -81,16 +82,20 @@ fn Ending.new(start: Fleet, end: Fleet, moves: Int) -> Ending {
 
 fn Ending.hosts(self) -> (Int, Int) { (@marked, @emptied) }
 
-// Each way that a plan could end. The search is breadth first, so it gets there in the fewest
-// moves.
 fn endings(start: Fleet) -> List<Ending> {
+  reachable(start).map(((end, moves)) => Ending(start, end, moves))
+}
+
+// Each place where a plan's moves could end, and how many they are. The search is breadth first, so
+// it gets there in the fewest.
+fn reachable(start: Fleet) -> List<(Fleet, Int)> {
   // The start isn't counted as seen, since a machine that's moving may arrive and then go back.
-  var seen = Set<List<HostId>>(), waiting = Deque<(Fleet, Int)>(), found = List<Ending>()
+  var seen = Set<List<HostId>>(), waiting = Deque<(Fleet, Int)>(), found = List<(Fleet, Int)>()
   waiting.push_back((start, 0))
   while waiting.pop_front() is some((fleet, moves)) {
     is_moving = fleet.inventory.machines.any((_, machine) => machine.moving_to is not none)
     if not is_moving and not has_newcomer_on_marked_host(start, fleet) {
-      found.push(Ending(start, fleet, moves))
+      found.push((fleet, moves))
     }
 
     for machine, _ in fleet.inventory.machines {
@@ -155,6 +160,93 @@ test "the planner and the bound do as well with a host off and a move under way"
   var rng = random.new(5), found = Shortfalls {}
   for _ in 0..200 { found.add(partway_through(edit rng)) }
   expect found == Shortfalls { loose_bounds: 31 }
+}
+
+// A roomier fleet with the box ticked, which may have marked hosts, an empty one or a move under
+// way.
+fn asking_for_cover(edit rng: Rng) -> Fleet {
+  count = 4 + rng.below(2)
+  machines = List.filled_by(5, _ => (rng.below(count), 2 + rng.below(9)))
+  var drawn = sample(
+    List.filled_by(count, _ => 10 + rng.below(9)),
+    machines,
+    List.filled_by(rng.below(3), _ => (rng.below(5), rng.below(5))),
+  )
+  drawn.needs_cover = true
+  for at in 0..5 {
+    edit machine = drawn.machines[MachineId(at)]
+    machine.is_pinned = rng.chance(0.15)
+    machine.processors[rng.below(2) * 23] = 100 + rng.below(400)
+  }
+
+  for at in 0..count {
+    drawn.hosts[HostId(at)].wish = [Wish.keep, :retire].get(rng.below(6)) else :either
+  }
+
+  if rng.chance(0.3) { drawn.fill_limit = 85 }
+  var start = Fleet(drawn) catch _ { return asking_for_cover(edit rng) }
+  if rng.chance(0.3) {
+    start.start_move(MachineId(rng.below(5)), HostId(rng.below(count))) catch _ {}
+  }
+
+  start
+}
+
+fn survives(inventory: Inventory) -> Bool {
+  inventory.hosts.all((id, host) => host.is_off or can_fail(inventory, id))
+}
+
+// The best that any plan with cover can do, and the most hosts that any can switch off.
+fn best_with_cover(start: Fleet) -> (Ending, Int) {
+  var best: Ending? = none, most = 0
+  for (end, moves) in reachable(start) {
+    var choices: List<(Fleet, Ending)> = [(end, Ending { marked: 0, emptied: 0, moves })]
+    for id, host in end.inventory.hosts {
+      for (fleet, so_far) in copy choices {
+        next = replay(fleet, [:shut_down(id)]) else continue
+        marked = so_far.marked + Int(host.wish == :retire)
+        choices.push((next, Ending { marked, emptied: so_far.emptied + 1, moves }))
+      }
+    }
+
+    for (fleet, ending) in choices {
+      is_best = best is none or (best is some(it) and ending.hosts() > it.hosts())
+      if not is_best and ending.emptied <= most { continue }
+      if ending.emptied > 0 and not survives(fleet.inventory) { continue }
+      most = max(most, ending.emptied)
+      if is_best { best = ending }
+    }
+  }
+
+  (best else panic("a plan can end where it starts"), most)
+}
+
+fn Shortfalls.add_with_cover(edit self, start: Fleet) {
+  steps = propose(Plan.under_way(start))
+  planned = Plan.checked(start, steps) else panic("the steps were refused")
+  var marked = 0, emptied = 0
+  for at, step in steps {
+    :shut_down(id) = step else continue
+    expect survives(planned.fleet_after(at + 1).inventory) and survives(planned.final_inventory())
+    marked += Int(start.inventory.hosts[id].wish == :retire)
+    emptied += 1
+  }
+
+  (best, most) = best_with_cover(start)
+  fewest = start.inventory.running_count() - most
+  expect fewest_hosts(start.inventory) <= fewest
+  if (marked, emptied) != best.hosts() {
+    @missed_hosts.push(start.inventory.hosts.map((_, host) => Int(host.memory)))
+  } else if steps.size - emptied != best.moves {
+    @extra_moves.push(steps.size - emptied - best.moves)
+  }
+}
+
+test "with the box ticked, the planner keeps cover, and seldom misses a better plan that does" {
+  set_time_limit(5m)
+  var rng = random.new(9), found = Shortfalls {}
+  for _ in 0..200 { found.add_with_cover(asking_for_cover(edit rng)) }
+  expect found == Shortfalls {}
 }
 
 test "a job that's planned again at every moment leaves no newcomer on a marked host" {
@@ -321,4 +413,13 @@ test "1,000 machines are planned in good time, whether on few hosts or many" {
     steps = propose(Plan.under_way(start))
     expect hosts - steps.count(step => step is :shut_down(_)) == fewest_hosts(start.inventory)
   }
+}
+
+test "with the box ticked, 100 hosts and 1,000 machines need just one more host" {
+  set_time_limit(3m)
+  plain = roomy(100).inventory
+  start = Fleet(Inventory { ..plain, needs_cover: true })
+  steps = propose(Plan.under_way(start))
+  expect Plan.checked(start, steps) is not none
+  expect 100 - steps.count(step => step is :shut_down(_)) == fewest_hosts(plain) + 1
 }

@@ -6,6 +6,7 @@ import ../rules/fleet { Step }
 import ../rules/inventory { Inventory, MachineId }
 import ../rules/plan { Plan }
 import ./board { Board, Puzzle }
+import ./covering { secure, time_shutdowns }
 import ./ordering { Hop, order_moves }
 import ./packing { Search, repack }
 
@@ -35,7 +36,11 @@ pub fn propose(current: Plan, seed: Int = 0, must_leave: [MachineId] = []) -> Li
   for attempt in 0..max_attempts {
     if search.fuel <= 0 { break }
     order = hosts_to_try(puzzle, attempt, edit search)
-    steps = under_way + empty_hosts(puzzle, must_leave, order, edit search)
+    var steps = under_way + empty_hosts(puzzle, must_leave, order, edit search)
+    if start.needs_cover and cost(start, must_leave, steps) < cost(start, must_leave, best) {
+      steps = time_shutdowns(copy current.fleet, steps) else continue
+    }
+
     if cost(start, must_leave, steps) < cost(start, must_leave, best) { best = steps }
   }
 
@@ -156,7 +161,13 @@ fn rearrange(
   is_open: [Bool],
   edit search: Search,
 ) -> (Board, List<Hop>)? {
-  tighter = try repack(puzzle, goal, is_open, edit search)
+  var tighter = try repack(puzzle, goal, is_open, edit search)
+
+  // Only a plan that switches something off has to end with cover.
+  if puzzle.needs_cover and is_open.has(false) {
+    tighter = try secure(puzzle, tighter, is_open, edit search)
+  }
+
   way = try order_moves(puzzle, tighter)
   (tighter, way)
 }

@@ -67,3 +67,30 @@ test "a plan can be bettered while a machine waits on a marked host" {
   current = Plan.checked(Fleet(waiting), [move(1, 1)]) else panic("it's safe")
   expect propose(current, must_leave: [MachineId(1)]) == [move(1, 1), move(3, 1), off(2)]
 }
+
+fn with_cover(inventory: Inventory) -> Inventory { Inventory { ..inventory, needs_cover: true } }
+
+expect steps_for(with_cover(sample([10, 10], []))) == [off(0), off(1)]
+expect steps_for(with_cover(sample([10, 10], [(0, 1)]))) == []
+
+test "a machine is moved for cover only if a host can then be switched off" {
+  var start = with_cover(sample([32, 32, 32, 8], [(0, 24), (1, 12), (2, 12)]))
+  for host in 0..3 { start.hosts[HostId(host)].wish = :keep }
+  start.machines[MachineId(2)].is_pinned = true
+  expect steps_for(start) == [move(1, 2), off(3)]
+  start.hosts[HostId(3)].wish = :keep
+  expect steps_for(start) == []
+}
+
+test "a shutdown isn't put off if there's cover without waiting" {
+  var start = with_cover(sample([32, 32, 32, 32], [(0, 4), (1, 4), (2, 4)]))
+  for host in 0..2 { start.hosts[HostId(host)].wish = :keep }
+  steps = steps_for(start)
+  expect steps.size == 3 and steps[0] == off(3) and steps[2] == off(2)
+}
+
+test "a stranded machine is sent on, though there's no cover before or after" {
+  var start = with_cover(sample([8, 10, 10], [(0, 4), (1, 6), (2, 9)], [(0, 2)]))
+  start.hosts[HostId(0)].wish = :retire
+  expect propose(Plan.under_way(Fleet(start)), must_leave: [MachineId(0)]) == [move(0, 1)]
+}
