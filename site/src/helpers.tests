@@ -2,6 +2,8 @@
 import json
 import test_tabs { BrowserTab, css, open_blank_tab, role, wait }
 import ./examples { Example }
+import ./rules/fleet { Fleet }
+import ./rules/inventory { FillLimit, Inventory }
 import ./rules/job { Job }
 import ./saving { Saved }
 import ./spreadsheet { read_fleet }
@@ -67,4 +69,19 @@ pub fn if_it_fails(tab: BrowserTab, host: Str) -> List<Text> {
   lines = tab.texts(css(".outage li"))
   tab.click("Close")
   lines
+}
+
+pub const box = "Survive the loss of any one host"
+
+pub fn open_ticked(rows: [Str], fill_limit: FillLimit = 100) -> BrowserTab {
+  inventory = read_fleet(sheet_of(rows), fill_limit).inventory
+  open_with(Job(Fleet(Inventory { ..inventory, needs_cover: true })))
+}
+
+pub fn statuses(tab: BrowserTab) -> List<Text> { tab.texts(css(".host small")) }
+
+// Presses a control that makes the page plan again.
+pub fn change(tab: BrowserTab, control: Str) {
+  tab.click(control)
+  settle()
 }

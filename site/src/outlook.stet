@@ -1,9 +1,9 @@
 // What the rest of a job will achieve, in figures and in words.
 import ./planner/bound { is_unbeatable, needs_hosts }
 import ./rules/demand { Resource, hours_in_day }
-import ./rules/inventory { Inventory }
+import ./rules/inventory { HostId, Inventory }
 import ./rules/job { Job }
-import ./rules/plan { Plan, outcome }
+import ./rules/plan { Plan, can_spare, outcome }
 
 // A longer list of names is cut short.
 const most_names = 6
@@ -39,15 +39,22 @@ pub fn Outlook.new(job: Job) -> Outlook {
   }
 
   is_best = is_unbeatable(job.plan.fleet, end.running_count())
-  sentences = [proposal(job), missed_wishes(end), verdict(job, is_best)]
+  sentences = [
+    proposal(job),
+    waiting_for_cover(job.plan),
+    standing_by(end),
+    missed_wishes(end),
+    verdict(job, is_best),
+  ]
   Outlook {
-    headline: headline(job, end.running_count(), is_best),
+    headline: headline(job, end, is_best),
     detail: sentences.filter(it => not it.is_empty()).join(" "),
     figures,
   }
 }
 
-fn headline(job: Job, running_at_end: Int, is_best: Bool) -> Text {
+fn headline(job: Job, end: Inventory, is_best: Bool) -> Text {
+  running_at_end = end.running_count()
   running_now = job.plan.fleet.inventory.running_count()
   off = job.plan.fleet.inventory.hosts.size - running_now
   if running_at_end < running_now {
@@ -56,6 +63,8 @@ fn headline(job: Job, running_at_end: Int, is_best: Bool) -> Text {
     "All done: {off.with_noun("host", "hosts")} switched off"
   } else if is_best {
     all_are_needed
+  } else if end.hosts.any((id, _) => is_standby(end, id)) {
+    "No way was found to switch off a host"
   } else {
     "No way was found to empty a host"
   }
@@ -83,7 +92,12 @@ fn proposal(job: Job) -> Text {
     ", with {stops.with_noun("temporary stop", "temporary stops")}"
   }
 
-  "Emptying {listed(hosts)} takes {moves.with_noun("move", "moves")}{with_stops}."
+  // If the hosts are empty already, the moves are there for cover.
+  now = job.plan.fleet.inventory
+  is_for_cover = now.needs_cover
+    and not job.plan.steps.any(step => step is :shut_down(id) and not now.guests(id).is_empty())
+  verb = if is_for_cover { "Switching off" } else { "Emptying" }
+  "{verb} {listed(hosts)} takes {moves.with_noun("move", "moves")}{with_stops}."
 }
 
 // Why there are steps to take, though they switch nothing off.
@@ -98,8 +112,39 @@ fn clearing_stops(job: Job) -> Text {
   "{subject} there to clear the temporary {noun} on {listed(hosts)}."
 }
 
+// The empty hosts whose shutdown has been put off.
+fn waiting_for_cover(planned: Plan) -> Text {
+  now = planned.fleet.inventory
+  waiting = now.hosts.filter((id, _) => {
+    is_standby(now, id) and planned.steps.has(:shut_down(id)) and not can_spare(planned.fleet, id)
+  })
+
+  match waiting.map((_, host) => host.name) {
+    [] => ""
+    [name] => "{name} stays on for cover until its turn."
+    names => "{listed(names)} stay on for cover until their turn."
+  }
+}
+
+fn standing_by(end: Inventory) -> Text {
+  match end.hosts.filter((id, _) => is_standby(end, id)).map((_, host) => host.name) {
+    [] => ""
+    [name] => "{name} stays on for cover, in case another host fails."
+    names => "{listed(names)} stay on for cover, in case another host fails."
+  }
+}
+
+fn is_standby(inventory: Inventory, id: HostId) -> Bool {
+  inventory.needs_cover
+    and inventory.is_running(id)
+    and inventory.hosts[id].wish != :keep
+    and inventory.guests(id).is_empty()
+}
+
 fn missed_wishes(end: Inventory) -> Text {
-  missed = end.hosts.values().filter(host => host.wish == :retire and not host.is_off)
+  missed = end.hosts
+    .filter((id, host) => host.wish == :retire and not host.is_off and not is_standby(end, id))
+    .values()
   if missed.is_empty() {
     ""
   } else {
@@ -133,6 +178,7 @@ fn advice(inventory: Inventory) -> Text {
   }
 
   if inventory.fill_limit < 100 { changes.push("a higher fill limit") }
+  if inventory.needs_cover { changes.push(`unticking "Survive the loss of any one host"`) }
   if changes.is_empty() { return "" }
   choices = listed(changes, conjunction: "or")
   "{choices[..1].upper_ascii()}{choices[1..]} may make room."

@@ -1,10 +1,11 @@
 // Lays out the picture of the rack at one moment of a plan. Each host is a shelf and each machine
 // is a block on it. Positions and widths are percentages of the widest shelf.
+import ./rules/cover { Cover, has_every_list }
 import ./rules/demand { Resource }
 import ./rules/fleet { Fleet, Step }
 import ./rules/inventory { HostId, Inventory, MachineId }
 import ./rules/job { Job, last_trip }
-import ./rules/plan { Plan }
+import ./rules/plan { Plan, can_spare, outcome }
 import ./usage { Usage }
 
 // A host that's far smaller than the largest is drawn this wide, so that its machines can be seen.
@@ -19,6 +20,7 @@ pub table Status | label: Str {
   pinned         | "Held by a pin"
   emptying       | "To be emptied"
   vacant         | "Empty"
+  standby        | "Standby"
   ready          | "Can switch off"
   off            | "Switched off"
 }
@@ -94,7 +96,7 @@ pub fn Scene.new(job: Job, frame: Frame, resource: Resource) -> Scene {
     shelves.push(Shelf {
       id,
       name: host.name,
-      status: status_of(inventory, id, future),
+      status: status_of(fleet, id, future, job.needs_planning),
       width: shelf_width,
       usages,
     })
@@ -139,17 +141,24 @@ table role_of(was_last_move_temporary: Bool?, will_move: Bool) -> Role {
   none       | false => :staying
 }
 
-fn status_of(inventory: Inventory, id: HostId, future: [Step]) -> Status {
+fn status_of(fleet: Fleet, id: HostId, future: [Step], is_planning: Bool) -> Status {
   // The picture never calls a host ready for shutdown while a machine is on it or on its way.
   claim if result == :ready {
-    every _, machine in inventory.machines { machine.host != id and machine.moving_to != id }
+    every _, machine in fleet.inventory.machines { machine.host != id and machine.moving_to != id }
   }
 
+  // With the box ticked, nor does it while the others couldn't do without that host.
+  claim if result == :ready and fleet.inventory.needs_cover {
+    outcome(fleet, [:shut_down(id)]) is some(after) and has_every_list(Cover(after))
+  }
+
+  inventory = fleet.inventory
   host = inventory.hosts[id]
   is_empty = not inventory.machines.any((_, machine) => machine.is_on(id))
   if host.is_off { return :off }
   if future.has(:shut_down(id)) {
-    return if is_empty { :ready } else { :emptying }
+    if not is_empty { return :emptying }
+    return if inventory.needs_cover and not can_spare(fleet, id) { :standby } else { :ready }
   }
 
   if host.wish == :keep { return :kept }
@@ -157,5 +166,19 @@ fn status_of(inventory: Inventory, id: HostId, future: [Step]) -> Status {
     return :pinned
   }
 
-  if is_empty { :vacant } else { :running }
+  if not is_empty { return :running }
+
+  // Only the need for cover makes a finished plan leave a host empty and running.
+  is_left_empty = not is_planning and is_empty_after(future, id)
+  if inventory.needs_cover and is_left_empty { :standby } else { :vacant }
+}
+
+// True if each machine that the steps send to the host moves again.
+fn is_empty_after(steps: [Step], host: HostId) -> Bool {
+  for at, step in steps {
+    :move(id, to) = step else continue
+    if to == host and not steps[at + 1..].any(later => later.moves(id)) { return false }
+  }
+
+  true
 }

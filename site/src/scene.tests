@@ -7,7 +7,15 @@ import ./saving { Saved, read_saved }
 
 // The example has three hosts and three machines.
 type Pick = Int where 0 <= it <= 2
-type Edit = pin(Pick, Bool) | pair(Pick, Pick) | remove(Pick) | wish(Pick, Wish) | limit(FillLimit)
+
+type Edit =
+  | pin(Pick, Bool)
+  | pair(Pick, Pick)
+  | remove(Pick)
+  | wish(Pick, Wish)
+  | limit(FillLimit)
+  | cover(Bool)
+
 type Event = tick | start | cancel | revise(Edit)
 
 fn edited(take inventory: Inventory, change: Edit) -> Inventory {
@@ -17,6 +25,7 @@ fn edited(take inventory: Inventory, change: Edit) -> Inventory {
     :remove(machine) => remove_machine(edit inventory, MachineId(machine))
     :wish(host, wish) => inventory.hosts[HostId(host)].wish = wish
     :limit(limit) => inventory.fill_limit = limit
+    :cover(needs_cover) => inventory.needs_cover = needs_cover
   }
 
   inventory

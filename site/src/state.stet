@@ -115,6 +115,10 @@ pub fn set_fill_limit(limit: FillLimit) {
   revise(it => it.fill_limit = limit) catch _ { panic("the limit only applies to moves") }
 }
 
+pub fn set_needs_cover(needs_cover: Bool) {
+  revise(it => it.needs_cover = needs_cover) catch _ { panic("lack of cover refuses no edit") }
+}
+
 pub fn tick_off() { change(it => it.tick_off()) }
 pub fn start_move() { change(it => it.start_move()) }
 pub fn cancel_move() { change(it => it.cancel_move()) }

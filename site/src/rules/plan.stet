@@ -2,7 +2,7 @@
 // nothing that it gets wrong can reach the page.
 import ./cover { is_covered }
 import ./fleet { Fleet, Step }
-import ./inventory { Inventory, MachineId }
+import ./inventory { HostId, Inventory, MachineId }
 import ./safety { is_safe }
 
 pub type Plan { pub readonly fleet: Fleet, pub readonly steps: List<Step> }
@@ -125,6 +125,11 @@ pub fn replay(start: Fleet, steps: [Step]) -> Fleet? {
   }
 
   current
+}
+
+// True if the host could be switched off now, and that would leave the rest covered.
+pub fn can_spare(current: Fleet, host: HostId) -> Bool {
+  after_step(current, :shut_down(host)) is some(after) and is_covered(after)
 }
 
 fn after_step(take current: Fleet, step: Step) -> Fleet? {

@@ -14,6 +14,8 @@ dt, label { color: var(--muted-foreground); font-size: 0.78rem; font-weight: 400
 dd { margin: 0; font-size: clamp(1rem, 4vw, 1.35rem); line-height: 2.2rem; white-space: nowrap; }
 dd b { color: var(--primary-text); }
 select { color: var(--foreground); }
+.settings { display: flex; flex-wrap: wrap; align-items: end; gap: 0.5rem 1rem; }
+.survive { max-width: 9rem; min-height: 2.2rem; align-items: center; color: var(--foreground); }
 
 .workspace { display: grid; grid-template-columns: minmax(0, 1fr); align-items: start; gap: 1rem; }
 
@@ -23,5 +25,6 @@ select { color: var(--foreground); }
 }
 
 @media (max-width: 44rem) {
-  label { display: flex; align-items: center; gap: 0.75rem; white-space: nowrap; }
+  .limit { display: flex; align-items: center; gap: 0.75rem; white-space: nowrap; }
+  .survive { max-width: none; }
 }

@@ -32,12 +32,18 @@ view Summary() {
         </div>
       }
     </dl>
-    <label>
-      "Fill hosts up to"
-      <select value={state.now.fill_limit} on.change={state.set_fill_limit(value)}>
-        for limit in fill_limits { <option value={limit}>"{limit}%"</option> }
-      </select>
-    </label>
+    <div class="settings">
+      <label class="limit">
+        "Fill hosts up to"
+        <select value={state.now.fill_limit} on.change={state.set_fill_limit(value)}>
+          for limit in fill_limits { <option value={limit}>"{limit}%"</option> }
+        </select>
+      </label>
+      <label class="survive">
+        <input type="checkbox" checked={state.now.needs_cover} on.change={state.set_needs_cover(checked)}/>
+        "Survive the loss of any one host"
+      </label>
+    </div>
   </div>
 }
 
