@@ -41,6 +41,7 @@ test "a tick keeps a second host, can be undone, and switches no host back on" {
     and cover_note(tab) == ["After this plan, no cover was found for {left}."]
   change(tab, box)
   expect tally(tab) == (2, 2) and cover_note(tab) == [covered_after]
+  expect summary(tab)[1].ends_with("No plan could switch off more.")
   tab.click("Undo")
   expect steps_left(tab) == first and not tab.is_checked(box)
 
@@ -93,6 +94,7 @@ test "a marked host stays on as a standby, though the others have enough room be
 test "backups need a third host, unless both are pinned" {
   tab = open_ticked(abc + ["machine,x,4,1,a,y,", "machine,y,4,1,b,,"])
   expect steps_left(tab) == [] and if_it_fails(tab, "a") == ["Restart x on c"]
+  expect summary(tab)[0] == "Every running host is needed"
   change(tab, "Pin x, on a")
   expect steps_left(tab) == []
   expect tab.has_text(
@@ -168,6 +170,7 @@ test "cover costs a room of ten hosts one shutdown" {
   set_time_limit(2m)
   tab = open_ticked([warehouse()], 90)
   expect tally(tab) == (28, 4) and cover_note(tab) == [covered_after]
+  expect summary(tab)[1].ends_with("No plan could switch off more.")
   change(tab, box)
   expect tally(tab) == (35, 5)
   steps = steps_left(tab)

@@ -8,7 +8,7 @@ import ../rules/job { Job }
 import ../rules/plan { Plan, replay }
 import ../rules/safety { find_breach }
 import ../rules/samples { sample }
-import ./bound { fewest_hosts }
+import ./bound { fewest_hosts, is_unbeatable }
 import ./planner { propose }
 
 fn random_inventory(edit rng: Rng) -> Inventory {
@@ -234,7 +234,8 @@ fn Shortfalls.add_with_cover(edit self, start: Fleet) {
 
   (best, most) = best_with_cover(start)
   fewest = start.inventory.running_count() - most
-  expect fewest_hosts(start.inventory) <= fewest
+  expect not is_unbeatable(start, fewest + 1)
+  if not is_unbeatable(start, fewest) { @loose_bounds += 1 }
   if (marked, emptied) != best.hosts() {
     @missed_hosts.push(start.inventory.hosts.map((_, host) => Int(host.memory)))
   } else if steps.size - emptied != best.moves {
@@ -246,7 +247,7 @@ test "with the box ticked, the planner keeps cover, and seldom misses a better p
   set_time_limit(5m)
   var rng = random.new(9), found = Shortfalls {}
   for _ in 0..200 { found.add_with_cover(asking_for_cover(edit rng)) }
-  expect found == Shortfalls {}
+  expect found == Shortfalls { loose_bounds: 70 }
 }
 
 test "a job that's planned again at every moment leaves no newcomer on a marked host" {

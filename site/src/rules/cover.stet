@@ -51,7 +51,7 @@ pub spec fn added(
 }
 
 // A machine that's moving to the host counts against it already.
-spec fn arrivals(inventory: Inventory, list: RestartList, host: HostId) -> [MachineId] {
+pub spec fn arrivals(inventory: Inventory, list: RestartList, host: HostId) -> [MachineId] {
   inventory.machines.keys()
     .filter(id => list.get(id) == host and inventory.machines.get(id)?.moving_to != host)
 }

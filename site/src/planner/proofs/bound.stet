@@ -51,6 +51,12 @@ proof fn no_steps_beat_a_lower_bound(start: Fleet, steps: [Step], count: Int) {
   require is_lower_bound(start.inventory, count)
   claim if outcome(start, steps) is some(end) { count <= end.inventory.running_count() }
 
+  steps_end_within_the_rules(start, steps)
+}
+
+proof fn steps_end_within_the_rules(start: Fleet, steps: [Step]) {
+  claim if outcome(start, steps) is some(end) { could_end_as(start.inventory, end.inventory) }
+
   if outcome(start, steps) is some(end) {
     prove every id, _ in start.inventory.hosts {
       every resource: Resource {
