@@ -1,8 +1,8 @@
 import test_tabs { BrowserTab, css, open_tab }
 import ./examples { Example }
 import ./helpers {
-  choose, go_to, import_text, open_rows, open_squeeze, problem, settle, sheet_of, squeeze_steps,
-  steps_done, steps_left,
+  box, change, choose, go_to, open_ticked, import_text, open_rows, open_squeeze, problem, settle,
+  sheet_of, squeeze_steps, steps_done, steps_left,
 }
 
 with test_tabs
@@ -50,6 +50,7 @@ test "measured figures are imported, with demand rounded up and capacity down" {
   expect tab.downloads()[0].text().lines()[1..] == [
     "host,esx1,255.87,32,,,", "host,esx2,255.87,32,,,",
     "machine,dns,0.13,0.34,esx1,,", "machine,db,64,8,esx2,,pinned",
+    "setting,survive_host_loss,,,,,no",
     "setting,fill_limit,,,,,100%",
   ]
 }
@@ -226,6 +227,49 @@ test "an export begins with a byte-order mark, and leaves its names alone" {
     "kind,name,memory_gb,cores,host,backups,flags",
     "host,Zürich,8,2,,,",
     "machine,007,1,1,Zürich,,",
+    "setting,survive_host_loss,,,,,no",
     "setting,fill_limit,,,,,100%",
   ]
+}
+
+const with_standby: List<Str> = [
+  "host,a,32,16,,,", "host,b,32,16,,,", "host,c,32,16,,,", "host,d,32,16,,,retire",
+  "machine,x,20,1,a,,", "machine,y,20,1,b,,", "machine,z,20,1,c,,",
+]
+
+test "an export brings the box to a new browser, and one Undo takes it away" {
+  set_time_limit(2m)
+  tab = open_ticked(with_standby)
+  choose(tab, "Export as a spreadsheet")
+  exported = tab.downloads()[0].text()
+  expect exported.lines()[8..]
+    == ["setting,survive_host_loss,,,,,yes", "setting,fill_limit,,,,,100%"]
+
+  other = open_tab("/", browser: "colleague")
+  for (wrong, line) in [("maybe", 9), ("yes\nsetting,survive_host_loss,,,,,yes", 10)] {
+    import_text(other, exported.replace("yes", wrong))
+    expect problem(other).starts_with("Line {line}: ")
+    other.click("Cancel")
+  }
+
+  import_text(other, exported)
+  expect other.is_checked(box) and other.is_visible("There are no steps to take.")
+  other.click("Undo")
+  expect not other.is_checked(box) and other.value("Fill hosts up to") == "90"
+  expect other.is_visible("Enter your own")
+}
+
+test "a file without the box's row leaves the box as the import dialog said" {
+  set_time_limit(2m)
+  tab = open_rows(near_limit)
+  is_ticked = each(false, true)
+  if is_ticked { change(tab, box) }
+  choose(tab, "Import a spreadsheet…")
+  expect tab.has_text(
+    css("dialog"),
+    "as it is, which is {if is_ticked { "ticked" } else { "unticked" }}.",
+  )
+  tab.click("Cancel")
+  replace_with(tab, with_standby)
+  expect tab.is_checked(box) == is_ticked and steps_left(tab).size == Int(not is_ticked)
 }

@@ -240,7 +240,8 @@ test "a form changes only what was typed, and keeps every pin, backup and mark" 
   tab.click("Export as a spreadsheet")
   settle()
   expect tab.downloads()[0].text().lines()[1..].join("\n")
-    == rows.join("\n").replace(name, "renamed") + "\nsetting,fill_limit,,,,,100%"
+    == rows.join("\n").replace(name, "renamed")
+      + "\nsetting,survive_host_loss,,,,,no\nsetting,fill_limit,,,,,100%"
 }
 
 test "the refusal of a long figure fits a phone" {

@@ -1,4 +1,4 @@
-// Reads and writes an inventory as CSV, with a row for each host, each machine and the fill limit.
+// Reads and writes an inventory as CSV, with a row for each host, each machine and each setting.
 import csv
 import unicode
 import ./rules/demand { amount_text, day_text, read_capacity, read_day }
@@ -13,21 +13,23 @@ const columns: List<Text> = ["kind", "name", "memory_gb", "cores", "host", "back
 // This goes between a moving machine's two hosts. No name has a semicolon in it.
 const move_separator = "; moving to "
 
+type Setting = fill_limit | survive_host_loss
+
 data Row { line: Int, cells: Map<Text, Text> }
 
 fn Row.cell(self, column: Str) -> Text { @cells.get(column) else "" }
 fn Row.kind(self) -> Text { @cell("kind").lower_ascii() }
 
-// The fleet takes the page's limit, unless the file has its own.
-pub fn read_fleet(text: Str, page_limit: FillLimit = 100) -> Fleet {
+// The fleet takes each of the page's settings, unless the file has its own.
+pub fn read_fleet(text: Str, page_limit: FillLimit = 100, page_needs_cover: Bool = false) -> Fleet {
   rows = read_rows(text) catch csv.ParseError(e) { refuse("That isn't a CSV file: {e}") }
   if rows.all(row => row.kind() == "setting") {
     refuse("That file has no hosts or machines in it.")
   }
 
   // Hosts are read first and backups last, so a row may name one that comes after it.
-  var inventory = Inventory {}, machine_rows = List<(MachineId, Row)>()
-  var file_limit: FillLimit? = none
+  var inventory = Inventory { fill_limit: page_limit, needs_cover: page_needs_cover }
+  var machine_rows = List<(MachineId, Row)>(), given = Set<Setting>()
   for row in rows.sorted_by(it => it.kind() != "host") {
     on_line(row, () => match row.kind() {
       "host" => put_host(edit inventory, none, read_host(row))
@@ -40,16 +42,19 @@ pub fn read_fleet(text: Str, page_limit: FillLimit = 100) -> Fleet {
         machine_rows.push((id, row))
       }
       "setting" => {
-        limit = read_fill_limit(row)
-        if file_limit is not none { refuse("The setting fill_limit is given twice.") }
-        file_limit = limit
+        setting = read_setting(row)
+        match setting {
+          :fill_limit => inventory.fill_limit = read_fill_limit(row.cell("flags"))
+          :survive_host_loss => inventory.needs_cover = read_yes_or_no(row.cell("flags"))
+        }
+
+        if not given.add(setting) { refuse("The setting {setting.name} is given twice.") }
       }
       else => refuse("The kind has to be host, machine or setting.")
     })
   }
 
   for (id, row) in machine_rows { on_line(row, () => read_backups(row, id, edit inventory)) }
-  inventory.fill_limit = file_limit else page_limit
   approve(inventory)
 }
 
@@ -84,6 +89,8 @@ pub fn write(inventory: Inventory) -> Text {
     ])
   }
 
+  answer = if inventory.needs_cover { "yes" } else { "no" }
+  out.write_row(["setting", "survive_host_loss", "", "", "", "", answer])
   out.write_row(["setting", "fill_limit", "", "", "", "", "{inventory.fill_limit}%"])
 
   // The byte-order mark tells a spreadsheet program how the accents are written.
@@ -182,10 +189,23 @@ fn read_machine(row: Row, inventory: Inventory) -> Machine {
   }
 }
 
-fn read_fill_limit(row: Row) -> FillLimit {
-  (name, value) = (row.cell("name"), row.cell("flags"))
-  if name.lower_ascii() != "fill_limit" { refuse("\"{name}\" isn't a setting. Use fill_limit.") }
+fn read_setting(row: Row) -> Setting {
+  name = row.cell("name")
+  setting = Setting.from_name(name.lower_ascii())
+    else refuse("\"{name}\" isn't a setting. Use {Setting.all.map(it => it.name).join(" or ")}.")
   check_empty(row, ["memory_gb", "cores", "host", "backups"])
+  setting
+}
+
+fn read_yes_or_no(value: Str) -> Bool {
+  match value.lower_ascii() {
+    "yes" => true
+    "no" => false
+    else => refuse("\"{value}\" isn't a value for survive_host_loss. Use yes or no.")
+  }
+}
+
+fn read_fill_limit(value: Str) -> FillLimit {
   choices = fill_limits.map(limit => "{limit}%").join(", ")
 
   // A spreadsheet program may write 80% as "80.00%" or "80 %".

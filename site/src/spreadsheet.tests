@@ -46,7 +46,7 @@ const offered: List<FillLimit> = [100, 95, 90, 85, 80, 75, 70, 60, 50]
 type Offer = Int where 0 <= it <= 8
 type Place = Int where 0 <= it <= 2
 
-test "any fleet reads back from its export, whatever limit the page has" (
+test "any fleet reads back from its export, whatever settings the page has" (
   names: [Text; 6],
   hosts: [(Wish, Bool); 3],
   machines: [(Place, [u8; 24], Bool); 3],
@@ -54,9 +54,12 @@ test "any fleet reads back from its export, whatever limit the page has" (
   move: (Place, Place),
   offer: Offer,
   page_limit: FillLimit,
+  needs_cover: Bool,
+  page_needs_cover: Bool,
 ) {
   var drawn = sample([99, 99, 99], machines.map(it => (Int(it.0), 1)))
   drawn.fill_limit = offered[offer]
+  drawn.needs_cover = needs_cover
   if machines[pair.0].0 != machines[pair.1].0 {
     drawn.backups.push((MachineId(min(pair.0, pair.1)), MachineId(max(pair.0, pair.1))))
   }
@@ -80,7 +83,7 @@ test "any fleet reads back from its export, whatever limit the page has" (
 
   var fleet = Fleet(drawn)
   fleet.start_move(MachineId(move.0), HostId(move.1)) catch _ {}
-  expect read_fleet(write(fleet.inventory), page_limit) == fleet
+  expect read_fleet(write(fleet.inventory), page_limit, page_needs_cover) == fleet
 }
 
 test "a limit is taken from any row, just when the page offers it" {
@@ -153,10 +156,23 @@ test "a mistake in a setting is reported with its line" {
   }
 
   expect refusal(["setting,fil_limit,,,,,85", host])
-    == `Line 2: "fil_limit" isn't a setting. Use fill_limit.`
+    == `Line 2: "fil_limit" isn't a setting. Use fill_limit or survive_host_loss.`
   expect refusal([setting, host, setting]) == "Line 4: The setting fill_limit is given twice."
   expect refusal([host, "setting,fill_limit,85,,,,"])
     == `Line 3: A setting's memory_gb cell has to be empty, but it has "85".`
+}
+
+test "the box's row has to say yes or no, once, and nothing else" {
+  (host, setting) = ("host,a,9,9,,,", "setting,survive_host_loss,,,,,")
+  for value in ["maybe", "", "true", "1", "yes no", "80%"] {
+    expect refusal([host, "{setting}{value}"])
+      == "Line 3: \"{value}\" isn't a value for survive_host_loss. Use yes or no."
+  }
+
+  expect refusal(["{setting}yes", host, "{setting}{each("yes", "no")}"])
+    == "Line 4: The setting survive_host_loss is given twice."
+  expect refusal([host, "setting,survive_host_loss,,,yes,,no"])
+    == `Line 3: A setting's host cell has to be empty, but it has "yes".`
 }
 
 expect refusal([]) == "That file has no hosts or machines in it."
@@ -217,6 +233,7 @@ const grid: List<Str> = [
   ",,,,,,,,,",
   ",machine,x,4,1,a,,,,",
   ",Setting,Fill_Limit,,,,,80%,,",
+  ",Setting,Survive_Host_Loss,,,,,Yes,,",
 ]
 
 const name_column = 2

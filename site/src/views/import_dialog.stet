@@ -17,6 +17,7 @@ pub view ImportDialog(on.close) {
     fleet = spreadsheet.read_fleet(
       text else refuse("Save the file as CSV, in UTF-8."),
       state.now.fill_limit,
+      state.now.needs_cover,
     ) catch refusal {
       @problem = refusal.sentence
       return
@@ -45,6 +46,11 @@ pub view ImportDialog(on.close) {
       <p>
         "A row such as " <code>"setting,fill_limit,,,,,80%"</code>
         " sets the fill limit. A file without one takes the page's limit, which is {state.now.fill_limit}%."
+      </p>
+      <p>
+        "The row " <code>"setting,survive_host_loss,,,,,yes"</code> " ticks \"Survive the loss of any one host\", and "
+        <code>"no"</code>
+        " unticks it. A file without that row leaves the box as it is, which is {if state.now.needs_cover { "ticked" } else { "unticked" }}."
       </p>
       <uploads.DropZone class="empty" on.files={if value.first() is some(file) { load(file) }}>
         <uploads.FileButton
