@@ -85,3 +85,13 @@ pub fn change(tab: BrowserTab, control: Str) {
   tab.click(control)
   settle()
 }
+
+// Ten hosts with seven machines each.
+pub fn warehouse() -> Text {
+  var rows = List.filled_by(10, at => "host,rack-{at + 1},256,32,,,")
+  for at in 0..70 {
+    rows.push("machine,warehouse-app-{(at + 1).zero_pad(2)},16,1,rack-{at / 7 + 1},,")
+  }
+
+  rows.join("\n")
+}

@@ -1,5 +1,5 @@
 import test_tabs { css, open_tab }
-import ./helpers { open_squeeze, settle, squeeze_steps, steps_left }
+import ./helpers { change, open_rows, open_squeeze, settle, squeeze_steps, steps_left, warehouse }
 
 with test_tabs
 
@@ -117,4 +117,30 @@ test "the example's spare tenth is marked, and pointing at a machine outlines it
   expect (tab.attribute(css(".shelf:first-child .reserve"), "style") else "").contains("width: 10%")
   tab.hover("Pin db-1, on atlas")
   expect tab.texts(css(".partner")) == ["db-2"]
+}
+
+test "the names follow the moment on show, and a moving machine is under both hosts" {
+  tab = open_squeeze()
+  tab.click("Show names")
+  expect tab.texts(css(".names .block")) == ["ledger", "shop", "batch"]
+  tab.click("Move shop from south to relic temporary stop")
+  expect tab.texts(css(".shelf:nth-child(2) .block")) == ["shop"]
+  expect tab.texts(css(".shelf:nth-child(3) .block")) == ["shop", "batch"]
+}
+
+test "each host's machines can be read in full and pinned, on a desk or a phone" {
+  set_time_limit(3m)
+  long = "a-name-that-is-far-too-long-for-one-line-".repeat(3)
+  tab = open_rows([warehouse(), "machine,{long},0,0,rack-10,,"])
+  tab.resize(each(1280, 390), 800)
+  tab.click("Show names")
+  expect tab.texts(css(".shelf:nth-child(2) .block"))
+    == List.filled_by(7, at => "warehouse-app-{(at + 8).zero_pad(2)}")
+  change(tab, "Pin warehouse-app-14, on rack-2")
+  expect tab.attribute("Pin warehouse-app-14, on rack-2", "aria-pressed") == "true"
+  for name in ["warehouse-app-08", "warehouse-app-14", long] {
+    expect not tab.overflows_horizontally(css(".block span", text: name))
+  }
+
+  expect not tab.overflows_horizontally(css("html"))
 }

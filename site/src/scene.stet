@@ -107,6 +107,10 @@ pub fn Scene.new(job: Job, frame: Frame, resource: Resource) -> Scene {
   Scene { fleet, shelves, blocks }
 }
 
+pub fn Scene.blocks_on(self, host: HostId) -> List<Block> {
+  @blocks.filter(block => @shelves[block.row].id == host)
+}
+
 // The two blocks of the machine that's moving, if one is.
 pub fn Scene.flight(self) -> (Block, Block)? {
   to = try @blocks.first_where(block => block.is_arriving)

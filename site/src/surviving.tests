@@ -2,7 +2,7 @@
 import test_tabs { BrowserTab, css, open_tab }
 import ./helpers {
   box, change, choose, cover_note, go_to, if_it_fails, open_rows, open_ticked, settle, statuses,
-  steps_left,
+  steps_left, warehouse,
 }
 
 with test_tabs
@@ -155,15 +155,6 @@ test "an empty host that's to be filled isn't a standby" {
 
   expect tally(tab) == (1, 1) and statuses(tab)[2..].sorted() == ["Empty", "Standby"]
   expect tab.has_text(css(".detail"), "The planner couldn't empty a.")
-}
-
-pub fn warehouse() -> Text {
-  var rows = List.filled_by(10, at => "host,rack-{at + 1},256,32,,,")
-  for at in 0..70 {
-    rows.push("machine,warehouse-app-{(at + 1).zero_pad(2)},16,1,rack-{at / 7 + 1},,")
-  }
-
-  rows.join("\n")
 }
 
 test "cover costs a room of ten hosts one shutdown" {

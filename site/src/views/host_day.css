@@ -11,6 +11,6 @@ svg { display: block; width: 100%; height: 13rem; border-top: 2px dashed var(--m
 .key li { display: flex; align-items: center; gap: 0.35rem; margin: 0; }
 .key span { width: 0.75rem; height: 0.75rem; border-radius: 3px; }
 .outage { padding-top: 0.75rem; border-top: 1px solid var(--border); overflow-wrap: anywhere; }
-.outage ul { margin: 0.4rem 0 0; padding: 0; list-style: none; columns: 18rem; }
-.outage li { margin: 0; break-inside: avoid; }
+.outage ul { margin: 0.4rem 0 0; padding: 0; list-style: none; }
+.outage li { margin: 0; }
 .close { margin-inline-start: auto; }

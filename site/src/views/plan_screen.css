@@ -2,9 +2,9 @@
 hgroup { flex: 1 1 24rem; min-width: 0; overflow-wrap: anywhere; }
 h1 { font-size: 1.9rem; letter-spacing: -0.02em; }
 
-/* There's room for two lines, so that the page doesn't jump while it plans. */
+/* Each has room for two lines, so that the page doesn't jump while it plans. */
 .detail { max-width: 36rem; min-height: 2lh; }
-.cover { min-height: 1lh; margin-top: 0.25rem; }
+.cover { min-height: 2lh; margin-top: 0.25rem; }
 .cover p { margin: 0; }
 .cover p:first-child { font-weight: 600; }
 

@@ -7,6 +7,7 @@
 }
 
 .heads { display: flex; align-items: center; padding-bottom: 0.6rem; color: var(--muted-foreground); }
+.toggle { margin: 0; color: var(--foreground); font-size: 0.8rem; white-space: nowrap; }
 .hint { flex: 1; padding-inline: 0.6rem; font-size: 0.8rem; }
 .head { width: var(--usage); padding-left: 1rem; font-size: 0.68rem; line-height: 1.3; white-space: nowrap; }
 .head::first-line { font-weight: 600; color: var(--foreground); }
@@ -100,6 +101,12 @@
   background: repeating-linear-gradient(135deg, var(--fill) 0 6px, color-mix(in srgb, var(--fill) 50%, white) 6px 12px);
 }
 
+/* In a list of names, a block is as large as its name, whatever its demand. */
+.shelf:has(.names) { height: auto; min-height: var(--shelf); }
+.names { display: flex; flex-wrap: wrap; gap: 0.25rem; min-width: 0; padding-block: 0.5rem; }
+.names .block { position: static; width: auto !important; max-width: 100%; height: auto; min-height: 1.75rem; margin: 0; padding: 0.15rem 0.45rem; font-size: 0.75rem; container-type: normal; }
+.names .block span { white-space: normal; overflow-wrap: anywhere; }
+
 /* A narrow block gives its room to the name, and a sliver shows nothing. */
 @container (max-width: 3.4rem) { .block :global(svg) { display: none; } }
 @container (max-width: 1.7rem) { .block span { display: none; } }
@@ -141,6 +148,8 @@
 @media (max-width: 44rem) {
   .rack { --names: 6rem; --usage: 0rem; padding: 0.75rem; }
   .usage, .head { display: none; }
+  .heads { flex-wrap: wrap; row-gap: 0.6rem; }
+  .toggle { flex-basis: 100%; }
   .block, .host small { font-size: 0.65rem; }
 }
 

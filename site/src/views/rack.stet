@@ -13,6 +13,9 @@ import ./player { Player }
 // The machine under the pointer, whose backups are outlined.
 var pointed: MachineId? = none
 
+// Each shelf then lists its machines, since a block that's to scale can be too narrow for its name.
+var shows_names = false
+
 pub view Rack() {
   var opened: HostId? = none
 
@@ -31,18 +34,21 @@ pub view Rack() {
         }
       </div>
       <span class="hint">"in each host's busiest hour"</span>
+      <label class="toggle"><input type="checkbox" role="switch" checked={edit @shows_names}/>"Show names"</label>
       for resource in Resource.all {
         <span class="head">{resource.label}<br/><span>"by hour, and "</span>"peak"</span>
       }
     </div>
     <div class="shelves">
       for shelf in preview.shown.shelves { <HostShelf shelf={shelf} on.open={@opened = shelf.id}/> }
-      <div class="blocks">
-        for block in preview.shown.blocks key (block.machine, block.is_arriving) {
-          <MachineBlock block={block}/>
-        }
-        if preview.shown.flight() is some((from, to)) { <Flight from={from} to={to}/> }
-      </div>
+      if not @shows_names {
+        <div class="blocks">
+          for block in preview.shown.blocks key (block.machine, block.is_arriving) {
+            <MachineBlock block={block}/>
+          }
+          if preview.shown.flight() is some((from, to)) { <Flight from={from} to={to}/> }
+        </div>
+      }
     </div>
     <Legend/>
   </section>
@@ -64,14 +70,22 @@ view HostShelf(shelf: Shelf, on.open) {
       </button>
       <small>{shelf.status.label}</small>
     </div>
-    <div>
-      <div class="tray" style.width="{shelf.width}%">
-        <span class="size">
-          {preview.resource.quantity(shelf.usages[Int(preview.resource)].capacity)}
-        </span>
-        <span class="reserve" style.width="{100 - state.now.fill_limit}%"></span>
+    if @shows_names {
+      <div class="names" role="group" aria-label="Machines on {shelf.name}">
+        for block in preview.shown.blocks_on(shelf.id) key (block.machine, block.is_arriving) {
+          <MachineBlock block={block}/>
+        }
       </div>
-    </div>
+    } else {
+      <div>
+        <div class="tray" style.width="{shelf.width}%">
+          <span class="size">
+            {preview.resource.quantity(shelf.usages[Int(preview.resource)].capacity)}
+          </span>
+          <span class="reserve" style.width="{100 - state.now.fill_limit}%"></span>
+        </div>
+      </div>
+    }
     for usage in shelf.usages key usage.resource {
       <div class="usage" data-tip={usage.summary()}>
         <DayChart hourly={usage.hourly} top={usage.capacity}/>
@@ -136,7 +150,7 @@ view Legend() {
     for role in Role.all {
       <li><span class="swatch is-{role.name}"></span>{role.label}</li>
     }
-    if state.now.fill_limit < 100 { <li><span class="swatch reserve"></span>"Kept spare"</li> }
+    if state.now.fill_limit < 100 and not @shows_names { <li><span class="swatch reserve"></span>"Kept spare"</li> }
     <li><Icon name={icons.link_2}/>"Has a backup"</li>
     <li><Icon name={icons.pin}/>"Click a machine to pin it"</li>
   </ul>
