@@ -6,25 +6,23 @@ import ./rules/job { Job }
 import ./rules/plan { Plan, outcome }
 
 // How the fleet would stand a failure once the plan is done.
-pub data Assurance { is_covered: Bool, sentence: Text, warning: Text? }
+pub data Assurance { is_covered: Bool, when: Text, finding: Text, warning: Text? }
 
 pub fn Assurance.new(planned: Plan) -> Assurance {
   claim outcome(planned.fleet, planned.steps) is some(end)
     and result.is_covered == has_every_list(Cover(end))
-  claim result.is_covered
-    == (result.sentence == "Now, any one host can fail."
-      or result.sentence == "After this plan, any one host can fail.")
+  claim result.is_covered == (result.finding == "any one host can fail")
 
   end = Cover(planned.fleet_after(planned.steps.size))
   inventory = end.fleet.inventory
   gaps = end.gaps().map(id => inventory.hosts[id].name)
-  when = if planned.steps.is_empty() { "Now" } else { "After this plan" }
   Assurance {
     is_covered: gaps.is_empty(),
-    sentence: if gaps.is_empty() {
-      "{when}, any one host can fail."
+    when: if planned.steps.is_empty() { "Now" } else { "After this plan" },
+    finding: if gaps.is_empty() {
+      "any one host can fail"
     } else {
-      "{when}, no cover was found for {listed(gaps)}."
+      "no cover was found for {listed(gaps)}"
     },
     warning: pinned_warning(inventory),
   }

@@ -83,7 +83,10 @@ fn nudge(
     })
   }
 
-  if leaving.is_empty() { leaving.push(try any_of(movable(puzzle, goal, host), edit search)) }
+  if leaving.is_empty() {
+    leaving.push(try any_of(movable(puzzle, goal, host), edit search))
+  }
+
   others = open.filter(other => other != host)
   for machine in leaving {
     allowed = others.filter(other => may_take(puzzle, is_open, machine, other))

@@ -1,6 +1,7 @@
 // Compares the planner with a search that tries every series of moves, on small and crowded fleets.
+import json
 import random { Rng }
-import ../rules/cover { can_fail }
+import ../rules/cover { Cover, can_fail }
 import ../rules/editing { remove_machine, set_pinned }
 import ../rules/fleet { Fleet, Step }
 import ../rules/inventory { Host, HostId, Inventory, MachineId, Wish }
@@ -8,6 +9,7 @@ import ../rules/job { Job }
 import ../rules/plan { Plan, replay }
 import ../rules/safety { find_breach }
 import ../rules/samples { sample }
+import ../saving { Saved, read_saved }
 import ./bound { fewest_hosts, is_unbeatable }
 import ./planner { propose }
 
@@ -248,6 +250,37 @@ test "with the box ticked, the planner keeps cover, and seldom misses a better p
   var rng = random.new(9), found = Shortfalls {}
   for _ in 0..200 { found.add_with_cover(asking_for_cover(edit rng)) }
   expect found == Shortfalls { loose_bounds: 70 }
+}
+
+test "with the box ticked, each shutdown leaves cover, whatever was replanned or reloaded before it" {
+  set_time_limit(5m)
+  var rng = random.new(10), shutdowns = 0
+  for _ in 0..100 {
+    var job = Job(asking_for_cover(edit rng))
+    loop {
+      if rng.chance(0.2) {
+        edits = edits_of(job.plan.fleet.inventory)
+        job.revise(edits[rng.below(edits.size)])
+      }
+
+      if job.needs_planning or rng.chance(0.3) { plan_again(edit job) }
+      expect read_saved(json.encode(Saved(job)))?.restore() == job
+      step = copy (job.plan.steps.first() else break)
+      if step is :shut_down(_) {
+        job.tick_off()
+        shutdowns += 1
+        expect survives(job.plan.fleet.inventory) and Cover(job.plan.fleet).gaps() == []
+      } else if not job.is_moving() {
+        job.start_move()
+      } else if rng.chance(0.2) {
+        job.cancel_move()
+      } else {
+        job.tick_off()
+      }
+    }
+  }
+
+  expect shutdowns >= 50
 }
 
 test "a job that's planned again at every moment leaves no newcomer on a marked host" {

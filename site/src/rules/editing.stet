@@ -117,7 +117,11 @@ pub fn remove_machine(edit inventory: Inventory, id: MachineId) {
   // Its id may be given to a new machine, which mustn't inherit its backups.
   claim every other: MachineId { not are_backups(inventory, id, other) }
   claim keeps_other_machines(before, inventory, id) and keeps_other_backups(before, inventory, id)
-  claim identical(inventory, Inventory { ..before, machines: inventory.machines, backups: inventory.backups })
+  claim identical(inventory, Inventory {
+    ..before,
+    machines: inventory.machines,
+    backups: inventory.backups,
+  })
 
   set_backups(edit inventory, id, [])
   inventory.machines.retain((other, _) => other != id)

@@ -64,7 +64,9 @@ pub fn Job.tick_off(edit self) {
 
   // With the box ticked, no host goes off unless there's then a list for each that still runs.
   spec was = old @plan.fleet.inventory
-  claim if was.needs_cover and @plan.fleet.inventory.hosts != was.hosts { has_every_list(Cover(@plan.fleet)) }
+  claim if was.needs_cover and @plan.fleet.inventory.hosts != was.hosts {
+    has_every_list(Cover(@plan.fleet))
+  }
 
   // A printed list stays right, since no step's number or wording changes.
   claim @done + @remaining() == old @done + (old self).remaining()

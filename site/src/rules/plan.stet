@@ -107,6 +107,15 @@ fn loses_cover(start: Fleet, steps: [Step]) -> Bool {
 
   var current = start
   for at, step in steps {
+    invariant identical(some(current), outcome(start, steps[..at]))
+    invariant identical(outcome(current, steps[at..]), outcome(start, steps))
+    invariant every earlier in 0..at {
+      if steps[earlier] is :shut_down(_) or earlier == steps.size - 1 {
+        ends_covered(start, steps[..earlier + 1])
+      }
+    }
+
+    proof takes_one_more_step(start, steps, at)
     current = after_step(current, step) else panic("the steps have been replayed")
     if (step is :shut_down(_) or at == steps.size - 1) and not is_covered(current) { return true }
   }
@@ -271,5 +280,16 @@ pub proof fn takes_each_step_in_turn(start: Fleet, steps: [Step], at: Int) {
 
   if at > 0 and after_step(start, steps[0]) is some(next) {
     takes_each_step_in_turn(next, steps[1..], at - 1)
+  }
+}
+
+proof fn takes_one_more_step(start: Fleet, steps: [Step], at: Int) {
+  require 0 <= at < steps.size
+  claim if outcome(start, steps[..at]) is some(before) {
+    identical(outcome(start, steps[..at + 1]), after_step(before, steps[at]))
+  }
+
+  if at > 0 and after_step(start, steps[0]) is some(next) {
+    takes_one_more_step(next, steps[1..], at - 1)
   }
 }

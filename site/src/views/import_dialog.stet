@@ -48,7 +48,9 @@ pub view ImportDialog(on.close) {
         " sets the fill limit. A file without one takes the page's limit, which is {state.now.fill_limit}%."
       </p>
       <p>
-        "The row " <code>"setting,survive_host_loss,,,,,yes"</code> " ticks \"Survive the loss of any one host\", and "
+        "The row "
+        <code>"setting,survive_host_loss,,,,,yes"</code>
+        " ticks \"Survive the loss of any one host\", and "
         <code>"no"</code>
         " unticks it. A file without that row leaves the box as it is, which is {if state.now.needs_cover { "ticked" } else { "unticked" }}."
       </p>

@@ -20,7 +20,9 @@ view Summary() {
     <hgroup aria-live="polite">
       <h1>{@ahead.headline}</h1>
       <p class="detail">{@ahead.detail}</p>
-      <div class="cover">if not state.current.needs_planning { <CoverNote/> }</div>
+      <div class="cover">
+        if not state.current.needs_planning { <CoverNote/> }
+      </div>
     </hgroup>
     <dl>
       for figure in @ahead.figures {
@@ -40,7 +42,11 @@ view Summary() {
         </select>
       </label>
       <label class="survive">
-        <input type="checkbox" checked={state.now.needs_cover} on.change={state.set_needs_cover(checked)}/>
+        <input
+          type="checkbox"
+          checked={state.now.needs_cover}
+          on.change={state.set_needs_cover(checked)}
+        />
         "Survive the loss of any one host"
       </label>
     </div>
@@ -50,6 +56,8 @@ view Summary() {
 view CoverNote() {
   live assurance = Assurance(state.current.plan)
 
-  <p class={if @assurance.is_covered { "success" } else { "warning" }}>{@assurance.sentence}</p>
+  <p class={if @assurance.is_covered { "success" } else { "warning" }}>
+    "{@assurance.when}, {@assurance.finding}."
+  </p>
   if @assurance.warning is some(warning) { <p class="warning">{warning}</p> }
 }

@@ -34,7 +34,9 @@ pub view Rack() {
         }
       </div>
       <span class="hint">"in each host's busiest hour"</span>
-      <label class="toggle"><input type="checkbox" role="switch" checked={edit @shows_names}/>"Show names"</label>
+      <label class="toggle">
+        <input type="checkbox" role="switch" checked={edit @shows_names}/>"Show names"
+      </label>
       for resource in Resource.all {
         <span class="head">{resource.label}<br/><span>"by hour, and "</span>"peak"</span>
       }
@@ -150,7 +152,9 @@ view Legend() {
     for role in Role.all {
       <li><span class="swatch is-{role.name}"></span>{role.label}</li>
     }
-    if state.now.fill_limit < 100 and not @shows_names { <li><span class="swatch reserve"></span>"Kept spare"</li> }
+    if state.now.fill_limit < 100 and not @shows_names {
+      <li><span class="swatch reserve"></span>"Kept spare"</li>
+    }
     <li><Icon name={icons.link_2}/>"Has a backup"</li>
     <li><Icon name={icons.pin}/>"Click a machine to pin it"</li>
   </ul>

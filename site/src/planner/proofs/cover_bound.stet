@@ -68,11 +68,31 @@ proof fn a_restart_needs_another_host(start: Inventory, end: Inventory, group: [
   require start.machines.get(group[0])?.is_pinned == false
   claim group.size < end.running_count()
 
-  pigeonhole(
-    group,
-    id => end.machines.get(id)?.host else HostId(0),
-    end.hosts.keys().filter(id => end.is_running(id)),
-  )
+  failed = end.machines[group[0]].host
+  prove every list: RestartList {
+    if is_restart_list(end, failed, list) { group.size < end.running_count() }
+  } by {
+    if list.get(group[0]) is some(to) and is_restart_list(end, failed, list) {
+      prove every member in group { end.machines.get(member)?.host != to }
+      a_spare_host_is_one_more(start, end, group, to)
+    }
+  }
+}
+
+proof fn a_spare_host_is_one_more(
+  start: Inventory,
+  end: Inventory,
+  group: [MachineId],
+  spare: HostId,
+) {
+  require is_safe(end) and harms_nothing(start, end) and is_backup_group(start, group)
+  require end.is_running(spare)
+    and every member in group { end.machines.get(member)?.host != spare }
+  claim group.size < end.running_count()
+
+  running = end.hosts.keys().filter(id => end.is_running(id))
+  prove running.has(spare) and running.size == end.running_count()
+  pigeonhole(group, id => end.machines.get(id)?.host else HostId(0), running)
 }
 
 proof fn a_failure_leaves_enough_room(
