@@ -1,24 +1,22 @@
 // What the page says about a host's failure, in the summary, a host's chart and the download.
 import ./outlook { listed }
 import ./rules/cover { Cover, has_every_list }
+import ./rules/fleet { Fleet }
 import ./rules/inventory { HostId, Inventory }
 import ./rules/job { Job }
-import ./rules/plan { Plan, outcome }
 
 // How the fleet would stand a failure once the plan is done.
 pub data Assurance { is_covered: Bool, when: Text, finding: Text, warning: Text? }
 
-pub fn Assurance.new(planned: Plan) -> Assurance {
-  claim outcome(planned.fleet, planned.steps) is some(end)
-    and result.is_covered == has_every_list(Cover(end))
+pub fn Assurance.new(end: Fleet, has_steps: Bool) -> Assurance {
+  claim result.is_covered == has_every_list(Cover(end))
   claim result.is_covered == (result.finding == "any one host can fail")
 
-  end = Cover(planned.fleet_after(planned.steps.size))
-  inventory = end.fleet.inventory
-  gaps = end.gaps().map(id => inventory.hosts[id].name)
+  inventory = end.inventory
+  gaps = Cover(end).gaps().map(id => inventory.hosts[id].name)
   Assurance {
     is_covered: gaps.is_empty(),
-    when: if planned.steps.is_empty() { "Now" } else { "After this plan" },
+    when: if has_steps { "After this plan" } else { "Now" },
     finding: if gaps.is_empty() {
       "any one host can fail"
     } else {

@@ -1,5 +1,7 @@
 // What the rest of a job will achieve, in figures and in words.
+import ./outages { Assurance }
 import ./planner/bound { is_unbeatable, needs_hosts }
+import ./rules/cover { Cover, has_every_list }
 import ./rules/demand { Resource, hours_in_day }
 import ./rules/inventory { HostId, Inventory }
 import ./rules/job { Job }
@@ -13,15 +15,27 @@ const all_are_needed = "Every running host is needed"
 const none_is_better = "No plan could switch off more."
 
 pub data Figure { key label: Text, now: Text, after: Text }
-pub data Outlook { headline: Text, detail: Text, figures: List<Figure> }
+
+pub data Outlook {
+  headline: Text,
+  detail: Text,
+  figures: List<Figure>,
+  assurance: Assurance? = none,
+}
 
 pub fn Outlook.new(job: Job) -> Outlook {
   claim if result.headline == all_are_needed {
     needs_hosts(job.plan.fleet, job.plan.fleet.inventory.running_count())
   }
 
+  claim if result.assurance is some(said) {
+    outcome(job.plan.fleet, job.plan.steps) is some(after)
+      and (said.finding == "any one host can fail") == has_every_list(Cover(after))
+  }
+
   now = job.plan.fleet.inventory
-  end = job.plan.final_inventory()
+  last = job.plan.fleet_after(job.plan.steps.size)
+  end = last.inventory
 
   var figures: List<Figure> = [
     Figure { label: "Hosts running", now: "{now.running_count()}", after: "{end.running_count()}" },
@@ -50,6 +64,7 @@ pub fn Outlook.new(job: Job) -> Outlook {
     headline: headline(job, end, is_best),
     detail: sentences.filter(it => not it.is_empty()).join(" "),
     figures,
+    assurance: Assurance(last, not job.plan.steps.is_empty()),
   }
 }
 

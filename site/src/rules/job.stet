@@ -93,10 +93,7 @@ pub fn Job.start_move(edit self) {
   some(:move(machine, to)) = @plan.steps.first() else return
   var started = copy @plan.fleet
   started.start_move(machine, to) catch _ { return }
-
-  // So the panic below can't happen.
-  prove is_plan(started, @plan.steps)
-  @plan = Plan.checked(started, @plan.steps) else panic("a started move can be finished")
+  @plan = Plan.proved(started, @plan.steps)
 }
 
 // The fleet may have been edited since the move began, so that it couldn't begin again.

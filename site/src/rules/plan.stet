@@ -22,6 +22,14 @@ pub fn Plan.checked(take start: Fleet, steps: [Step]) -> Plan? {
   Plan { fleet: start, steps }
 }
 
+// For steps that are proved to work, since checking a large plan's cover takes a while.
+pub fn Plan.proved(take start: Fleet, steps: [Step]) -> Plan {
+  proved require is_plan(start, steps)
+  claim identical(result.fleet, start) and result.steps == steps
+
+  Plan { fleet: start, steps }
+}
+
 // The shortest plan has just the move that's under way, if there is one.
 pub fn Plan.under_way(take start: Fleet) -> Plan {
   claim identical(result.fleet, start)

@@ -21,7 +21,7 @@ view Summary() {
       <h1>{@ahead.headline}</h1>
       <p class="detail">{@ahead.detail}</p>
       <div class="cover">
-        if not state.current.needs_planning { <CoverNote/> }
+        if @ahead.assurance is some(assurance) { <CoverNote assurance={assurance}/> }
       </div>
     </hgroup>
     <dl>
@@ -53,11 +53,9 @@ view Summary() {
   </div>
 }
 
-view CoverNote() {
-  live assurance = Assurance(state.current.plan)
-
-  <p class={if @assurance.is_covered { "success" } else { "warning" }}>
-    "{@assurance.when}, {@assurance.finding}."
+view CoverNote(assurance: Assurance) {
+  <p class={if assurance.is_covered { "success" } else { "warning" }}>
+    "{assurance.when}, {assurance.finding}."
   </p>
-  if @assurance.warning is some(warning) { <p class="warning">{warning}</p> }
+  if assurance.warning is some(warning) { <p class="warning">{warning}</p> }
 }
