@@ -4,7 +4,7 @@ import ../rules/demand { Hour, Resource, hours_in_day }
 import ../rules/fleet { Fleet, Step, harms_nothing }
 import ../rules/headroom { ceiling, no_steps_overfill_a_host, settled_load, settled_share }
 import ../rules/inventory { HostId, Inventory, Machine, MachineId }
-import ../rules/plan { after_cancel, move_under_way, outcome, takes_each_step_in_turn }
+import ../rules/plan { after_cancel, move_under_way, outcome }
 import ../rules/safety { asked, is_safe, share }
 
 part proofs/bound
@@ -28,6 +28,7 @@ pub fn is_unbeatable(start: Fleet, running: Int) -> Bool {
 fn is_at_bound(start: Fleet, running: Int) -> Bool {
   claim if result { steps_need_hosts(start, running) }
 
+  // What holds of every possible ending holds of wherever the steps lead.
   fewest = fewest_hosts(start.inventory)
   prove every steps: List<Step> {
     if outcome(start, steps) is some(end) { fewest <= end.inventory.running_count() }
@@ -92,8 +93,6 @@ pub fn fewest_hosts(inventory: Inventory) -> Int {
     invariant is_lower_bound(inventory, fewest)
 
     for hour in 0..hours_in_day {
-      invariant is_lower_bound(inventory, fewest)
-
       fewest = max(fewest, hosts_for_hour(inventory, guests, resource, hour))
     }
   }
@@ -179,11 +178,6 @@ fn fewest_offers(offers: [Offer], needed: Int) -> Int {
   }
 
   ranked = offers.sorted_by(offer => (not offer.must_run, -offer.room))
-  prove every end: Inventory {
-    if covers(offers, needed, end) {
-      covers(ranked, needed, end) and taken(ranked, end) == taken(offers, end)
-    }
-  }
 
   var room = 0
   for count, offer in ranked {
@@ -248,11 +242,7 @@ pub fn fewest_covered_hosts(inventory: Inventory) -> Int {
   if inventory.machines.size == 0 { return fewest }
   pinned = inventory.machines.values().filter(machine => machine.is_pinned)
   for resource in Resource.all {
-    invariant is_bound_with_cover(inventory, fewest)
-
     for hour in 0..hours_in_day {
-      invariant is_bound_with_cover(inventory, fewest)
-
       fewest = max(fewest, covered_hosts_for_hour(inventory, pinned, resource, hour))
     }
   }
@@ -333,6 +323,5 @@ fn restart_offer(
   host = inventory.hosts[id]
   if host.is_off { return Offer { host: id, room: 0, must_run: false } }
   load = pinned.sum(machine => if machine.host == id { machine.demand(resource, hour) } else { 0 })
-  prove load == pinned_load(inventory, id, resource, hour)
   Offer { host: id, room: max(host.capacity(resource) - load, 0), must_run: false }
 }

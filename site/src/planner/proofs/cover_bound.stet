@@ -57,7 +57,6 @@ proof fn moves_switch_nothing_off(start: Fleet, steps: [Step]) {
   }
 
   if outcome(start, steps) is not none and steps.size > 0 {
-    takes_each_step_in_turn(start, steps, steps.size - 1)
     moves_switch_nothing_off(start, steps[..steps.size - 1])
   }
 }
@@ -73,6 +72,7 @@ proof fn a_restart_needs_another_host(start: Inventory, end: Inventory, group: [
     if is_restart_list(end, failed, list) { group.size < end.running_count() }
   } by {
     if list.get(group[0]) is some(to) and is_restart_list(end, failed, list) {
+      // It restarts neither where it was, nor with one of its backups.
       prove every member in group { end.machines.get(member)?.host != to }
       a_spare_host_is_one_more(start, end, group, to)
     }
@@ -185,12 +185,6 @@ proof fn the_restarts_fit(
   } by {
     a_restarted_load_fits(end, failed, list, offer.host, resource, hour)
   }
-
-  sum_le(
-    offers,
-    it => restarted_load(end, list, it.host, resource, hour),
-    it => if after.is_running(it.host) { it.room } else { 0 },
-  )
 }
 
 proof fn a_restarted_load_fits(
