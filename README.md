@@ -20,7 +20,7 @@ A plan that still works is replaced only by one that takes more machines on from
 
 **A host that's marked "Switch off first" is never a machine's last stop,** even if fewer hosts are then switched off. It may be a temporary stop, and a move to it that's under way can be finished. Any other plan that would fill it is replaced, when you mark the host or when a saved job opens. The page names a marked host that it couldn't empty. When the steps switch off no host, but take a machine on from the temporary stop that it's at or moving to on a marked host, the summary says that this is their purpose, and names the host.
 
-**A move that's under way stays the first step, even if the plan then undoes it.** Canceling is your choice, and the step says "Canceling this move would save moving shop back." It says so exactly when that machine's next move returns it to the host that it's leaving, and all the other steps could still be taken in order without those two. **Cancel move** then leaves the plan less those two moves, or a better one.
+**A move that's under way stays the first step, even if the plan then undoes it.** Canceling is your choice, and the step says "Canceling this move would save moving shop back." It says so exactly when that machine's next move returns it to the host that it's leaving, and all the other steps could still be taken in order without those two, with cover if the box is ticked. **Cancel move** then leaves the plan less those two moves, or a better one.
 
 **An import is refused if it would lose a wish:** if a host's row has anything in its host or backups cell, if a column with no heading has anything in it, or if a host has both `keep` and `retire`. The page gives the line and says what's wrong there, and a refused file changes nothing. Cells of only spaces are empty, columns with headings of your own, such as `notes`, are ignored, and `off` goes with either flag.
 
@@ -85,38 +85,49 @@ These are proved too, as far as each one says.
 ### Steps and plans
 
 - A step is refused exactly when it would break one of those rules, pass the fill limit, move a pinned machine or stop a kept host, or when it makes no sense, as with a move to where the machine is.
-- A move changes only where its machine is, and a shutdown only switches off its host. So no plan adds or loses a machine or a host, or changes a name, a demand, a capacity, a pin, a backup, a mark or the fill limit.
+- A move changes only where its machine is, and a shutdown only switches off its host. So no plan adds or loses a machine or a host, or changes a name, a demand, a capacity, a pin, a backup, a mark, the fill limit or the box.
 - No plan leaves a host above the fill limit in any hour, unless it was at least that full to begin with, counting a move under way as done.
 - No plan sends a machine to stay on a host marked "Switch off first", apart from a move that's already under way. So whatever is on such a host at the end was on it, or moving to it, at the start.
 - A move that's under way is the first step of every plan, including after an edit, a search or a reload.
 - Every step of a plan can be taken in its turn. The search for a plan isn't proved. Its answer is checked on every call, by replaying it under the rules, and isn't used if it fails.
 - Canceling a move as the page advises drops that move and its return, and keeps every other step in order. Those steps leave each machine on the host where the longer plan would have. Any other cancel, or an edit, keeps the steps if they still work. The search replaces them only with better ones. What counts is, in this order: more machines taken on from temporary stops on marked hosts, more marked hosts switched off, more hosts in all, and fewer moves. Knowing which machines are at such a stop is only tested.
 
+### Cover
+
+The rule is stated in `site/src/rules/cover.stet`.
+
+- A restart list has just its host's unpinned machines, each on another running host, and a moving one on the host that it's going to. It overloads no host in any hour, and puts no backups together. The search for a list isn't proved. Its answer is checked on every call, and isn't used if it fails.
+- With the box ticked, the page finds such a list for every running host right after each "Switch off" step of a plan, and at the end of a plan that has one. That includes a plan that's kept after an edit, a cancel or a reload. Ticking off a step never switches a host off otherwise.
+- The summary says that any one host can fail exactly when the page finds a list for each host that the plan leaves running. Naming the hosts that have none, the warning about pins, and wording the lists for the chart and the download are only tested.
+- Lack of cover refuses no edit.
+
 ### What the page says
 
 - Each worded step has the names of its machine, the host that it's on when its turn comes, and the host that it goes to, or else of the host to switch off. It's a "temporary stop" just when that machine moves again later. Making a numbered sentence of those parts is only tested.
 - Ticking off a step carries out the first one and no other, and changes no step's wording or place in the list. Starting or canceling a move changes nothing in the fleet but where the first step's machine is moving to.
-- If the page says "No plan could switch off more" or "Every running host is needed", then no steps that the rules allow would do better, even after canceling a move that's under way. That takes the pins, the kept hosts and the fill limit as given, and doesn't consider switching a host back on. That the page does say so when it could is only tested.
-- There's advice to cancel exactly when the moving machine's next move returns it to the host that it's leaving, and the rules allow all the other steps, in order, once the move is canceled. Its wording, and showing it beside the step, are only tested.
-- A host's status is "Can switch off" only when it's empty.
+- If the page says "No plan could switch off more" or "Every running host is needed", then no steps that the rules allow would do better, even after canceling a move that's under way. That takes the pins, the kept hosts, the fill limit and the box as given, and doesn't consider switching a host back on. It holds even of plans whose restart lists the page would miss. That the page does say so when it could is only tested.
+- There's advice to cancel exactly when the moving machine's next move returns it to the host that it's leaving, and the rules and the box allow all the other steps, in order, once the move is canceled. Its wording, and showing it beside the step, are only tested.
+- A host's status is "Can switch off" only when it's empty and, with the box ticked, switching it off would leave the rest covered. "Standby" is only tested.
 
 ### Edits and saves
 
-- Adding, changing, pinning or removing a machine or a host does just that. Every other machine and host stays as it was, as do the backups among the others and the fill limit. A machine's backups become just those that were chosen and still exist.
+- Adding, changing, pinning or removing a machine or a host does just that. Every other machine and host stays as it was, as do the backups among the others, the fill limit and the box. A machine's backups become just those that were chosen and still exist.
 - Such an edit is refused exactly when it would break one of the four rules, when its name is blank, taken or has a semicolon, when what it changes has been removed, when a form pins a moving machine or puts it elsewhere, or when a host to remove isn't empty. "Can't move" is never refused. Which names count as blank, or as the same, is only tested.
-- Any job that's saved is restored as it was. Writing it as JSON and reading that back is only tested.
+- Any job that's saved is restored as it was, if restoring it finishes. That it does finish, which with the box ticked takes the search for restart lists, is only tested. So is writing it as JSON and reading that back.
 - Rounding never makes a demand smaller, or a capacity larger, than the number that was read, and changes it by less than a hundredth. Finding that number's digits and decimal point in the text is only tested, as is making a day out of such numbers.
 
 ## What's only tested
 
 - **That the search finds a good plan.** It's a heuristic, and may miss a host or take more moves than it needs. It's compared with an exhaustive search on 600 small random fleets: 200 plain, 200 with marked hosts, and 200 with a host off and a move under way. On all but one, it empties as many hosts in as few moves. It's also tried on up to 200 hosts and 1,000 machines. In Chromium, 40 hosts with 400 machines took a second or two, and 100 with 1,000 took seven.
-- **How often the page can tell that no plan is better.** Its lower bound is exact on 498 of those 600 fleets. On the rest, it says only that no way was found.
+- **That it finds a good plan with the box ticked.** On 200 more small fleets, it switches off as many hosts in as few moves as an exhaustive search, though it can miss a plan that needs a long rearrangement. Planning 100 hosts with 1,000 machines took up to 20 seconds in Chromium.
+- **That a restart list is found whenever there is one,** with up to five hosts and ten machines. It's compared with an exhaustive search on 300 crowded fleets of that size, and tried on 100 where the machines have to fill the other hosts exactly.
+- **How often the page can tell that no plan is better.** Its lower bound is exact on 498 of the 600 fleets, and on 130 of the 200 with the box ticked. On the rest, it says only that no way was found.
 - **That replanning doesn't leave a machine at its temporary stop on a marked host.** It's tried at every moment of 1,000 small random jobs, and in 15 more after each pin, removal or kept host that could spoil the plan.
-- **That exporting and importing gives back the same fleet and fill limit,** whatever limit the page has. It's tried on generated fleets. That an import loses no wish is tried with each flag in each cell of a small file.
+- **That exporting and importing gives back the same fleet and settings,** whatever settings the page has. It's tried on generated fleets. That an import loses no wish is tried with each flag in each cell of a small file.
 - **All that goes into the rules and comes out of them:** which rule each button calls, reading forms, reading and writing spreadsheets, refusing a form that another tab has overtaken, the browser's storage and its recovery after a crash, Undo, the rest of the summary, and the figures and drawings.
 
 ## The code
 
-In `site/src`, `rules/` has the types and their claims, `planner/` has the search and the proved lower bound, `state.stet` has the job in progress, and `views/` has the screens.
+In `site/src`, `rules/` has the types and their claims, `planner/` has the searches for plans and restart lists and the proved lower bound, `state.stet` has the job in progress, and `views/` has the screens.
 
 The page uses Stet's look, data tables, dialogs, menus, tabs, toasts, tooltips, shortcuts, MultiSelect, uploads, icons and undo. It leaves out `extra/sortable`, since steps are safe only in their planned order and the rack's blocks are placed to scale, and `extra/panes`, since the page scrolls as a whole and its columns stack on a phone.
