@@ -169,3 +169,10 @@ test "cover costs a room of ten hosts one shutdown" {
   expect cover_note(tab)
     == ["After this plan, no cover was found for {left[..4].join(", ")} and {left[4]}."]
 }
+
+test "the keys undo a tick while the box has the focus" {
+  tab = open_rows(needs_a_move)
+  change(tab, box)
+  tab.press("control+z")
+  expect not tab.is_checked(box) and steps_left(tab) == ["Switch off d"]
+}
