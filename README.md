@@ -12,7 +12,11 @@ The page opens on an example. Press **Play the plan** to watch it, or click a st
 
 1. Enter your **Hosts** and **Machines**, or import a spreadsheet from the **Fleet** menu. Demand can be one number, a peak with a shape such as `6 office`, 24 hourly numbers, or a drawing.
 2. Click a machine to pin it. **Show names** lists each host's machines by their whole names, which pin them too. You can also keep a host running, have one switched off first, leave headroom with a fill limit, or ask to survive the loss of any one host. Each change plans again from where the machines are now.
-3. Do the steps in order, and mark each one done. If a move fails, **Can't move** pins that machine and finds another way. **Replan from here** searches afresh, and Undo takes back a tick or an edit.
+3. Do the steps in order, and mark each one done. If a move fails, **Can't move** pins that machine and finds another way. **Replan from here** searches afresh, and Undo takes back a tick, an edit or a change of order.
+
+**Do this next** takes a later step to the top of those that are left, and the others keep their order. It adds, drops, starts and finishes nothing, and the page doesn't plan again. The rack goes back to now, and the step comes into view. The order is saved, and lasts as any plan does. The button can't be pressed while the page is planning.
+
+**A step can't jump the queue if that would break a rule.** The page then says why, and changes nothing. That's so if a move is under way, if the step's machine has an earlier move to make, if the step or one that it passes couldn't then be taken, or if the box for cover is ticked and a shutdown would be left without cover.
 
 A plan that still works is replaced only by one that takes more machines on from temporary stops on marked hosts, empties more of the hosts that you asked for, empties more hosts, or takes fewer moves. If a fleet can't shrink, the page suggests fewer pins, fewer kept hosts, a higher fill limit or unticking the box for cover, naming only those that apply. A host's name opens a chart of its day, with a slider for each hour's figures.
 
@@ -63,13 +67,17 @@ The owner has confirmed these.
 - **The fill limit applies to the host that a machine moves to.** One that's fuller already may stay so.
 - **Steps that only clear a temporary stop don't change the headline.** The sentence under it names only a stop that a machine is at or moving to.
 - **The sample spreadsheet has no setting rows,** and an older version of the page refuses an export with a setting that it doesn't know.
-
-These haven't been confirmed.
-
 - **If the host that a machine is moving to fails, the machine keeps running where it is,** and that host's list says so.
 - **An empty host is also "Standby" while its shutdown is put off,** and when some other host has no cover even with it running. A kept one is still "Kept running".
 - **The box belongs to the fleet, as the fill limit does,** so "Start empty" and the examples untick it.
 - **`yes` and `no` may be written in capitals,** as a spreadsheet's other words may.
+- **The summary's wording about standby hosts, uncovered hosts and marked hosts stays as it is,** and so does "Show names".
+
+These haven't been confirmed.
+
+- **Every later step has "Do this next", even one that can't go first.** Pressing it gives the reason. The page doesn't bring along the steps that it depends on, or look for another plan.
+- **A machine's second move can't go before its first,** even where there's room, since it would then leave from another host and end up somewhere else.
+- **Choosing a step in one tab empties another tab's Undo,** as a tick or an edit does.
 
 ## The rules, and what's proved
 
