@@ -4,7 +4,8 @@ import ./editing { approve }
 import ./fleet { Fleet, Step, is_carried_out, is_placed }
 import ./inventory { HostId, Inventory, MachineId }
 import ./plan {
-  Plan, is_needless_return, is_plan, keeps_what_works, move_under_way, other_steps, outcome,
+  Plan, brought_forward, is_needless_return, is_plan, keeps_what_works, may_go_first,
+  move_under_way, other_steps, outcome,
 }
 import ./safety
 
@@ -49,6 +50,26 @@ pub fn Job.adopt(edit self, steps: [Step]) -> Bool {
   @needs_planning = false
   @stops = @stops_in(@plan.fleet.inventory)
   @plan = Plan.checked(copy @plan.fleet, steps) else return false
+  true
+}
+
+// Takes a step to the top of those that are left. Returns false, and changes nothing, if they
+// wouldn't work in that order.
+pub fn Job.do_next(edit self, chosen: Size) -> Bool {
+  require chosen < @plan.steps.size
+  claim result == may_go_first(old @plan, chosen)
+  claim if result {
+    @plan.steps == brought_forward(old @plan.steps, chosen)
+  } else {
+    identical(self, old self)
+  }
+
+  // No step is added or dropped, and nothing is started, finished, pinned or planned again.
+  claim is_permutation(@plan.steps, old @plan.steps)
+  claim identical(@plan.fleet, old @plan.fleet)
+  claim identical(self, Job { ..old self, plan: @plan })
+
+  @plan = @plan.starting_with(chosen) else return false
   true
 }
 

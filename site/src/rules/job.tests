@@ -78,3 +78,28 @@ test "a stop is forgotten once its machine has left, turned back or been removed
 
   expect job.stops == []
 }
+
+test "a chosen step goes first, and all else stays as it was" {
+  var job = Job(Fleet(sample([10, 10, 10], [(1, 1), (1, 1), (2, 1), (2, 1)])))
+  _ = job.adopt([move(0, 0), move(1, 0), :shut_down(HostId(1)), move(2, 0), move(3, 0)])
+  job.tick_off()
+  before = copy job
+  is_chosen = job.do_next(2)
+  expect is_chosen
+  expect job.plan.steps == [move(2, 0), move(1, 0), :shut_down(HostId(1)), move(3, 0)]
+  expect job.plan.fleet == before.plan.fleet and Job { ..job, plan: before.plan } == before
+}
+
+test "no step of a swap can jump the queue" {
+  var job = swap()
+  is_chosen = job.do_next(Size(each(1..4)))
+  expect not is_chosen and job == swap()
+}
+
+test "a machine's second move can't go first, though the rules would allow that order" {
+  var job = Job(Fleet(sample([10, 10, 10], [(0, 1)])))
+  _ = job.adopt([move(0, 1), move(0, 2)])
+  expect Plan.checked(job.plan.fleet, [move(0, 2), move(0, 1)]) is not none
+  is_chosen = job.do_next(1)
+  expect not is_chosen
+}

@@ -76,6 +76,24 @@ pub fn Plan.without_round_trip(self) -> Plan? {
   Plan.checked(after_cancel(@fleet, id), @steps[1..back] + @steps[back + 1..])
 }
 
+// The same steps, with this one first. This is none if they wouldn't work in that order.
+pub fn Plan.starting_with(self, chosen: Size) -> Plan? {
+  require chosen < @steps.size
+  claim (result is not none) == may_go_first(self, chosen)
+  claim if result is some(plan) {
+    identical(plan.fleet, @fleet) and plan.steps == brought_forward(@steps, chosen)
+  }
+
+  if @earlier_move(chosen) is not none { return none }
+  Plan.checked(copy @fleet, [@steps[chosen]] + @steps[..chosen] + @steps[chosen + 1..])
+}
+
+// The first step that moves this step's machine, if that's an earlier one.
+pub fn Plan.earlier_move(self, at: Size) -> Size? {
+  :move(id, _) = @steps[at] else return none
+  @steps[..at].find_where(step => step.moves(id))
+}
+
 // The step that would finish the move that has been started.
 pub fn move_under_way(current: Fleet) -> Step? {
   claim match result {
@@ -216,6 +234,21 @@ pub spec fn other_steps(plan: Plan, back: Int) -> [Step] {
   require 0 < back < plan.steps.size
 
   plan.steps[1..back] + plan.steps[back + 1..]
+}
+
+// A machine's own moves keep their order, or it would end up somewhere else.
+pub spec fn may_go_first(plan: Plan, chosen: Int) -> Bool {
+  0 <= chosen < plan.steps.size
+    and is_plan(plan.fleet, brought_forward(plan.steps, chosen))
+    and if plan.steps[chosen] is :move(id, _) {
+      every at in 0..chosen { not plan.steps[at].moves(id) }
+    }
+}
+
+pub spec fn brought_forward(steps: [Step], chosen: Int) -> [Step] {
+  require 0 <= chosen < steps.size
+
+  [steps[chosen]] + steps[..chosen] + steps[chosen + 1..]
 }
 
 // Only the first step can be ticked off or canceled, so a move that came later would be stuck.
