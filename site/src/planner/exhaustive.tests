@@ -1,6 +1,7 @@
 // Compares the planner with a search that tries every series of moves, on small and crowded fleets.
 import json
 import random { Rng }
+import ../objection { objection_to }
 import ../rules/cover { Cover, can_fail }
 import ../rules/editing { remove_machine, set_pinned }
 import ../rules/fleet { Fleet, Step }
@@ -439,6 +440,7 @@ test "a step goes first just when it safely can, and every step then reads as it
       if not is_chosen {
         refused += 1
         expect job == before
+        expect not objection_to(job, Size(at)).contains("cover") or start.inventory.needs_cover
         continue
       }
 
