@@ -5,6 +5,7 @@ import extra/undo
 import widgets/dialog
 import widgets/toasts
 import ./examples { Example }
+import ./objection { objection_to }
 import ./planner/planner
 import ./rules/editing { Problem }
 import ./rules/fleet { Fleet }
@@ -122,6 +123,18 @@ pub fn set_needs_cover(needs_cover: Bool) {
 pub fn tick_off() { change(it => it.tick_off()) }
 pub fn start_move() { change(it => it.start_move()) }
 pub fn cancel_move() { change(it => it.cancel_move()) }
+
+// Returns false, and says why, if the step can't be next.
+pub fn do_next(at: Size) -> Bool {
+  var reordered = copy @current
+  if not reordered.do_next(at) {
+    toasts.show(objection_to(@current, at), kind: :warning, duration: 10s)
+    return false
+  }
+
+  change(it => it = copy reordered)
+  true
+}
 
 pub fn replan() {
   if @current.needs_planning { return }

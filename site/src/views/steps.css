@@ -33,6 +33,7 @@ li {
 .done { color: var(--muted-foreground); }
 .done .wording { text-decoration: line-through; }
 .shutdown .marker { background: var(--foreground); color: var(--background); }
+.next { scroll-margin-block: 0.5rem; outline-offset: -2px; }
 .next { background: color-mix(in srgb, var(--primary) 10%, transparent); padding-block: 0.65rem; }
 .next .marker { background: var(--primary); border: 0; color: var(--primary-foreground); }
 
@@ -50,3 +51,11 @@ li {
 .actions button:not(.primary, .ghost) { background: var(--card); box-shadow: inset 0 0 0 1px var(--border); }
 .actions p { flex-basis: 100%; font-size: 0.85rem; }
 .advice { font-weight: 600; }
+
+/* It's on every row, so it stays quiet until its row is pointed at. */
+.choose { padding-inline: 0.4rem; color: var(--muted-foreground); font-size: 0.75rem; font-weight: 400; }
+li:hover .choose, .choose:focus-visible { color: var(--primary-text); }
+
+@media print {
+  .choose { display: none; }
+}

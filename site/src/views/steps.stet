@@ -1,5 +1,5 @@
 // The numbered list of steps. Only the first that's left can be started or ticked off, since each
-// is safe only after those before it.
+// is safe only after those before it. A later one can be brought to the top, if the rules allow.
 import icons { Icon }
 import ../preview
 import ../rules/fleet { Step }
@@ -8,6 +8,8 @@ import ../state
 
 // Older finished steps are folded away, so that the next step stays in sight in a long job.
 const recent_steps = 3
+
+const next_step_id = "next-step"
 
 pub view Steps() {
   var shows_all = false
@@ -46,6 +48,8 @@ pub view Steps() {
       }
       for at, instruction in state.remaining key at {
         <li
+          id={if at == 0 { next_step_id } else { none }}
+          tabindex={if at == 0 { -1 } else { none }}
           class="to-do"
           class.next={at == 0}
           class.shown={preview.step == at}
@@ -56,11 +60,30 @@ pub view Steps() {
             <Wording instruction={instruction}/>
           </button>
           if at == 0 and state.current.plan.steps.first() is some(step) { <Actions step={step}/> }
+          if at > 0 {
+            // With the key, the next step in this place has a new button, which drops a second tap.
+            <button
+              key={instruction.sentence()}
+              class="ghost small choose"
+              aria-label="Do this next: {instruction.sentence()}"
+              disabled={@is_planning}
+              on.click={if event.click_count < 2 { do_next(at) }}
+            >
+              "Do this next"
+            </button>
+          }
         </li>
       }
     </ol>
     if @total == 0 and not @is_planning { <p class="empty">"There are no steps to take."</p> }
   </section>
+}
+
+// The focus goes to the step and not to "Mark done", which a second Enter would press.
+fn do_next(at: Size) {
+  if not state.do_next(at) { return }
+  Window.focus(next_step_id)
+  Window.scroll_into_view(next_step_id)
 }
 
 fn tip_for(instruction: Instruction) -> Str? {
