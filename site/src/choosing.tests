@@ -232,3 +232,32 @@ test "a step can be chosen by touch, and a double tap counts once" {
   for _ in 0..each(1, 2) { tab.tap(css(".to-do:nth-child(5) .choose")) }
   expect steps_left(tab) == z_first and tab.count(css(".toast")) == 0
 }
+
+test "one tab's Undo can't erase the order that another has chosen" {
+  first = open_rows(with_z)
+  second = open_tab("/")
+  first.type("Fill hosts up to", "90")
+  settle()
+  second.click("Replan from here")
+  settle()
+  expect not first.is_disabled("Undo")
+
+  second.click(button_on(move_z))
+  settle()
+  expect steps_left(first) == z_first and first.is_disabled("Undo")
+  first.click(button_on(move_y))
+  settle()
+  expect steps_left(second)[..2] == [move_y, move_z] and second.is_disabled("Undo")
+  first.click("Undo")
+  settle()
+  expect steps_left(second) == z_first
+}
+
+test "a step that's chosen while another tab is planning stays first" {
+  first = open_rows(with_z)
+  second = open_tab("/")
+  first.click("Replan from here")
+  second.click(button_on(move_z))
+  settle()
+  expect steps_left(first) == z_first and steps_left(second) == z_first
+}

@@ -8,7 +8,7 @@ import ./examples { Example }
 import ./objection { objection_to }
 import ./planner/planner
 import ./rules/editing { Problem }
-import ./rules/fleet { Fleet }
+import ./rules/fleet { Fleet, Step }
 import ./rules/inventory { FillLimit, Inventory, MachineId }
 import ./rules/job { Job }
 import ./saving { Saved, read_saved }
@@ -169,8 +169,18 @@ fn saved_job() -> Job {
 
 // Undo would erase another tab's work, unless all that it did was to plan.
 fn follow_store() {
-  if @store.value.inventory != @now or @store.value.done != @current.done { @history.clear() }
+  saved = @store.value
+  if saved.inventory != @now or saved.done != @current.done or is_reordering(saved.steps) {
+    @history.clear()
+  }
+
   @current = saved_job()
+}
+
+// The same steps in another order are her choice, since the planner would find them no better.
+fn is_reordering(steps: [Step]) -> Bool {
+  ours = @current.plan.steps
+  steps != ours and steps.size == ours.size and steps.all(step => ours.has(step))
 }
 
 // Another tab saves both slots, so they differ only when the spare has come back after a crash.
