@@ -296,6 +296,19 @@ pub proof fn a_round_trip_changes_no_ending(plan: Plan, id: MachineId) {
   }
 }
 
+// Nor does choosing the next step.
+pub proof fn a_new_order_changes_no_ending(plan: Plan, chosen: Size, id: MachineId) {
+  require chosen < plan.steps.size and plan.fleet.inventory.machines.has(id)
+  claim if plan.starting_with(chosen) is some(reordered) {
+    reordered.final_inventory().machines[id].host == plan.final_inventory().machines[id].host
+  }
+
+  if plan.starting_with(chosen) is some(reordered) {
+    ends_at_its_last_move(plan.fleet, plan.steps, id)
+    ends_at_its_last_move(reordered.fleet, reordered.steps, id)
+  }
+}
+
 proof fn ends_at_its_last_move(start: Fleet, steps: [Step], id: MachineId) {
   require start.inventory.machines.has(id)
   claim if outcome(start, steps) is some(end) {
