@@ -26,6 +26,8 @@ pub fn Saved.new(from: Job) -> Saved {
 }
 
 pub fn Saved.restore(self) -> Job? {
+  claim never panics
+  claim terminates
   claim if result is some(job) {
     identical(job.plan.fleet.inventory, @inventory)
       and job.done == @done
@@ -52,10 +54,7 @@ fn Saved.stops_by_name(self) -> List<Stop> {
     .map((id, machine) => Stop { machine: id, host: machine.host })
 }
 
-pub proof fn every_job_is_restored_as_it_was(job: Job) {
-  // Restoring may run the search for restart lists, which isn't proved never to panic.
-  claim if Saved(job).restore() returns restored { restored == job }
-}
+pub proof fn every_job_is_restored_as_it_was(job: Job) { claim Saved(job).restore() == job }
 
 pub fn read_saved(text: Str) -> Saved? {
   saved = try json.try_decode<Saved>(text)

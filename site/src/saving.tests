@@ -43,3 +43,13 @@ test "saved steps that would lose the cover that's asked for are planned again" 
   job = saved.restore() else panic("it's safe")
   expect job.plan.steps == [finish] and job.needs_planning
 }
+
+test "a job with the largest figures and a backup on the move is restored, ticked or not" {
+  most = 1_000_000
+  var inventory = sample(List.filled(5, most), [(0, most), (2, most)], backups: [(0, 1)])
+  inventory.machines[MachineId(0)].moving_to = HostId(1)
+  inventory.needs_cover = each(false, true)
+  var job = Job(Fleet(inventory))
+  is_adopted = job.adopt([finish, :shut_down(HostId(0)), :shut_down(HostId(3))])
+  expect is_adopted and read_saved(json.encode(Saved(job)))?.restore() == job
+}

@@ -56,9 +56,10 @@ fn gaps_in(puzzle: Puzzle, goal: Board, is_open: [Bool], edit search: Search) ->
   spare = goal.without_fill_limit(puzzle)
   var gaps = List<Gap>(), effort = puzzle.hosts.size
   for host in 0..puzzle.hosts.size {
-    if is_open[host] and find_places(puzzle, spare, is_open, host, edit effort) is :stuck(machine) {
-      gaps.push(Gap { host, machine })
-    }
+    if not is_open[host] { continue }
+    (places, tries) = find_places(puzzle, spare, is_open, host)
+    effort += tries
+    if places is :stuck(machine) { gaps.push(Gap { host, machine }) }
   }
 
   search.fuel -= effort

@@ -136,10 +136,10 @@ fn empty_hosts(
   var goal = Board(puzzle), hops = List<Hop>(), is_open = List.filled(puzzle.hosts.size, true)
   for machine in 0..puzzle.machines.size {
     if not must_leave.has(puzzle.machines[machine].id) { continue }
-    puzzle.machines[machine].must_leave = true
+    puzzle.set_must_leave(machine, true)
     match rearrange(puzzle, goal, is_open, edit search) {
       some(found) => (goal, hops) = found
-      none => puzzle.machines[machine].must_leave = false
+      none => puzzle.set_must_leave(machine, false)
     }
   }
 

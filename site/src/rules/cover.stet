@@ -75,6 +75,7 @@ pub type Cover { pub readonly fleet: Fleet, loads: List<Load>, reserves: Reserve
   claim every at, id in @fleet.inventory.hosts.keys() {
     @loads[at].host == id and is_load(@fleet.inventory, @loads[at])
   }
+  claim every id, host in @fleet.inventory.hosts { host.is_off or @reserves.has_host(id) }
 
 data Load { host: HostId, memory: List<Int>, processors: List<Int> }
 
