@@ -145,6 +145,7 @@ pub fn Board.new(puzzle: Puzzle) -> Board {
   var guests = List.filled(puzzle.hosts.size, List<Size>())
   var free: List<Leftovers> = puzzle.hosts.map(host => host.room.map(amount => Leftover(amount)))
   for machine, piece in puzzle.machines {
+    // No machine takes more than the largest amount, so no total leaves its range.
     invariant every row in free {
       every left in row { left >= -machine * max_amount }
     }
