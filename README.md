@@ -98,14 +98,15 @@ These are proved too, as far as each one says.
 - No plan sends a machine to stay on a host marked "Switch off first", apart from a move that's already under way. So whatever is on such a host at the end was on it, or moving to it, at the start.
 - A move that's under way is the first step of every plan, including after an edit, a search or a reload.
 - Every step of a plan can be taken in its turn. The search for a plan isn't proved. Its answer is checked on every call, by replaying it under the rules, and isn't used if it fails.
+- "Do this next" puts the chosen step first and keeps the others in order. It adds and drops no step, changes no finished one, changes nothing in the fleet, and asks for no new plan. Each machine still ends on the same host. It's refused, and then changes nothing, exactly when the step's machine has an earlier move, or the new order would break a rule for plans, here or under Cover. That each step reads as it did, and the reason that's given for a refusal, are only tested.
 - Canceling a move as the page advises drops that move and its return, and keeps every other step in order. Those steps leave each machine on the host where the longer plan would have. Any other cancel, or an edit, keeps the steps if they still work. The search replaces them only with better ones. What counts is, in this order: more machines taken on from temporary stops on marked hosts, more marked hosts switched off, more hosts in all, and fewer moves. Knowing which machines are at such a stop is only tested.
 
 ### Cover
 
 The rule is stated in `site/src/rules/cover.stet`.
 
-- A restart list has just its host's unpinned machines, each on another running host, and a moving one on the host that it's going to. It overloads no host in any hour, and puts no backups together. The search for a list isn't proved. Its answer is checked on every call, and isn't used if it fails.
-- With the box ticked, the page finds such a list for every running host right after each "Switch off" step of a plan, and at the end of a plan that has one. That includes a plan that's kept after an edit, a cancel or a reload. Ticking off a step never switches a host off otherwise.
+- A restart list has just its host's unpinned machines, each on another running host, and a moving one on the host that it's going to. It overloads no host in any hour, and puts no backups together. The search for a list is proved only to finish without a panic. Its answer is checked on every call, and isn't used if it fails.
+- With the box ticked, the page finds such a list for every running host right after each "Switch off" step of a plan, and at the end of a plan that has one. That includes a plan that's kept after an edit, a cancel or a reload, and one whose order you've changed. Ticking off a step never switches a host off otherwise.
 - The summary says that any one host can fail exactly when the page finds a list for each host that the plan leaves running. Naming the hosts that have none, the warning about pins, and wording the lists for the chart and the download are only tested.
 - Lack of cover refuses no edit.
 
@@ -121,7 +122,7 @@ The rule is stated in `site/src/rules/cover.stet`.
 
 - Adding, changing, pinning or removing a machine or a host does just that. Every other machine and host stays as it was, as do the backups among the others, the fill limit and the box. A machine's backups become just those that were chosen and still exist.
 - Such an edit is refused exactly when it would break one of the four rules, when its name is blank, taken or has a semicolon, when what it changes has been removed, when a form pins a moving machine or puts it elsewhere, or when a host to remove isn't empty. "Can't move" is never refused. Which names count as blank, or as the same, is only tested.
-- Any job that's saved is restored as it was, if restoring it finishes. That it does finish, which with the box ticked takes the search for restart lists, is only tested. So is writing it as JSON and reading that back.
+- Any job that's saved is restored as it was, with the box ticked or not. Restoring always finishes, and never panics. Writing the job as JSON and reading that back is only tested.
 - Rounding never makes a demand smaller, or a capacity larger, than the number that was read, and changes it by less than a hundredth. Finding that number's digits and decimal point in the text is only tested, as is making a day out of such numbers.
 
 ## What's only tested
@@ -131,6 +132,7 @@ The rule is stated in `site/src/rules/cover.stet`.
 - **That a restart list is found whenever there is one,** with up to five hosts and ten machines. It's compared with an exhaustive search on 300 crowded fleets of that size, and tried on 100 where the machines have to fill the other hosts exactly.
 - **How often the page can tell that no plan is better.** Its lower bound is exact on 498 of the 600 fleets, and on 130 of the 200 with the box ticked. On the rest, it says only that no way was found.
 - **That replanning doesn't leave a machine at its temporary stop on a marked host.** It's tried at every moment of 1,000 small random jobs, and in 15 more after each pin, removal or kept host that could spoil the plan.
+- **That a chosen order lasts** through a reload, an edit, a replan and another tab's Undo, and that the step comes into view. Choosing is also compared with a slow model, at each later place in the steps of 300 small random jobs. With 100 hosts and 1,000 machines, a press took about a second in Chromium, or under two with the box ticked.
 - **That exporting and importing gives back the same fleet and settings,** whatever settings the page has. It's tried on generated fleets. That an import loses no wish is tried with each flag in each cell of a small file.
 - **All that goes into the rules and comes out of them:** which rule each button calls, reading forms, reading and writing spreadsheets, refusing a form that another tab has overtaken, the browser's storage and its recovery after a crash, Undo, the rest of the summary, and the figures and drawings.
 
@@ -138,4 +140,4 @@ The rule is stated in `site/src/rules/cover.stet`.
 
 In `site/src`, `rules/` has the types and their claims, `planner/` has the searches for plans and restart lists and the proved lower bound, `state.stet` has the job in progress, and `views/` has the screens.
 
-The page uses Stet's look, data tables, dialogs, menus, tabs, toasts, tooltips, shortcuts, MultiSelect, uploads, icons and undo. It leaves out `extra/sortable`, since steps are safe only in their planned order and the rack's blocks are placed to scale, and `extra/panes`, since the page scrolls as a whole and its columns stack on a phone.
+The page uses Stet's look, data tables, dialogs, menus, tabs, toasts, tooltips, shortcuts, MultiSelect, uploads, icons and undo. It leaves out `extra/sortable`, since a step can only be sent to the top, and only if that's safe, and the rack's blocks are placed to scale, and `extra/panes`, since the page scrolls as a whole and its columns stack on a phone.
