@@ -88,7 +88,7 @@ These are proved of every fleet that the page can hold, whether it was typed, im
 - A host that's marked as switched off has no machine on it or moving to it.
 - At most one machine is moving, and it isn't pinned.
 
-These are proved too, as far as each one says.
+The rules below are proved too, as far as each one says. The proofs stop at the rules: that each button calls the right one, and that the page shows its answer, is only tested.
 
 ### Steps and plans
 
@@ -98,31 +98,33 @@ These are proved too, as far as each one says.
 - No plan sends a machine to stay on a host marked "Switch off first", apart from a move that's already under way. So whatever is on such a host at the end was on it, or moving to it, at the start.
 - A move that's under way is the first step of every plan, including after an edit, a search or a reload.
 - Every step of a plan can be taken in its turn. The search for a plan isn't proved. Its answer is checked on every call, by replaying it under the rules, and isn't used if it fails.
-- "Do this next" puts the chosen step first and keeps the others in order. It adds and drops no step, changes no finished one, changes nothing in the fleet, and asks for no new plan. Each machine still ends on the same host. It's refused, and then changes nothing, exactly when the step's machine has an earlier move, or the new order would break a rule for plans, here or under Cover. That each step reads as it did, and the reason that's given for a refusal, are only tested.
-- Canceling a move as the page advises drops that move and its return, and keeps every other step in order. Those steps leave each machine on the host where the longer plan would have. Any other cancel, or an edit, keeps the steps if they still work. The search replaces them only with better ones. What counts is, in this order: more machines taken on from temporary stops on marked hosts, more marked hosts switched off, more hosts in all, and fewer moves. Knowing which machines are at such a stop is only tested.
+- "Do this next" puts the chosen step first and keeps the others in order. It adds and drops no step, changes no finished one, changes nothing in the fleet, and asks for no new plan. Each machine still ends on the same host. That each step reads as it did is only tested.
+- "Do this next" is refused, and changes nothing, exactly when the step's machine has an earlier move, or the new order would break one of the rules here or under Cover. The reason that it gives is only tested.
+- Canceling a move as the page advises drops that move and its return, and keeps every other step in order. Those steps leave each machine on the host where the longer plan would have.
+- Any other cancel, or an edit, keeps the steps if they still work, and the search replaces them only with better ones. What makes steps better is, in this order: more machines taken on from temporary stops on marked hosts, more marked hosts switched off, more hosts in all, and fewer moves. Knowing which machines are at such a stop is only tested.
 
 ### Cover
 
 The rule is stated in `site/src/rules/cover.stet`.
 
-- A restart list has just its host's unpinned machines, each on another running host, and a moving one on the host that it's going to. It overloads no host in any hour, and puts no backups together. The search for a list is proved only to finish without a panic. Its answer is checked on every call, and isn't used if it fails.
-- With the box ticked, the page finds such a list for every running host right after each "Switch off" step of a plan, and at the end of a plan that has one. That includes a plan that's kept after an edit, a cancel or a reload, and one whose order you've changed. Ticking off a step never switches a host off otherwise.
-- The summary says that any one host can fail exactly when the page finds a list for each host that the plan leaves running. Naming the hosts that have none, the warning about pins, and wording the lists for the chart and the download are only tested.
+- A restart list has just its host's unpinned machines, each on another running host, and a moving one on the host that it's going to. It overloads no host in any hour, and puts no backups together. The search for a list is proved only to finish without a panic. Its answer is checked on every call, and isn't used if it fails. It can miss a list, and the rules below then treat that host as having no cover.
+- With the box ticked, the page finds such a list for every running host right after each "Switch off" step of a plan, and at the end of a plan that has one. That includes a plan that's kept after an edit, a cancel or a reload, and one whose order you've changed. So while the box is ticked, "Mark done" switches a host off only if each host left running has a list.
+- The summary's note on cover says that any one host can fail exactly when the page finds a list for each host that the plan leaves running. Pinned machines would still stay down. That the note is always there, the hosts that it names, its warning about pins, and the wording of the lists in the chart and the download are only tested.
 - Lack of cover refuses no edit.
 
 ### What the page says
 
 - Each worded step has the names of its machine, the host that it's on when its turn comes, and the host that it goes to, or else of the host to switch off. It's a "temporary stop" just when that machine moves again later. Making a numbered sentence of those parts is only tested.
 - Ticking off a step carries out the first one and no other, and changes no step's wording or place in the list. Starting or canceling a move changes nothing in the fleet but where the first step's machine is moving to.
-- If the page says "No plan could switch off more" or "Every running host is needed", then no steps that the rules allow would do better, even after canceling a move that's under way. That takes the pins, the kept hosts, the fill limit and the box as given, and doesn't consider switching a host back on. It holds even of plans whose restart lists the page would miss. That the page does say so when it could is only tested.
+- If the page says "No plan could switch off more" or "Every running host is needed", then no steps that the rules allow would leave fewer hosts running, even after canceling a move that's under way. Another plan might still take fewer moves, or switch off more of the hosts that you marked. The proof takes the pins, the kept hosts, the fill limit and the box as given, and doesn't consider switching a host back on. It holds even of plans whose restart lists the page would miss. That the page does say so when it could is only tested.
 - There's advice to cancel exactly when the moving machine's next move returns it to the host that it's leaving, and the rules and the box allow all the other steps, in order, once the move is canceled. Its wording, and showing it beside the step, are only tested.
-- A host's status is "Can switch off" only when it's empty and, with the box ticked, switching it off would leave the rest covered. "Standby" is only tested.
+- A host's status is "Can switch off" only when it's empty and, with the box ticked, switching it off would leave the rest covered. **The plan may still need that host as a temporary stop,** so wait for its "Switch off" step. "Standby" is only tested.
 
 ### Edits and saves
 
 - Adding, changing, pinning or removing a machine or a host does just that. Every other machine and host stays as it was, as do the backups among the others, the fill limit and the box. A machine's backups become just those that were chosen and still exist.
-- Such an edit is refused exactly when it would break one of the four rules, when its name is blank, taken or has a semicolon, when what it changes has been removed, when a form pins a moving machine or puts it elsewhere, or when a host to remove isn't empty. "Can't move" is never refused. Which names count as blank, or as the same, is only tested.
-- Any job that's saved is restored as it was, with the box ticked or not. Restoring always finishes, and never panics. Writing the job as JSON and reading that back is only tested.
+- Such an edit is refused exactly when it would break one of the four rules, when its name is blank, taken or has a semicolon, when what it changes has been removed, when a form pins a moving machine or puts it elsewhere, or when a host to remove isn't empty. "Can't move" is never refused. Which names count as blank, or as the same, is only tested. So are a form's own refusals: of a figure that it can't read, a backup that's typed but not picked, or a change that another tab has overtaken.
+- Any job that's saved is restored as it was, with the box ticked or not. Restoring always finishes, and never panics. Writing the job as JSON and reading that back is only tested. **It isn't proved that the browser keeps your latest change,** and REVIEWS.md has two ways to lose one: storage that's full or blocked, and a second tab.
 - Rounding never makes a demand smaller, or a capacity larger, than the number that was read, and changes it by less than a hundredth. Finding that number's digits and decimal point in the text is only tested, as is making a day out of such numbers.
 
 ## What's only tested
