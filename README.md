@@ -72,9 +72,6 @@ The owner has confirmed these.
 - **The box belongs to the fleet, as the fill limit does,** so "Start empty" and the examples untick it.
 - **`yes` and `no` may be written in capitals,** as a spreadsheet's other words may.
 - **The summary's wording about standby hosts, uncovered hosts and marked hosts stays as it is,** and so does "Show names".
-
-These haven't been confirmed.
-
 - **Every later step has "Do this next", even one that can't go first.** Pressing it gives the reason. The page doesn't bring along the steps that it depends on, or look for another plan.
 - **A machine's second move can't go before its first,** even where there's room, since it would then leave from another host and end up somewhere else.
 - **Choosing a step in one tab empties another tab's Undo,** as a tick or an edit does.
