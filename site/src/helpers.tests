@@ -40,6 +40,7 @@ pub const squeeze_steps: List<Text> = [
 
 pub fn steps_left(tab: BrowserTab) -> List<Text> { tab.texts(css(".to-do .wording")) }
 pub fn steps_done(tab: BrowserTab) -> List<Text> { tab.texts(css(".done .wording")) }
+pub fn tally(tab: BrowserTab) -> Text { tab.texts(css(".tally")).join("") }
 
 pub fn go_to(tab: BrowserTab, screen: Str) {
   tab.click(role(:tab, screen))
