@@ -1,7 +1,7 @@
 // Two windows on one job, where one hears late of what the other has saved. Each has a browser of
 // its own here, so that the test can choose when a save crosses over.
 import test_tabs { BrowserTab, TabStorageArea, css, open_tab, wait }
-import ./helpers { open_squeeze, open_ticked, settle, tally }
+import ./helpers { open_squeeze, open_ticked, settle, steps_left, tally }
 
 with test_tabs
 
@@ -54,6 +54,44 @@ test "a window that's still planning for an edit doesn't take back a later tick"
   settle()
   expect tally(idle) == "1 of 5 done"
 }
+
+// The first window works, and the other hears of the next save to one area, or misses it.
+type Area = Int where 0 <= it <= 1
+type Event = tick | pin | limit | undo | pause | hear(Area) | miss(Area) | reopen
+
+test "a window that's left alone saves nothing, however far behind it is, and then catches up" (
+  events: [Event; 16],
+) {
+  set_time_limit(3m)
+  first = open_squeeze()
+  var saves: List<Saves> = [saves_of(first)], reached = [0, 0]
+  idle = open_behind(saves[0])
+  for event in events {
+    match event {
+      :tick => if can_tick(first) { first.click("Mark done") }
+      :pin => first.click(css(".block:first-child"))
+      :limit => first.type("Fill hosts up to", if saves.size % 2 == 0 { "100" } else { "95" })
+      :undo => first.press("control+z")
+      :pause => settle()
+      :hear(at) | :miss(at) => {
+        reached[at] = min(reached[at] + 1, saves.size - 1)
+        idle.store(areas[at], "job", saves[reached[at]][at], is_heard: event is :hear(_))
+      }
+      :reopen => idle.reload()
+    }
+
+    if saves_of(first) != saves[saves.size - 1] { saves.push(saves_of(first)) }
+    expect saves_of(idle) == [saves[reached[0]][0], saves[reached[1]][1]]
+  }
+
+  settle()
+  deliver(idle, saves_of(first))
+  settle()
+  expect (tally(idle), steps_left(idle)) == (tally(first), steps_left(first))
+  expect saves_of(idle) == saves_of(first)
+}
+
+fn can_tick(tab: BrowserTab) -> Bool { tab.is_visible("Mark done") and tab.is_enabled("Mark done") }
 
 test "forty ticks all last, and can be undone, with a second window open" {
   set_time_limit(2m)
