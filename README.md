@@ -32,6 +32,12 @@ A plan that still works is replaced only by one that takes more machines on from
 
 An export begins with a byte-order mark, so that a spreadsheet program can tell how its accents are written. **Such a program may change a name like `007`,** which the export leaves as it is, into a number or a date. Check the names before you save the file there.
 
+## Saving
+
+**A tab saves only what you do in it.** One that's just left open follows the others, and never replaces their job or empties their Undo, however far behind it is. So a job that was closed while it was being planned is planned again each time that it opens, until you change something.
+
+If you make a change in a tab that hasn't yet shown what you did in another, it catches up instead, and asks you to try again. **Changes that you make in two tabs at the same instant can still clash,** since a browser has no lock on its storage, and a busy one can be slow to pass a save along. The later one then replaces the other, ticks included. A better plan from "Replan from here" counts as a change at the moment when it's found.
+
 ## If a host fails
 
 A running host is **covered** when it has a **restart list**: another running host for each of its unpinned machines, such that, with all of them restarted and nothing else moved, no host exceeds its capacity in any hour and no backups share a host. The fill limit doesn't apply, and a host marked "Switch off first" may be used. A pinned machine stays down with its host. A moving machine counts against both hosts, and if the one that it's leaving fails, it restarts on the other.
@@ -121,7 +127,7 @@ The rule is stated in `site/src/rules/cover.stet`.
 
 - Adding, changing, pinning or removing a machine or a host does just that. Every other machine and host stays as it was, as do the backups among the others, the fill limit and the box. A machine's backups become just those that were chosen and still exist.
 - Such an edit is refused exactly when it would break one of the four rules, when its name is blank, taken or has a semicolon, when what it changes has been removed, when a form pins a moving machine or puts it elsewhere, or when a host to remove isn't empty. "Can't move" is never refused. Which names count as blank, or as the same, is only tested. So are a form's own refusals: of a figure that it can't read, a backup that's typed but not picked, or a change that another tab has overtaken.
-- Any job that's saved is restored as it was, with the box ticked or not. Restoring always finishes, and never panics. Writing the job as JSON and reading that back is only tested. **It isn't proved that the browser keeps your latest change,** and REVIEWS.md has two ways to lose one: storage that's full or blocked, and a second tab.
+- Any job that's saved is restored as it was, with the box ticked or not. Restoring always finishes, and never panics. Writing the job as JSON and reading that back is only tested. **It isn't proved that the browser keeps your latest change,** and REVIEWS.md has a way to lose one: storage that's full or blocked.
 - Rounding never makes a demand smaller, or a capacity larger, than the number that was read, and changes it by less than a hundredth. Finding that number's digits and decimal point in the text is only tested, as is making a day out of such numbers.
 
 ## What's only tested
@@ -132,6 +138,7 @@ The rule is stated in `site/src/rules/cover.stet`.
 - **How often the page can tell that no plan is better.** Its lower bound is exact on 498 of the 600 fleets, and on 130 of the 200 with the box ticked. On the rest, it says only that no way was found.
 - **That replanning doesn't leave a machine at its temporary stop on a marked host.** It's tried at every moment of 1,000 small random jobs, and in 15 more after each pin, removal or kept host that could spoil the plan.
 - **That a chosen order lasts** through a reload, an edit, a replan and another tab's Undo, and that the step comes into view. Choosing is also compared with a slow model, at each later place in the steps of 300 small random jobs. With 100 hosts and 1,000 machines, a press took about a second in Chromium, or under two with the box ticked.
+- **That a tab that's left alone saves nothing, and catches up.** It's tried in ten random sessions, where the tab hears of each save late or never.
 - **That exporting and importing gives back the same fleet and settings,** whatever settings the page has. It's tried on generated fleets. That an import loses no wish is tried with each flag in each cell of a small file.
 - **All that goes into the rules and comes out of them:** which rule each button calls, reading forms, reading and writing spreadsheets, refusing a form that another tab has overtaken, the browser's storage and its recovery after a crash, Undo, the rest of the summary, and the figures and drawings.
 

@@ -85,6 +85,7 @@ test "a saved plan that fills a marked host is replaced, and the rest of the job
   saved.inventory.machines[MachineId(0)].is_pinned = false
   tab = open_saved(saved)
   if each(false, true) { tab.reload() }
+  settle()
   expect steps_done(tab) == ["Switch off spare"]
   expect steps_left(tab) == ["Move x from old to new", "Switch off old"]
 }

@@ -11,17 +11,20 @@ pub data Saved {
   done: List<Instruction>,
   needs_planning: Bool,
   stops: List<Stop>? = none,
+  // Each change of hers has a higher one than the last. Earlier versions of the page saved none.
+  revision: Int = 0,
 }
 
 pub Saved is Json
 
-pub fn Saved.new(from: Job) -> Saved {
+pub fn Saved.new(from: Job, revision: Int = 0) -> Saved {
   Saved {
     inventory: from.plan.fleet.inventory,
     steps: from.plan.steps,
     done: from.done,
     needs_planning: from.needs_planning,
     stops: from.stops,
+    revision,
   }
 }
 

@@ -1,4 +1,6 @@
 // The job that the page is working on. Every change is saved at once, and can be undone.
+//
+// A tab can't tell how late it's hearing of another's saves, so it saves only what she does in it.
 import storage
 import worker
 import extra/undo
@@ -17,7 +19,7 @@ live store = storage.slot(
   "job",
   Saved(Example.server_room.job()),
   from_text: read_saved,
-  on.outside_change: follow_store(),
+  on.outside_change: follow_saves(),
 )
 
 // A browser that's killed can lose a minute of what's in `store`, but it recovers this area. It's
@@ -28,10 +30,14 @@ live spare = storage.slot(
   from_text: read_saved,
   area: :unsent,
   shows_notice: false,
-  on.outside_change: recover(),
+  on.outside_change: follow_spare(),
 )
 
+// Where the job on show was last changed.
+type Source = before_opening | this_tab | other_tab
+
 pub var current = saved_job()
+var source = Source.before_opening
 var history = undo.History<Job>.new(max_steps: 100)
 
 // Each press of Replan searches with a new seed, so it may find what an earlier search missed.
@@ -55,6 +61,9 @@ task keep_planned {
   // If the browser has no worker to give, the page waits while the search runs here.
   steps = await worker.run(() => planner.propose(before, seed else 0, must_leave))
     else planner.propose(before, seed else 0, must_leave)
+  catch_up()
+  if not @current.needs_planning or @current.plan != before { return }
+
   if not @current.adopt(steps) {
     toasts.show("The planner's steps failed the safety check, so they weren't used.", kind: :error)
   } else if seed is not none {
@@ -64,7 +73,13 @@ task keep_planned {
   }
 
   // A save that can't be read may be her only copy, so nothing but a change of hers replaces it.
-  if not @is_save_unreadable { save() }
+  if @is_save_unreadable { return }
+  if seed is not none and steps != before.steps {
+    save()
+  } else if seed is none and @source == :this_tab {
+    // She may have gone on in another tab by now. If so, the spare has that, at a higher revision.
+    @store.set(Saved(@current, latest().revision))
+  }
 }
 
 // Puts another job in this one's place. It asks first if there's work to lose, since Undo doesn't
@@ -107,7 +122,7 @@ pub fn toggle_pin(id: MachineId) {
   }
 
   set_pinned(id, not machine.is_pinned)
-  if not machine.is_pinned {
+  if not machine.is_pinned and @now.machines.get(id)?.is_pinned == true {
     toasts.show("{machine.name} is pinned to {@now.hosts[machine.host].name}.")
   }
 }
@@ -143,38 +158,62 @@ pub fn replan() {
 }
 
 pub fn undo_change() {
-  if @history.undo(edit @current) { save() }
+  if not is_overtaken() and @history.undo(edit @current) { save() }
 }
 
 pub fn redo_change() {
-  if @history.redo(edit @current) { save() }
+  if not is_overtaken() and @history.redo(edit @current) { save() }
 }
 
 fn change<E>(make_change: fn(edit Job) fails E) fails E {
+  if is_overtaken() { return }
   var changed = copy @current
   make_change(edit changed)
   @history.record(replace(edit @current, changed))
   save()
 }
 
+// Returns true, and says so, if this tab wasn't showing the latest job. A change would erase that.
+fn is_overtaken() -> Bool {
+  shown = copy @current
+  catch_up()
+  if @current == shown { return false }
+  toasts.show("Another tab had changed the job, so this wasn't done. Try again.", kind: :warning)
+  true
+}
+
 fn save() {
-  saved = Saved(@current)
+  saved = Saved(@current, max(@store.value.revision, @spare.value.revision) + 1)
   @store.set(saved)
   @spare.set(saved)
+  @source = :this_tab
 }
 
-fn saved_job() -> Job {
-  @store.value.restore() else panic("it was checked as it was read")
+// The spare is ahead after a crash, and either one may be while another tab is saving.
+fn latest() -> Saved {
+  is_spare_ahead = @spare.value.revision > @store.value.revision and not @store.is_unreadable
+  if is_spare_ahead { @spare.value } else { @store.value }
 }
 
-// Undo would erase another tab's work, unless all that it did was to plan.
-fn follow_store() {
-  saved = @store.value
+fn saved_job() -> Job { latest().restore() else panic("it was checked as it was read") }
+
+// Follows any save that this tab hasn't heard of yet.
+fn catch_up() {
+  @store.read_again()
+  @spare.read_again()
+}
+
+fn follow_saves() {
+  saved = latest()
+  if saved == Saved(@current, saved.revision) { return }
+
+  // Undo would erase another tab's work, unless all that it did was to plan.
   if saved.inventory != @now or saved.done != @current.done or is_reordering(saved.steps) {
     @history.clear()
   }
 
   @current = saved_job()
+  @source = :other_tab
 }
 
 // The same steps in another order are her choice, since the planner would find them no better.
@@ -183,10 +222,15 @@ fn is_reordering(steps: [Step]) -> Bool {
   steps != ours and steps.size == ours.size and steps.all(step => ours.has(step))
 }
 
-// Another tab saves both slots, so they differ only when the spare has come back after a crash.
-fn recover() {
-  if @spare.found is some(recovered) and recovered != @store.value {
+// A copy with no revision can't outrank the store, so it has to replace it. Another tab would have
+// saved the store first, so a copy that's the first news has come back after a crash.
+fn follow_spare() {
+  if @spare.found is some(recovered)
+      and @source == :before_opening
+      and (recovered.revision, @store.value.revision) == (0, 0)
+      and recovered != @store.value {
     @store.set(recovered)
-    follow_store()
   }
+
+  follow_saves()
 }

@@ -1,6 +1,9 @@
 // What becomes of the saved job when something goes wrong in the browser.
+import json
 import test_tabs { BrowserTab, TabStorageArea, open_blank_tab, role }
 import ./helpers { go_to, open_squeeze, settle, squeeze_steps, steps_left }
+import ./examples { Example }
+import ./saving { Saved }
 
 with test_tabs
 
@@ -17,7 +20,9 @@ test "a save that can't be read is still there, and still reported, after a relo
 }
 
 test "only a change of hers replaces a save, whatever is wrong with it" {
-  good = open_squeeze().stored(:local, "job") else panic("it's saved")
+  planned = open_squeeze()
+  for control in ["Mark done", "Undo"] { planned.click(control) }
+  good = planned.stored(:local, "job") else panic("it's saved")
   bad: Text = each(
     good.first_bytes(good.size / 2),
     good.replace("retire", "drain"),
@@ -52,6 +57,19 @@ fn crash_after(tab: BrowserTab, work: fn()) {
 test "a tick outlasts a crash of the browser" {
   tab = open_squeeze()
   crash_after(tab, () => tab.click("Mark done"))
+  if each(false, true) { tab.reload() }
+  expect steps_left(tab) == squeeze_steps[1..]
+}
+
+test "so does one that was saved by a version of the page that had no revisions" {
+  tab = open_squeeze()
+  tab.click("Mark done")
+  ticked = tab.stored(:local, "job") else panic("it's saved")
+  tab.store(:unsent, "job", none)
+  tab.store(:local, "job", json.encode(Saved(Example.tight_squeeze.job())))
+  tab.reload()
+  settle()
+  tab.store(:unsent, "job", ticked.cut_text(`,"revision"`).0 + `}`)
   if each(false, true) { tab.reload() }
   expect steps_left(tab) == squeeze_steps[1..]
 }

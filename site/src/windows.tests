@@ -1,5 +1,6 @@
 // Two windows on one job, where one hears late of what the other has saved. Each has a browser of
 // its own here, so that the test can choose when a save crosses over.
+import random
 import test_tabs { BrowserTab, TabStorageArea, css, open_tab, wait }
 import ./helpers { open_squeeze, open_ticked, settle, steps_left, tally }
 
@@ -55,29 +56,62 @@ test "a window that's still planning for an edit doesn't take back a later tick"
   expect tally(idle) == "1 of 5 done"
 }
 
-// The first window works, and the other hears of the next save to one area, or misses it.
-type Area = Int where 0 <= it <= 1
-type Event = tick | pin | limit | undo | pause | hear(Area) | miss(Area) | reopen
+test "a plan that's found for an edit doesn't take back what she has since done in another window" {
+  first = open_squeeze()
+  second = open_behind(saves_of(first))
+  first.click("Mark started")
+  first.click("Cancel move")
+  deliver(second, saves_of(first))
+  settle()
+  second.click("Mark done")
 
-test "a window that's left alone saves nothing, however far behind it is, and then catches up" (
-  events: [Event; 16],
-) {
+  // The first window saved its plan before it could see the tick, and that write arrives last.
+  second.store(:local, "job", first.stored(:local, "job"))
+  expect tally(second) == "1 of 5 done" and second.is_enabled("Undo")
+  second.reload()
+  expect tally(second) == "1 of 5 done"
+}
+
+test "a window that's behind catches up, and refuses a change that would erase newer ticks" {
+  first = open_squeeze()
+  first.click("Mark done")
+  behind = open_behind(saves_of(first))
+  behind.click("Mark started")
+  deliver(first, saves_of(behind))
+  for _ in 0..2 { first.click("Mark done") }
+  deliver(behind, saves_of(first), is_heard: false)
+
+  behind.click(each("Mark done", "Undo", "Pin batch, on relic"))
+  expect behind.texts(css(".toast"))
+    == ["Another tab had changed the job, so this wasn't done. Try again. ×"]
+  expect tally(behind) == "3 of 5 done" and saves_of(behind) == saves_of(first)
+  behind.click("Mark done")
+  expect tally(behind) == "4 of 5 done"
+}
+
+test "a window that's left alone saves nothing, however far behind it is, and then catches up" {
   set_time_limit(3m)
+  var rng = random.new(each(0..10))
   first = open_squeeze()
   var saves: List<Saves> = [saves_of(first)], reached = [0, 0]
   idle = open_behind(saves[0])
-  for event in events {
-    match event {
-      :tick => if can_tick(first) { first.click("Mark done") }
-      :pin => first.click(css(".block:first-child"))
-      :limit => first.type("Fill hosts up to", if saves.size % 2 == 0 { "100" } else { "95" })
-      :undo => first.press("control+z")
-      :pause => settle()
-      :hear(at) | :miss(at) => {
-        reached[at] = min(reached[at] + 1, saves.size - 1)
-        idle.store(areas[at], "job", saves[reached[at]][at], is_heard: event is :hear(_))
+  for _ in 0..24 {
+    match rng.below(10) {
+      0 | 1 => if can_tick(first) { first.click("Mark done") }
+      2 => first.type("Fill hosts up to", if rng.chance(0.5) { "100" } else { "95" })
+      3 => if rng.chance(0.5) {
+        first.press("control+z")
+      } else {
+        first.click(css(".block:first-child"))
       }
-      :reopen => idle.reload()
+      4 => settle()
+      5 => idle.reload()
+      else => {
+        // The next save to one area reaches the idle window, which may not hear of it.
+        at = rng.below(2)
+        reached[at] = min(reached[at] + 1, saves.size - 1)
+        idle.store(areas[at], "job", saves[reached[at]][at], is_heard: rng.chance(0.75))
+      }
     }
 
     if saves_of(first) != saves[saves.size - 1] { saves.push(saves_of(first)) }
