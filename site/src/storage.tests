@@ -1,7 +1,10 @@
 // What becomes of the saved job when something goes wrong in the browser.
 import json
-import test_tabs { BrowserTab, TabStorageArea, open_blank_tab, role }
-import ./helpers { go_to, open_squeeze, settle, squeeze_steps, steps_left }
+import test_tabs { BrowserTab, TabStorageArea, open_blank_tab, role, wait }
+import ./helpers {
+  choose, go_to, import_text, open_rows, open_squeeze, settle, sheet_of, squeeze_steps, steps_left,
+  tally,
+}
 import ./examples { Example }
 import ./saving { Saved }
 
@@ -72,4 +75,54 @@ test "so does one that was saved by a version of the page that had no revisions"
   tab.store(:unsent, "job", ticked.cut_text(`,"revision"`).0 + `}`)
   if each(false, true) { tab.reload() }
   expect steps_left(tab) == squeeze_steps[1..]
+}
+
+const warning = "Your latest changes aren't saved in this browser, and a reload will lose them. "
+  + "Use the Fleet menu to export the fleet and download the steps."
+
+const four_hosts: List<Str> = [
+  "host,a,32,16,,,keep", "host,b,32,16,,,", "host,c,32,16,,,", "host,d,32,16,,,",
+  "machine,x,4,1,b,,", "machine,y,4,1,c,,", "machine,z,4,1,d,,",
+]
+
+test "while storage is full, every screen warns, and the work can be taken away" {
+  tab = open_rows(four_hosts)
+  tab.set_storage_full(true)
+  expect not tab.is_visible(warning)
+  for _ in 0..3 {
+    tab.click("Mark done")
+    expect tab.texts(role(:alert)) == [warning]
+  }
+
+  wait(1m)
+  for screen in ["Hosts", "Machines", "Plan"] {
+    go_to(tab, screen)
+    expect tab.is_visible(warning)
+  }
+
+  expect tally(tab) == "3 of 6 done"
+  for item in ["Download the steps", "Export as a spreadsheet"] { choose(tab, item) }
+  expect tab.downloads()[0].text().lines().count(line => line.contains("[x]")) == 3
+  expect tab.downloads()[1].text().lines()[5..8]
+    == ["machine,x,4,1,a,,", "machine,y,4,1,a,,", "machine,z,4,1,d,,"]
+
+  tab.set_storage_full(false)
+  tab.click("Mark done")
+  expect not tab.is_visible(warning)
+  tab.reload()
+  expect tally(tab) == "4 of 6 done"
+}
+
+test "if nothing can ever be saved, a fleet can still be imported and worked through" {
+  tab = open_blank_tab()
+  tab.set_storage_full(true)
+  tab.visit("/")
+  settle()
+  expect not tab.is_visible(warning)
+  import_text(tab, sheet_of(four_hosts))
+  expect steps_left(tab).size == 6 and tab.is_visible(warning)
+  tab.click("Mark done")
+  expect tally(tab) == "1 of 6 done"
+  tab.click("Undo")
+  expect tally(tab) == "0 of 6 done" and tab.is_visible(warning)
 }
