@@ -1,6 +1,7 @@
 // What becomes of the saved job when something goes wrong in the browser.
 import json
-import test_tabs { BrowserTab, TabStorageArea, open_blank_tab, role, wait }
+import random
+import test_tabs { BrowserTab, TabStorageArea, css, open_blank_tab, open_tab, role, wait }
 import ./helpers {
   choose, go_to, import_text, open_rows, open_squeeze, settle, sheet_of, squeeze_steps, steps_left,
   tally,
@@ -125,4 +126,33 @@ test "if nothing can ever be saved, a fleet can still be imported and worked thr
   expect tally(tab) == "1 of 6 done"
   tab.click("Undo")
   expect tally(tab) == "0 of 6 done" and tab.is_visible(warning)
+}
+
+fn job_on_show(tab: BrowserTab) -> (Text, List<Text>, Text, Int) {
+  (tally(tab), steps_left(tab), tab.value("Fill hosts up to"), tab.count(css(".arriving")))
+}
+
+test "whatever she does as storage fills and empties, she's warned just while it isn't saved" {
+  set_time_limit(3m)
+  var rng = random.new(each(0..6))
+  tab = open_rows(four_hosts)
+  for _ in 0..12 {
+    is_full = rng.chance(0.5)
+    tab.set_storage_full(is_full)
+    before = job_on_show(tab)
+    control = ["Mark done", "Mark started", "Can't move", "Undo", "Redo", "limit"][rng.below(6)]
+    if control == "limit" {
+      tab.type("Fill hosts up to", if before.2 == "100" { "95" } else { "100" })
+    } else if tab.is_visible(control) and tab.is_enabled(control) {
+      tab.click(control)
+    }
+
+    settle()
+    tab.set_storage_full(false)
+    reopened = open_tab("/")
+    settle()
+    expect tab.is_visible(warning) or job_on_show(reopened) == job_on_show(tab)
+    if job_on_show(tab) != before and not is_full { expect not tab.is_visible(warning) }
+    reopened.close()
+  }
 }
