@@ -34,6 +34,8 @@ An export begins with a byte-order mark, so that a spreadsheet program can tell 
 
 ## Saving
 
+**If a change can't be saved,** because the browser's storage is full or blocked, every screen warns you until the job on show has been saved. Each later change tries again. Meanwhile the page works as usual, and the Fleet menu can export the fleet and download the steps. A tab that's warning you keeps its own job, and doesn't follow the others. If one of them saves meanwhile, that's what a reload brings back, and the warning stays until then.
+
 **A tab saves only what you do in it.** One that's just left open follows the others, and never replaces their job or empties their Undo, however far behind it is. So a job that was closed while it was being planned is planned again each time that it opens, until you change something.
 
 If you make a change in a tab that hasn't yet shown what you did in another, it catches up instead, and asks you to try again. **Changes that you make in two tabs at the same instant can still clash,** since a browser has no lock on its storage, and a busy one can be slow to pass a save along. The later one then replaces the other, ticks included. A better plan from "Replan from here" counts as a change at the moment when it's found.
@@ -127,7 +129,7 @@ The rule is stated in `site/src/rules/cover.stet`.
 
 - Adding, changing, pinning or removing a machine or a host does just that. Every other machine and host stays as it was, as do the backups among the others, the fill limit and the box. A machine's backups become just those that were chosen and still exist.
 - Such an edit is refused exactly when it would break one of the four rules, when its name is blank, taken or has a semicolon, when what it changes has been removed, when a form pins a moving machine or puts it elsewhere, or when a host to remove isn't empty. "Can't move" is never refused. Which names count as blank, or as the same, is only tested. So are a form's own refusals: of a figure that it can't read, a backup that's typed but not picked, or a change that another tab has overtaken.
-- Any job that's saved is restored as it was, with the box ticked or not. Restoring always finishes, and never panics. Writing the job as JSON and reading that back is only tested. **It isn't proved that the browser keeps your latest change,** and REVIEWS.md has a way to lose one: storage that's full or blocked.
+- Any job that's saved is restored as it was, with the box ticked or not. Restoring always finishes, and never panics. Writing the job as JSON and reading that back is only tested. That the browser keeps your latest change, or that the page warns you, is only tested.
 - Rounding never makes a demand smaller, or a capacity larger, than the number that was read, and changes it by less than a hundredth. Finding that number's digits and decimal point in the text is only tested, as is making a day out of such numbers.
 
 ## What's only tested
@@ -139,6 +141,7 @@ The rule is stated in `site/src/rules/cover.stet`.
 - **That replanning doesn't leave a machine at its temporary stop on a marked host.** It's tried at every moment of 1,000 small random jobs, and in 15 more after each pin, removal or kept host that could spoil the plan.
 - **That a chosen order lasts** through a reload, an edit, a replan and another tab's Undo, and that the step comes into view. Choosing is also compared with a slow model, at each later place in the steps of 300 small random jobs. With 100 hosts and 1,000 machines, a press took about a second in Chromium, or under two with the box ticked.
 - **That a tab that's left alone saves nothing, and catches up.** It's tried in ten random sessions, where the tab hears of each save late or never.
+- **That the page opens again as you left it, unless it was warning you.** It's tried after each change in six random sessions, as storage fills and empties.
 - **That exporting and importing gives back the same fleet and settings,** whatever settings the page has. It's tried on generated fleets. That an import loses no wish is tried with each flag in each cell of a small file.
 - **All that goes into the rules and comes out of them:** which rule each button calls, reading forms, reading and writing spreadsheets, refusing a form that another tab has overtaken, the browser's storage and its recovery after a crash, Undo, the rest of the summary, and the figures and drawings.
 

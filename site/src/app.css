@@ -18,6 +18,9 @@ main { padding-block: 1.25rem 2rem; }
 .screens { align-self: stretch; margin: 0; border: 0; box-shadow: none; }
 .screen { margin: 0; padding: 0; }
 
+/* It stays in sight however far she scrolls, and doesn't shift the button that she's pressing. */
+.unsaved { position: sticky; bottom: 0; z-index: 3; margin: 1rem 0 0; border: 1px solid; font-weight: 600; }
+
 @media (max-width: 44rem) {
   .bar { column-gap: 0; padding-top: 0.4rem; }
   .screens { flex-basis: 100%; order: 1; }

@@ -49,6 +49,12 @@ view Page() {
           :machines => <MachinesScreen/>
         }
       </tabs.Panel>
+      if state.is_unsaved {
+        <p class="alert danger unsaved" role="alert">
+          "Your latest changes aren't saved in this browser, and a reload will lose them. "
+          "Use the Fleet menu to export the fleet and download the steps."
+        </p>
+      }
     </main>
     if @is_importing { <ImportDialog on.close={@is_importing = false}/> }
     if @shows_shortcuts { <ShortcutsDialog/> }

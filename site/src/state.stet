@@ -19,6 +19,7 @@ live store = storage.slot(
   "job",
   Saved(Example.server_room.job()),
   from_text: read_saved,
+  shows_notice: false,
   on.outside_change: follow_saves(),
 )
 
@@ -38,6 +39,7 @@ type Source = before_opening | this_tab | other_tab
 
 pub var current = saved_job()
 var source = Source.before_opening
+var stored_before_saving: Text? = none
 var history = undo.History<Job>.new(max_steps: 100)
 
 // Each press of Replan searches with a new seed, so it may find what an earlier search missed.
@@ -47,6 +49,7 @@ pub live now = @current.plan.fleet.inventory
 pub live remaining = @current.remaining()
 pub live is_example = examples.inventories.has(@now)
 pub live is_save_unreadable = @store.is_unreadable
+pub live is_unsaved = @store.has_failed
 pub live can_undo = @history.can_undo()
 pub live can_redo = @history.can_redo()
 
@@ -78,7 +81,7 @@ task keep_planned {
     save()
   } else if seed is none and @source == :this_tab {
     // She may have gone on in another tab by now. If so, the spare has that, at a higher revision.
-    @store.set(Saved(@current, latest().revision))
+    put_in_store(Saved(@current, latest().revision))
   }
 }
 
@@ -184,9 +187,17 @@ fn is_overtaken() -> Bool {
 
 fn save() {
   saved = Saved(@current, max(@store.value.revision, @spare.value.revision) + 1)
-  @store.set(saved)
-  @spare.set(saved)
+  put_in_store(saved)
+  if not @is_unsaved { @spare.set(saved) }
   @source = :this_tab
+}
+
+// A tab with unsaved work follows no other, so it mustn't replace what another has saved meanwhile.
+fn put_in_store(saved: Saved) {
+  stored = Storage.get(:local, "job")
+  if @is_unsaved and stored is not none and stored != @stored_before_saving { return }
+  @stored_before_saving = stored
+  @store.set(saved)
 }
 
 // The spare is ahead after a crash, and either one may be while another tab is saving.
@@ -205,7 +216,7 @@ fn catch_up() {
 
 fn follow_saves() {
   saved = latest()
-  if saved == Saved(@current, saved.revision) { return }
+  if @is_unsaved or saved == Saved(@current, saved.revision) { return }
 
   // Undo would erase another tab's work, unless all that it did was to plan.
   if saved.inventory != @now or saved.done != @current.done or is_reordering(saved.steps) {

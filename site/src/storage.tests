@@ -128,6 +128,30 @@ test "if nothing can ever be saved, a fleet can still be imported and worked thr
   expect tally(tab) == "0 of 6 done" and tab.is_visible(warning)
 }
 
+test "a tab with unsaved work keeps it, and doesn't replace the ticks that another has saved" {
+  tab = open_rows(four_hosts)
+  other = open_tab("/")
+  settle()
+  tab.set_storage_full(true)
+  tab.click("Mark done")
+  tab.set_storage_full(false)
+  for _ in 0..3 { other.click("Mark done") }
+  tab.click("Mark done")
+  expect tally(tab) == "2 of 6 done" and tab.is_visible(warning)
+  tab.reload()
+  expect tally(tab) == "3 of 6 done" and not tab.is_visible(warning) and other.is_enabled("Undo")
+}
+
+test "the warning is in sight from the button that she pressed" {
+  tab = open_tab("/")
+  tab.resize(each(390, 1280), 700)
+  settle()
+  tab.set_storage_full(true)
+  tab.click("Mark done")
+  shown = tab.bounding_box(role(:alert))
+  expect shown.y >= 0.0 and shown.y + shown.height <= 700.0
+}
+
 fn job_on_show(tab: BrowserTab) -> (Text, List<Text>, Text, Int) {
   (tally(tab), steps_left(tab), tab.value("Fill hosts up to"), tab.count(css(".arriving")))
 }
