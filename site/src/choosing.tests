@@ -95,6 +95,13 @@ test "a shutdown can be chosen once its host is empty, and the host runs until i
   expect statuses(tab)[2] == "Switched off"
 }
 
+test "an empty host can still be switched off when its shutdown is put behind a move elsewhere" {
+  tab = open_rows(without_z)
+  expect steps_left(tab)[0] == "Switch off d" and statuses(tab)[3] == "Can switch off"
+  tab.click(button_on(move_x))
+  expect steps_left(tab)[0] == move_x and statuses(tab)[3] == "Can switch off"
+}
+
 test "a double click counts once, and the chosen move can then fail" {
   tab = open_rows(with_z)
   tab.double_click(button_on(move_z))

@@ -1,5 +1,7 @@
 import test_tabs { css, open_tab }
-import ./helpers { change, open_rows, open_squeeze, settle, squeeze_steps, steps_left, warehouse }
+import ./helpers {
+  change, open_rows, open_squeeze, settle, squeeze_steps, statuses, steps_left, warehouse,
+}
 
 with test_tabs
 
@@ -41,6 +43,43 @@ test "a host is marked for shutdown only once its last machine has left" {
   expect tab.texts(css(".host small"))[2] == "Can switch off"
   tab.click("Mark done")
   expect tab.texts(css(".host small"))[2] == "Switched off"
+}
+
+test "an empty host that the plan still needs as a stop isn't called ready until it has served" {
+  tab = open_rows([
+    "host,north,80,16,,,keep",
+    "host,south,64,16,,,keep",
+    "host,relic,32,16,,,",
+    "host,spare,64,16,,,{each("", "retire")}",
+    "machine,ledger,64,8,north,,",
+    "machine,shop,48,4,south,,",
+    "machine,batch,32,4,relic,,",
+  ])
+
+  expect steps_left(tab) == [
+    "Move shop from south to spare temporary stop",
+    "Move ledger from north to south",
+    "Move batch from relic to north",
+    "Switch off relic",
+    "Move shop from spare to north",
+    "Switch off spare",
+  ]
+
+  expect statuses(tab)[2..] == ["To be emptied", "Needed as a stop"]
+  is_looking_ahead = each(false, true)
+  for (moments, relic, spare) in [
+    (2, "To be emptied", "To be emptied"), (2, "To be emptied", "To be emptied"),
+    (2, "Can switch off", "To be emptied"), (1, "Switched off", "To be emptied"),
+    (2, "Switched off", "Can switch off"), (1, "Switched off", "Switched off"),
+  ] {
+    if is_looking_ahead {
+      for _ in 0..moments { tab.press("j") }
+    } else {
+      tab.click("Mark done")
+    }
+
+    expect statuses(tab) == ["Kept running", "Kept running", relic, spare]
+  }
 }
 
 test "a click pins a machine and plans again, and another frees it" {
