@@ -206,7 +206,9 @@ fn latest() -> Saved {
   if is_spare_ahead { @spare.value } else { @store.value }
 }
 
-fn saved_job() -> Job { latest().restore() else panic("it was checked as it was read") }
+fn saved_job() -> Job {
+  latest().restore() else panic("it was checked as it was read")
+}
 
 // Follows any save that this tab hasn't heard of yet.
 fn catch_up() {
