@@ -59,6 +59,11 @@ pub fn frames(plan: Plan) -> List<Frame> {
 
 // Each shelf shows its host in the hour when `resource` is most used there.
 pub fn Scene.new(job: Job, frame: Frame, resource: Resource) -> Scene {
+  // If she switches off a host that's called ready, no later step sends a machine to it.
+  claim every shelf in result.shelves {
+    shelf.status != :ready or is_never_sent_to(job.plan.steps[frame.steps_done..], shelf.id)
+  }
+
   fleet = fleet_at(job.plan, frame)
   inventory = fleet.inventory
   (past, future) = (job.plan.steps[..frame.steps_done], job.plan.steps[frame.steps_done..])
@@ -67,6 +72,10 @@ pub fn Scene.new(job: Job, frame: Frame, resource: Resource) -> Scene {
 
   var shelves = List<Shelf>(), blocks = List<Block>()
   for id, host in inventory.hosts {
+    invariant every shelf in shelves {
+      shelf.status != :ready or is_never_sent_to(future, shelf.id)
+    }
+
     usages = Resource.all.map(it => Usage(inventory, id, it))
     usage = usages[Int(resource)]
     shelf_width = max(100.0 * F64(usage.capacity) / F64(largest), narrowest_shelf)
@@ -151,6 +160,9 @@ fn status_of(fleet: Fleet, id: HostId, future: [Step], is_planning: Bool) -> Sta
     every _, machine in fleet.inventory.machines { machine.host != id and machine.moving_to != id }
   }
 
+  // Nor while a later step needs it.
+  claim if result == :ready { is_never_sent_to(future, id) }
+
   // With the box ticked, nor does it while the others couldn't do without that host.
   claim if result == :ready and fleet.inventory.needs_cover {
     outcome(fleet, [:shut_down(id)]) is some(after) and has_every_list(Cover(after))
@@ -175,6 +187,12 @@ fn status_of(fleet: Fleet, id: HostId, future: [Step], is_planning: Bool) -> Sta
   // Only the need for cover makes a finished plan leave a host empty and running.
   is_left_empty = not is_planning and is_empty_after(future, id)
   if inventory.needs_cover and is_left_empty { :standby } else { :vacant }
+}
+
+spec fn is_never_sent_to(steps: [Step], host: HostId) -> Bool {
+  every step in steps {
+    if step is :move(_, to) { to != host }
+  }
 }
 
 // True if each machine that the steps send to the host moves again.
