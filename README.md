@@ -24,6 +24,8 @@ A plan that still works is replaced only by one that takes more machines on from
 
 **A host that's marked "Switch off first" is never a machine's last stop,** even if fewer hosts are then switched off. It may be a temporary stop, and a move to it that's under way can be finished. Any other plan that would fill it is replaced, when you mark the host or when a saved job opens. The page names a marked host that it couldn't empty. When the steps switch off no host, but take a machine on from the temporary stop that it's at or moving to on a marked host, the summary says that this is their purpose, and names the host.
 
+**An empty host that the plan will switch off reads "Needed as a stop"** in place of "Can switch off", while a step after the moment on show moves a machine to it.
+
 **A move that's under way stays the first step, even if the plan then undoes it.** Canceling is your choice, and the step says "Canceling this move would save moving shop back." It says so exactly when that machine's next move returns it to the host that it's leaving, and all the other steps could still be taken in order without those two, with cover if the box is ticked. **Cancel move** then leaves the plan less those two moves, or a better one.
 
 **An import is refused if it would lose a wish:** if a host's row has anything in its host or backups cell, if a column with no heading has anything in it, or if a host has both `keep` and `retire`. The page gives the line and says what's wrong there, and a refused file changes nothing. Cells of only spaces are empty, columns with headings of your own, such as `notes`, are ignored, and `off` goes with either flag.
@@ -123,7 +125,7 @@ The rule is stated in `site/src/rules/cover.stet`.
 - Ticking off a step carries out the first one and no other, and changes no step's wording or place in the list. Starting or canceling a move changes nothing in the fleet but where the first step's machine is moving to.
 - If the page says "No plan could switch off more" or "Every running host is needed", then no steps that the rules allow would leave fewer hosts running, even after canceling a move that's under way. Another plan might still take fewer moves, or switch off more of the hosts that you marked. The proof takes the pins, the kept hosts, the fill limit and the box as given, and doesn't consider switching a host back on. It holds even of plans whose restart lists the page would miss. That the page does say so when it could is only tested.
 - There's advice to cancel exactly when the moving machine's next move returns it to the host that it's leaving, and the rules and the box allow all the other steps, in order, once the move is canceled. Its wording, and showing it beside the step, are only tested.
-- A host's status is "Can switch off" only when it's empty and, with the box ticked, switching it off would leave the rest covered. **The plan may still need that host as a temporary stop,** so wait for its "Switch off" step. "Standby" is only tested.
+- A host's status is "Can switch off" only when it's empty, no step after the moment on show moves a machine to it, and, with the box ticked, switching it off would leave the rest covered. It's "Needed as a stop" only when such a step does. That either one shows when it should is only tested, as is "Standby".
 
 ### Edits and saves
 

@@ -21,6 +21,7 @@ pub table Status | label: Str {
   emptying       | "To be emptied"
   vacant         | "Empty"
   standby        | "Standby"
+  needed         | "Needed as a stop"
   ready          | "Can switch off"
   off            | "Switched off"
 }
@@ -160,8 +161,9 @@ fn status_of(fleet: Fleet, id: HostId, future: [Step], is_planning: Bool) -> Sta
     every _, machine in fleet.inventory.machines { machine.host != id and machine.moving_to != id }
   }
 
-  // Nor while a later step needs it.
+  // Nor while a later step needs it, and only then does it say so.
   claim if result == :ready { is_never_sent_to(future, id) }
+  claim if result == :needed { not is_never_sent_to(future, id) }
 
   // With the box ticked, nor does it while the others couldn't do without that host.
   claim if result == :ready and fleet.inventory.needs_cover {
@@ -174,7 +176,8 @@ fn status_of(fleet: Fleet, id: HostId, future: [Step], is_planning: Bool) -> Sta
   if host.is_off { return :off }
   if future.has(:shut_down(id)) {
     if not is_empty { return :emptying }
-    return if inventory.needs_cover and not can_spare(fleet, id) { :standby } else { :ready }
+    if inventory.needs_cover and not can_spare(fleet, id) { return :standby }
+    return if future.any(step => step is :move(_, to) and to == id) { :needed } else { :ready }
   }
 
   if host.wish == :keep { return :kept }

@@ -24,7 +24,7 @@
 }
 
 .shelf.is-emptying, .shelf.is-ready { --lamp: #f0a11f; }
-.shelf.is-standby { --lamp: #4c9be8; }
+.shelf.is-standby, .shelf.is-needed { --lamp: #4c9be8; }
 .shelf.is-off { --lamp: var(--border); color: var(--muted-foreground); }
 
 .host { position: relative; display: grid; justify-items: start; gap: 0; padding: 0 0.5rem 0 1.1rem; line-height: 1.25; }
