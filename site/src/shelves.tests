@@ -1,5 +1,7 @@
 // How the rack's shelves are laid out in a real browser, whatever the hosts are called.
+import random
 import test_tabs { BoundingBox, BrowserTab, css, wait }
+import unicode
 import ./helpers { open_with, sheet_of }
 import ./rules/job { Job }
 import ./spreadsheet { read_fleet }
@@ -62,5 +64,45 @@ test "hosts with ordinary names can be told apart, on a phone or a desk" {
     tab.resize(width, 900)
     wait(700ms)
     expect_legible(tab)
+  }
+}
+
+// Wide letters, narrow ones, ones with places to break a line, and ones of several code points.
+const alphabets: List<List<Text>> = [
+  ["W", "M"],
+  ["i", "l", "1"],
+  ["a", "b", "7", "-", "."],
+  ["ab cd", "e"],
+  ["東", "京"],
+  ["e\u{301}", "👩‍💻"],
+]
+
+test "any name shows in full, or by its two ends if it's long, at any width" {
+  set_time_limit(5m)
+  kind = each(0..alphabets.size)
+  letters = alphabets[kind]
+  var rng = random.new(kind)
+  var names = List<Text>()
+  for at, length in [1 + rng.below(39), 40, 41, 42 + rng.below(200)] {
+    drawn = List.filled_by(length, _ => letters[rng.below(letters.size)]).join("")
+    names.push("{unicode.first_graphemes(drawn, length - 1)}{at}")
+  }
+
+  tab = open_hosts(names, 2)
+  for at, shown in tab.texts(css(".host button")) {
+    if shown == names[at] { continue }
+    (start, end) = shown.cut_text("…")
+    expect unicode.grapheme_count(names[at]) > 40
+    expect names[at].starts_with(start) and unicode.grapheme_count(start) >= 15
+    expect end is some(rest) and names[at].ends_with(rest) and unicode.grapheme_count(rest) >= 15
+  }
+
+  for shows_names in [false, true] {
+    if shows_names { tab.click("Show names") }
+    for width in [390, 391 + rng.below(633), 1024, 1025 + rng.below(900)] {
+      tab.resize(width, 900)
+      expect_legible(tab)
+      if not shows_names { expect_blocks_to_scale(tab, 2) }
+    }
   }
 }
