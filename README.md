@@ -24,6 +24,8 @@ A plan that still works is replaced only by one that takes more machines on from
 
 **A host that's marked "Switch off first" is never a machine's last stop,** even if fewer hosts are then switched off. It may be a temporary stop, and a move to it that's under way can be finished. Any other plan that would fill it is replaced, when you mark the host or when a saved job opens. The page names a marked host that it couldn't empty. When the steps switch off no host, but take a machine on from the temporary stop that it's at or moving to on a marked host, the summary says that this is their purpose, and names the host.
 
+**Each shelf shows its host's whole name,** on several lines if it needs them. A name of over 64 characters keeps just its first and last 32.
+
 **An empty host that the plan will switch off reads "Needed as a stop"** in place of "Can switch off", while a step after the moment on show moves a machine to it.
 
 **A move that's under way stays the first step, even if the plan then undoes it.** Canceling is your choice, and the step says "Canceling this move would save moving shop back." It says so exactly when that machine's next move returns it to the host that it's leaving, and all the other steps could still be taken in order without those two, with cover if the box is ticked. **Cancel move** then leaves the plan less those two moves, or a better one.

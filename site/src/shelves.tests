@@ -83,7 +83,7 @@ test "any name shows in full, or by its two ends if it's long, at any width" {
   letters = alphabets[kind]
   var rng = random.new(kind)
   var names = List<Text>()
-  for at, length in [1 + rng.below(39), 40, 41, 42 + rng.below(200)] {
+  for at, length in [1 + rng.below(39), 40, 41 + rng.below(24), 65 + rng.below(200)] {
     drawn = List.filled_by(length, _ => letters[rng.below(letters.size)]).join("")
     names.push("{unicode.first_graphemes(drawn, length - 1)}{at}")
   }

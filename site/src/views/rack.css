@@ -1,7 +1,8 @@
 .rack {
   --shelf: 3.75rem;
   --tray: 2.1rem;
-  --names: 7.75rem;
+  --narrowest-host: 7.75rem;
+  --widest-host: min(16rem, 28%);
   --usage: 6.75rem;
   padding: 1rem;
 }
@@ -12,14 +13,21 @@
 .head { width: var(--usage); padding-left: 1rem; font-size: 0.68rem; line-height: 1.3; white-space: nowrap; }
 .head::first-line { font-weight: 600; color: var(--foreground); }
 
-.shelves { position: relative; }
+/* Every shelf is as tall as the one with the longest name, so a block's row says where it goes. */
+.shelves {
+  position: relative;
+  display: grid;
+  grid-template-columns: fit-content(var(--widest-host)) minmax(0, 1fr) var(--usage) var(--usage);
+  grid-auto-rows: 1fr;
+}
 
 .shelf {
   --lamp: #22b981;
   display: grid;
-  grid-template-columns: var(--names) 1fr var(--usage) var(--usage);
+  grid-column: 1 / -1;
+  grid-template-columns: subgrid;
   align-items: center;
-  height: var(--shelf);
+  min-height: var(--shelf);
   border-top: 1px solid var(--border);
 }
 
@@ -27,9 +35,9 @@
 .shelf.is-standby, .shelf.is-needed { --lamp: #4c9be8; }
 .shelf.is-off { --lamp: var(--border); color: var(--muted-foreground); }
 
-.host { position: relative; display: grid; justify-items: start; gap: 0; padding: 0 0.5rem 0 1.1rem; line-height: 1.25; }
-.host > * { max-width: 100%; overflow: hidden; text-overflow: ellipsis; white-space: nowrap; }
-.host button { display: block; min-height: 0; font-weight: 650; text-decoration: underline dotted var(--muted-foreground); text-underline-offset: 2px; }
+.host { position: relative; display: grid; justify-items: start; gap: 0; min-width: var(--narrowest-host); margin-block: 0.3rem; padding: 0 0.5rem 0 1.1rem; line-height: 1.25; }
+.host > * { max-width: 100%; white-space: normal; overflow-wrap: anywhere; }
+.host button { display: block; min-height: 0; text-align: start; font-weight: 650; text-decoration: underline dotted var(--muted-foreground); text-underline-offset: 2px; }
 .host small { color: var(--muted-foreground); font-size: 0.75rem; }
 
 .host::before {
@@ -61,7 +69,7 @@
 .reserve { background: repeating-linear-gradient(135deg, var(--border) 0 2px, transparent 2px 6px); }
 .usage { display: flex; align-items: center; gap: 0.4rem; padding-left: 1rem; font-size: 0.8rem; font-variant-numeric: tabular-nums; }
 
-.blocks { position: absolute; inset: 0 calc(2 * var(--usage)) 0 var(--names); }
+.blocks { position: absolute; grid-column: 2 / 3; inset: 0; }
 
 .is-staying { --fill: var(--staying); }
 .is-leaving { --fill: var(--leaving); }
@@ -77,7 +85,7 @@
   min-width: 3px;
   min-height: 0;
   height: var(--tray);
-  margin-top: calc((var(--shelf) - var(--tray) + 1px) / 2);
+  margin-top: calc((1px - var(--tray)) / 2);
   padding: 0;
   overflow: hidden;
   border-radius: 6px;
@@ -102,7 +110,7 @@
 }
 
 /* In a list of names, a block is as large as its name, whatever its demand. */
-.shelf:has(.names) { height: auto; min-height: var(--shelf); }
+.shelves:has(.names) { grid-auto-rows: auto; }
 .names { display: flex; flex-wrap: wrap; gap: 0.25rem; min-width: 0; padding-block: 0.5rem; }
 .names .block { position: static; width: auto !important; max-width: 100%; height: auto; min-height: 1.75rem; margin: 0; padding: 0.15rem 0.45rem; font-size: 0.75rem; container-type: normal; }
 .names .block span { white-space: normal; overflow-wrap: anywhere; }
@@ -146,7 +154,7 @@
 }
 
 @media (max-width: 44rem) {
-  .rack { --names: 6rem; --usage: 0rem; padding: 0.75rem; }
+  .rack { --narrowest-host: 6.75rem; --widest-host: 42%; --usage: 0rem; padding: 0.75rem; }
   .usage, .head { display: none; }
   .heads { flex-wrap: wrap; row-gap: 0.6rem; }
   .toggle { flex-basis: 100%; }

@@ -1,6 +1,7 @@
 // The picture of the hosts and their machines. All the blocks are in one layer above the shelves,
 // so that one can slide from shelf to shelf.
 import icons { Icon }
+import unicode
 import ../preview
 import ../rules/demand { Resource }
 import ../rules/inventory { HostId, MachineId }
@@ -9,6 +10,9 @@ import ../state
 import ./day_chart { DayChart }
 import ./host_day { HostDay }
 import ./player { Player }
+
+// A host's name that has more characters than this loses its middle, or every shelf would be huge.
+const longest_name = 64
 
 // The machine under the pointer, whose backups are outlined.
 var pointed: MachineId? = none
@@ -67,8 +71,8 @@ pub view Rack() {
 view HostShelf(shelf: Shelf, on.open) {
   <div class="shelf is-{shelf.status.name}">
     <div class="host">
-      <button class="plain" data-tip="See a day on {shelf.name}" on.click={on.open()}>
-        {shelf.name}
+      <button class="plain" aria-label={shelf.name} data-tip="See a day on {shelf.name}" on.click={on.open()}>
+        {shortened(shelf.name)}
       </button>
       <small>{shelf.status.label}</small>
     </div>
@@ -98,6 +102,14 @@ view HostShelf(shelf: Shelf, on.open) {
   </div>
 }
 
+fn shortened(name: Str) -> Text {
+  length = unicode.grapheme_count(name)
+  if length <= longest_name { return name }
+  kept = longest_name / 2
+  end = name[unicode.first_graphemes(name, length - kept).size..]
+  "{unicode.first_graphemes(name, kept)}…{end}"
+}
+
 view MachineBlock(block: Block) {
   inventory = preview.shown.fleet.inventory
   machine = inventory.machines.get(block.machine) else return
@@ -114,7 +126,7 @@ view MachineBlock(block: Block) {
     class.arriving={block.is_arriving}
     class.moving={machine.moving_to is not none}
     class.partner={@pointed is some(id) and backups.has(id)}
-    style.top="calc({block.row} * var(--shelf))"
+    style.top="{100.0 * (F64(block.row) + 0.5) / F64(preview.shown.shelves.size)}%"
     style.left="{block.left}%"
     style.width="{block.width}%"
     aria-label="Pin {machine.name}, {if block.is_arriving { "arriving on" } else { "on" }} {host.name}"
