@@ -1,5 +1,5 @@
 import test_tabs { css, open_tab }
-import ./helpers { go_to, open_squeeze, problem, squeeze_steps, steps_left }
+import ./helpers { go_to, open_rows, open_squeeze, problem, squeeze_steps, steps_left }
 
 with test_tabs
 
@@ -61,6 +61,32 @@ test "a host can be added and removed" {
   tab.click("Edit west")
   tab.click("Remove")
   expect tab.count(css(".with-chart")) == 6
+}
+
+test "adding a host that's too small to use doesn't leave more hosts running" {
+  set_time_limit(2m)
+  memory = [
+    19, 29, 19, 27, 18, 25, 17, 24, 22, 20, 18, 17, 20, 19, 23, 20, 19, 25, 27, 18, 25, 19, 18, 24,
+  ]
+  hosts = List.filled_by(12, at => "host,h{at + 1},64,32,,,")
+  machines = List.filled_by(24, at => "machine,m{at + 1},{memory[at]},1,h{at / 2 + 1},,")
+  tab = open_rows([hosts.join("\n"), machines.join("\n")])
+  before = steps_left(tab)
+  expect tab.texts(css("h1")) == ["Switch off 4 of 12 hosts"] and before.size == 4 + 8
+
+  go_to(tab, "Hosts")
+  tab.click("Add host")
+  tab.type("Name", "spare")
+  tab.type("Memory (GB)", "16")
+  tab.type("Processors (cores)", "8")
+  tab.click("Save")
+  go_to(tab, "Plan")
+  expect tab.texts(css("h1")) == ["Switch off 5 of 13 hosts"]
+  expect steps_left(tab).size <= 5 + 8 and steps_left(tab).has("Switch off spare")
+  expect tab.texts(css("dd"))[0] == "13 → 8"
+
+  tab.click("Undo")
+  expect tab.count(css(".shelf")) == 12 and steps_left(tab) == before
 }
 
 test "a host stays off through an edit, until it's said to be back on" {
