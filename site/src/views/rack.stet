@@ -71,7 +71,12 @@ pub view Rack() {
 view HostShelf(shelf: Shelf, on.open) {
   <div class="shelf is-{shelf.status.name}">
     <div class="host">
-      <button class="plain" aria-label={shelf.name} data-tip="See a day on {shelf.name}" on.click={on.open()}>
+      <button
+        class="plain"
+        aria-label={shelf.name}
+        data-tip="See a day on {shelf.name}"
+        on.click={on.open()}
+      >
         {shortened(shelf.name)}
       </button>
       <small>{shelf.status.label}</small>
