@@ -4,7 +4,7 @@ import random
 import ../rules/demand { peak }
 import ../rules/fleet { Step }
 import ../rules/inventory { Inventory, MachineId }
-import ../rules/plan { Plan }
+import ../rules/plan { Plan, is_plan }
 import ./board { Board, Puzzle }
 import ./covering { secure, time_shutdowns }
 import ./ordering { Hop, order_moves }
@@ -21,9 +21,17 @@ pub fn propose(current: Plan, seed: Int = 0, must_leave: [MachineId] = []) -> Li
   claim result == current.steps
     or is_better(current.fleet.inventory, must_leave, result, current.steps)
 
+  // Nor is it enough to beat them by a host that they leave idle, such as one that was just added.
+  claim every id, _ in current.fleet.inventory.hosts {
+    longer = current.steps + [Step.shut_down(id)]
+    if is_plan(current.fleet, longer) {
+      not is_better(current.fleet.inventory, must_leave, longer, result)
+    }
+  }
+
   // No host or move is saved by stranding a machine.
-  claim if every id in must_leave { sends_on(current.fleet.inventory, current.steps, id) } {
-    every id in must_leave { sends_on(current.fleet.inventory, result, id) }
+  claim if every id in must_leave { is_sent_on(current.fleet.inventory, current.steps, id) } {
+    every id in must_leave { is_sent_on(current.fleet.inventory, result, id) }
   }
 
   start = current.fleet.inventory
@@ -49,6 +57,8 @@ pub fn propose(current: Plan, seed: Int = 0, must_leave: [MachineId] = []) -> Li
 
 // True if the steps take the machine away from where it is, or from where it's moving to.
 fn sends_on(inventory: Inventory, steps: [Step], id: MachineId) -> Bool {
+  claim result == is_sent_on(inventory, steps, id)
+
   machine = inventory.machines.get(id) else return false
   steps.any(step => step is :move(moved, to) and moved == id and to != machine.destination())
 }
@@ -68,7 +78,13 @@ spec fn is_better(
 }
 
 spec fn sent_on(inventory: Inventory, must_leave: [MachineId], steps: [Step]) -> Int {
-  must_leave.count(id => sends_on(inventory, steps, id))
+  must_leave.count(id => is_sent_on(inventory, steps, id))
+}
+
+spec fn is_sent_on(inventory: Inventory, steps: [Step], id: MachineId) -> Bool {
+  inventory.machines.get(id) is some(machine) and any step in steps {
+    step is :move(moved, to) and moved == id and to != machine.destination()
+  }
 }
 
 spec fn shutdowns(steps: [Step]) -> Int { steps.count(step => step is :shut_down(_)) }

@@ -1,5 +1,6 @@
 import ../rules/fleet { Fleet }
-import ../rules/inventory { HostId, MachineId }
+import ../rules/inventory { Host, HostId, MachineId, Wish }
+import ../rules/job { Job }
 import ../rules/samples { sample }
 
 fn move(machine: Int, to: Int) -> Step { :move(MachineId(machine), HostId(to)) }
@@ -93,4 +94,51 @@ test "a stranded machine is sent on, though there's no cover before or after" {
   var start = with_cover(sample([8, 10, 10], [(0, 4), (1, 6), (2, 9)], [(0, 2)]))
   start.hosts[HostId(0)].wish = :retire
   expect propose(Plan.under_way(Fleet(start)), must_leave: [MachineId(0)]) == [move(0, 1)]
+}
+
+// Its machines are two to a host, and each three of them would fill one exactly. Only a lucky
+// search finds that, so the job is given those steps, as far as the rules allow them.
+fn exact_fit(edit rng: random.Rng, needs_cover: Bool) -> Job {
+  var machines = List<(Int, Int)>(), steps = List<Step>()
+  for host in 0..8 {
+    (a, b) = (17 + rng.below(8), 17 + rng.below(8))
+    machines.extend([(host, a), (host, b), (8 + host / 2, 64 - a - b)])
+    steps.push(move(3 * host + 2, host))
+    if host % 2 == 1 { steps.push(off(8 + host / 2)) }
+  }
+
+  // The last two are a host that's off, and one that's large enough to cover any other.
+  var start = sample(List.filled(12, 64) + [16, 64], machines)
+  start.hosts[HostId(12)].is_off = true
+  start.hosts[HostId(13)].is_off = not needs_cover
+  start.needs_cover = needs_cover
+  var job = Job(Fleet(start))
+  expect job.adopt(steps)
+  job
+}
+
+// Marked hosts switched off, hosts in all, and then fewer steps.
+fn merit(inventory: Inventory, steps: [Step]) -> (Int, Int, Int) {
+  hosts = inventory.hosts.filter((id, _) => steps.has(:shut_down(id)))
+  (hosts.count((_, host) => host.wish == :retire), hosts.size, -steps.size)
+}
+
+test "a host that's added or switched back on, at any point of a job, costs no better plan" {
+  set_time_limit(5m)
+  var rng = random.new(each(0..4))
+  for _ in 0..6 {
+    var job = exact_fit(edit rng, rng.chance(0.5))
+    for _ in 0..rng.below(4) { job.tick_off() }
+    if rng.chance(0.3) { job.start_move() }
+    id = HostId(if rng.chance(0.5) { 12 } else { 14 })
+    longer = job.plan.steps + [Step.shut_down(id)]
+
+    var inventory = copy job.plan.fleet.inventory
+    wish: Wish = if rng.chance(0.5) { :retire } else { :either }
+    inventory.hosts[id] = Host { name: "new", memory: 800 + rng.below(2400), processors: 800, wish }
+    job.revise(inventory)
+    expect job.adopt(propose(job.plan))
+    expect Plan.checked(Fleet(inventory), longer) is not none
+    expect merit(inventory, job.plan.steps) >= merit(inventory, longer)
+  }
 }
