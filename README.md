@@ -18,7 +18,7 @@ The page opens on an example. Press **Play the plan** to watch it, or click a st
 
 **A step can't jump the queue if that would break a rule.** The page then says why, and changes nothing. That's so if a move is under way, if the step's machine has an earlier move to make, if the step or one that it passes couldn't then be taken, or if the box for cover is ticked and a shutdown would be left without cover.
 
-A plan that still works is replaced only by one that takes more machines on from temporary stops on marked hosts, empties more of the hosts that you asked for, empties more hosts, or takes fewer moves. If a fleet can't shrink, the page suggests fewer pins, fewer kept hosts, a higher fill limit or unticking the box for cover, naming only those that apply. A host's name opens a chart of its day, with a slider for each hour's figures.
+A plan that still works is replaced only by one that takes more machines on from temporary stops on marked hosts, empties more of the hosts that you asked for, empties more hosts, or takes fewer moves. **Adding a host, or switching one back on, never costs you a better plan that still works:** the new one is at least as good as the old steps followed by switching that host off, if the rules and the box allow those. If a fleet can't shrink, the page suggests fewer pins, fewer kept hosts, a higher fill limit or unticking the box for cover, naming only those that apply. A host's name opens a chart of its day, with a slider for each hour's figures.
 
 **A figure may have any number of decimals. Demand is rounded up, and capacity down, to the hundredth.** So a machine of 0.125 GB counts as 0.13, and a host of 255.875 GB as 255.87. A host that such figures fill to the brim may then be refused as overloaded. Once rounded, a figure can be at most 1000000, and a capacity has to be at least 0.01. A figure that's refused gets its reason, and the shape buttons and the chart leave it as it is.
 
@@ -111,6 +111,7 @@ The rules below are proved too, as far as each one says. The proofs stop at the 
 - "Do this next" is refused, and changes nothing, exactly when the step's machine has an earlier move, or the new order would break one of the rules here or under Cover. The reason that it gives is only tested.
 - Canceling a move as the page advises drops that move and its return, and keeps every other step in order. Those steps leave each machine on the host where the longer plan would have.
 - Any other cancel, or an edit, keeps the steps if they still work, and the search replaces them only with better ones. What makes steps better is, in this order: more machines taken on from temporary stops on marked hosts, more marked hosts switched off, more hosts in all, and fewer moves. Knowing which machines are at such a stop is only tested.
+- If the steps that were kept could be followed by switching off a host, such as one that you've just added or switched back on, the search's answer is at least as good as that longer plan. That this answer then passes its check is only tested. With the box ticked, the old steps are kept only if the page still finds their restart lists with that host running.
 
 ### Cover
 

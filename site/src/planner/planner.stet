@@ -52,7 +52,21 @@ pub fn propose(current: Plan, seed: Int = 0, must_leave: [MachineId] = []) -> Li
     if cost(start, must_leave, steps) < cost(start, must_leave, best) { best = steps }
   }
 
-  if cost(start, must_leave, best).0 < cost(start, must_leave, kept).0 { best } else { kept }
+  if cost(start, must_leave, best).0 >= cost(start, must_leave, kept).0 { best = kept }
+  extended = kept + current.last_shutdowns()
+  prove every id, _ in start.hosts {
+    longer = kept + [Step.shut_down(id)]
+    if is_plan(current.fleet, longer) { not is_better(start, must_leave, longer, extended) }
+  } by {
+    adds_shutdowns(start, must_leave, kept, [Step.shut_down(id)])
+    adds_shutdowns(start, must_leave, kept, current.last_shutdowns())
+  }
+
+  if cost(start, must_leave, extended).0 < cost(start, must_leave, best).0 {
+    extended
+  } else {
+    best
+  }
 }
 
 // True if the steps take the machine away from where it is, or from where it's moving to.
@@ -75,6 +89,23 @@ spec fn is_better(
   if more_marked != 0 { return more_marked > 0 }
   if shutdowns(steps) != shutdowns(other) { return shutdowns(steps) > shutdowns(other) }
   steps.size < other.size
+}
+
+proof fn adds_shutdowns(
+  inventory: Inventory,
+  must_leave: [MachineId],
+  steps: [Step],
+  last: [Step],
+) {
+  require every step in last { step is :shut_down(_) }
+  claim sent_on(inventory, must_leave, steps + last) == sent_on(inventory, must_leave, steps)
+  claim shutdowns(steps + last) == shutdowns(steps) + last.size
+  claim marked_shutdowns(inventory, steps + last)
+    == marked_shutdowns(inventory, steps) + marked_shutdowns(inventory, last)
+
+  prove every id in must_leave {
+    is_sent_on(inventory, steps + last, id) == is_sent_on(inventory, steps, id)
+  }
 }
 
 spec fn sent_on(inventory: Inventory, must_leave: [MachineId], steps: [Step]) -> Int {
