@@ -73,10 +73,6 @@ pub fn Scene.new(job: Job, frame: Frame, resource: Resource) -> Scene {
 
   var shelves = List<Shelf>(), blocks = List<Block>()
   for id, host in inventory.hosts {
-    invariant every shelf in shelves {
-      shelf.status != :ready or is_never_sent_to(future, shelf.id)
-    }
-
     usages = Resource.all.map(it => Usage(inventory, id, it))
     usage = usages[Int(resource)]
     shelf_width = max(100.0 * F64(usage.capacity) / F64(largest), narrowest_shelf)

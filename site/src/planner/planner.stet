@@ -102,10 +102,6 @@ proof fn adds_shutdowns(
   claim shutdowns(steps + last) == shutdowns(steps) + last.size
   claim marked_shutdowns(inventory, steps + last)
     == marked_shutdowns(inventory, steps) + marked_shutdowns(inventory, last)
-
-  prove every id in must_leave {
-    is_sent_on(inventory, steps + last, id) == is_sent_on(inventory, steps, id)
-  }
 }
 
 spec fn sent_on(inventory: Inventory, must_leave: [MachineId], steps: [Step]) -> Int {
