@@ -145,8 +145,9 @@ The rule is stated in `site/src/rules/cover.stet`.
 - **How often the page can tell that no plan is better.** Its lower bound is exact on 498 of the 600 fleets, and on 130 of the 200 with the box ticked. On the rest, it says only that no way was found.
 - **That replanning doesn't leave a machine at its temporary stop on a marked host.** It's tried at every moment of 1,000 small random jobs, and in 15 more after each pin, removal or kept host that could spoil the plan.
 - **That a chosen order lasts** through a reload, an edit, a replan and another tab's Undo, and that the step comes into view. Choosing is also compared with a slow model, at each later place in the steps of 300 small random jobs. With 100 hosts and 1,000 machines, a press took about a second in Chromium, or under two with the box ticked.
-- **That a tab that's left alone saves nothing, and catches up.** It's tried in ten random sessions, where the tab hears of each save late or never.
+- **That a tab that's left alone saves nothing, and catches up.** It's tried in ten random sessions, where the tab hears of each save late or never. `slow/two_windows.mjs`, which is run by hand, ticks off 40 steps of a large job beside a slowed window in Chromium, and then kills the browser.
 - **That the page opens again as you left it, unless it was warning you.** It's tried after each change in six random sessions, as storage fills and empties.
+- **That the shelves show their names and statuses,** with nothing cut or overlapping and the blocks to scale. It's measured in Chromium, with names in several scripts, at widths from 390 pixels.
 - **That exporting and importing gives back the same fleet and settings,** whatever settings the page has. It's tried on generated fleets. That an import loses no wish is tried with each flag in each cell of a small file.
 - **All that goes into the rules and comes out of them:** which rule each button calls, reading forms, reading and writing spreadsheets, refusing a form that another tab has overtaken, the browser's storage and its recovery after a crash, Undo, the rest of the summary, and the figures and drawings.
 
