@@ -38,7 +38,7 @@ An export begins with a byte-order mark, so that a spreadsheet program can tell 
 
 ## Saving
 
-**If a change can't be saved,** because the browser's storage is full or blocked, every screen warns you until the job on show has been saved. Each later change tries again. Meanwhile the page works as usual, and the Fleet menu can export the fleet and download the steps. A tab that's warning you keeps its own job, and doesn't follow the others. If one of them saves meanwhile, that's what a reload brings back, and the warning stays until then.
+**If a change can't be saved,** because the browser's storage is full or blocked, every screen warns you until the job on show has been saved. Each later change tries again. Meanwhile the page works as usual, and the Fleet menu can export the fleet and download the steps. A tab that's warning you keeps its own job, and doesn't follow the others. If one of them saves meanwhile, that's what a reload brings back, and the warning stays until then. Recovery after a crash needs room for a second copy of the job, and there's no warning if only that copy doesn't fit.
 
 **A tab saves only what you do in it.** One that's just left open follows the others, and never replaces their job or empties their Undo, however far behind it is. So a job that was closed while it was being planned is planned again each time that it opens, until you change something.
 
