@@ -1,5 +1,8 @@
 import test_tabs { css, open_tab, role, wait }
-import ./helpers { go_to, open_squeeze, settle, squeeze_steps, steps_done, steps_left }
+import ./helpers {
+  go_to, import_text, one_machine, open_squeeze, settle, sheet_of, squeeze_steps, steps_done,
+  steps_left,
+}
 
 with test_tabs
 
@@ -41,6 +44,22 @@ test "a tick can be undone and redone" {
   expect steps_left(tab) == squeeze_steps and tab.is_disabled("Undo")
   tab.click("Redo")
   expect steps_left(tab) == squeeze_steps[1..]
+}
+
+test "Undo goes back a hundred changes, and no further" {
+  set_time_limit(3m)
+  tab = open_tab("/")
+  import_text(tab, sheet_of(one_machine + ["setting,fill_limit,,,,,100%"]))
+  for count in 0..101 {
+    tab.type("Fill hosts up to", if count % 2 == 0 { "95" } else { "100" })
+  }
+
+  for _ in 0..100 {
+    expect tab.is_enabled("Undo")
+    tab.click("Undo")
+  }
+
+  expect tab.is_disabled("Undo") and tab.value("Fill hosts up to") == "95"
 }
 
 test "replanning halfway through a move keeps the finished steps, and a plan that's still best" {

@@ -73,6 +73,24 @@ test "a file that breaks a rule is refused" {
   expect steps_left(tab) == squeeze_steps
 }
 
+test "an unknown kind, a semicolon in a name and a machine that backs itself up are refused" {
+  (rows, expected) = each(
+    ("server,a,32,16,,,", "Line 2: The kind has to be host, machine or setting."),
+    (`host,"a;b",32,16,,,`, "Line 2: A name can't have a semicolon in it."),
+    ("host,a,32,16,,,\nmachine,x,4,1,a,x,", "Line 3: A machine can't be its own backup."),
+  )
+
+  tab = open_squeeze()
+  import_text(tab, sheet_of([rows]))
+  expect problem(tab) == expected
+}
+
+test "a file of hosts alone is taken, and the page asks for machines" {
+  tab = open_squeeze()
+  import_text(tab, sheet_of(["host,a,32,16,,,"]))
+  expect tab.texts(css("h1")) == ["Now add your machines"]
+}
+
 test "work is replaced only after a yes, and even then can be brought back" {
   tab = open_squeeze()
   tab.click("Mark done")

@@ -38,6 +38,11 @@ pub const squeeze_steps: List<Text> = [
   "Switch off relic",
 ]
 
+// One machine, x, has to leave b for a, and c is empty.
+pub const one_machine: List<Str> = [
+  "host,a,32,16,,,keep", "host,b,32,16,,,", "host,c,32,16,,,", "machine,x,4,1,b,,",
+]
+
 pub fn steps_left(tab: BrowserTab) -> List<Text> { tab.texts(css(".to-do .wording")) }
 pub fn steps_done(tab: BrowserTab) -> List<Text> { tab.texts(css(".done .wording")) }
 pub fn tally(tab: BrowserTab) -> Text { tab.texts(css(".tally")).join("") }
@@ -45,6 +50,17 @@ pub fn tally(tab: BrowserTab) -> Text { tab.texts(css(".tally")).join("") }
 pub fn go_to(tab: BrowserTab, screen: Str) {
   tab.click(role(:tab, screen))
   settle()
+}
+
+// Fills in the form for a new host, and comes back to the plan.
+pub fn add_host(tab: BrowserTab, name: Str, memory: Str, cores: Str) {
+  go_to(tab, "Hosts")
+  tab.click("Add host")
+  tab.type("Name", name)
+  tab.type("Memory (GB)", memory)
+  tab.type("Processors (cores)", cores)
+  tab.click("Save")
+  go_to(tab, "Plan")
 }
 
 pub fn problem(tab: BrowserTab) -> Text { tab.texts(css("dialog .alert")).join("") }
@@ -80,6 +96,14 @@ pub fn open_ticked(rows: [Str], fill_limit: FillLimit = 100) -> BrowserTab {
 }
 
 pub fn statuses(tab: BrowserTab) -> List<Text> { tab.texts(css(".host small")) }
+
+// The blocks that have the class which colors the legend's swatch with this label.
+pub fn blocks_colored(tab: BrowserTab, label: Str) -> Text {
+  at = tab.texts(css(".legend li")).find(label) else panic("the legend has that label")
+  classes = tab.attribute(css(".legend li:nth-child({at + 1}) .swatch"), "class") else ""
+  color = classes.words().list().first_where(it => it.starts_with("is-")) else panic("it has one")
+  css(".block.{color}")
+}
 
 // Presses a control that makes the page plan again.
 pub fn change(tab: BrowserTab, control: Str) {

@@ -1,5 +1,5 @@
 import test_tabs { css, open_tab }
-import ./helpers { go_to, open_rows, open_squeeze, problem, squeeze_steps, steps_left }
+import ./helpers { add_host, go_to, open_rows, open_squeeze, problem, squeeze_steps, steps_left }
 
 with test_tabs
 
@@ -74,13 +74,7 @@ test "adding a host that's too small to use doesn't leave more hosts running" {
   before = steps_left(tab)
   expect tab.texts(css("h1")) == ["Switch off 4 of 12 hosts"] and before.size == 4 + 8
 
-  go_to(tab, "Hosts")
-  tab.click("Add host")
-  tab.type("Name", "spare")
-  tab.type("Memory (GB)", "16")
-  tab.type("Processors (cores)", "8")
-  tab.click("Save")
-  go_to(tab, "Plan")
+  add_host(tab, "spare", "16", "8")
   expect tab.texts(css("h1")) == ["Switch off 5 of 13 hosts"]
   expect steps_left(tab).size <= 5 + 8 and steps_left(tab).has("Switch off spare")
   expect tab.texts(css("dd"))[0] == "13 → 8"

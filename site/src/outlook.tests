@@ -25,6 +25,13 @@ test "the summary follows the job to its end" {
   expect tab.texts(css("h1, dd")) == ["All done: 1 host switched off", "2", "100%", "50%"]
 }
 
+test "the summary names six of the hosts to empty, and counts the rest" {
+  rows = List.filled_by(8, at => "host,h{at + 1},32,16,,,\nmachine,m{at + 1},4,1,h{at + 1},,")
+  tab = open_rows(["host,a,32,16,,,keep", rows.join("\n")])
+  expect tab.texts(css(".detail"))
+    == ["Emptying h1, h2, h3, h4, h5, h6 and 2 more takes 8 moves. No plan could switch off more."]
+}
+
 test "a lower fill limit can rule a plan out" {
   tab = open_squeeze()
   tab.type("Fill hosts up to", "95%")

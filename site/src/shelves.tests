@@ -2,7 +2,7 @@
 import random
 import test_tabs { BoundingBox, BrowserTab, css, wait }
 import unicode
-import ./helpers { open_with, sheet_of }
+import ./helpers { blocks_colored, open_rows, open_with, sheet_of }
 import ./rules/job { Job }
 import ./spreadsheet { read_fleet }
 
@@ -65,6 +65,21 @@ test "hosts with ordinary names can be told apart, on a phone or a desk" {
     wait(700ms)
     expect_legible(tab)
   }
+}
+
+test "a name loses its middle at 65 characters, and a small host's tray is still wide enough" {
+  (start, end) = ("a".repeat(32), "b".repeat(32))
+  tab = open_rows([
+    "host,{start}{end},512,16,,,keep",
+    "host,{start}x{end},16,16,,,keep",
+    "machine,vm,8,1,{start}x{end},,",
+  ])
+
+  expect tab.texts(css(".host button")) == ["{start}{end}", "{start}…{end}"]
+  trays = tab.bounding_boxes(css(".tray"))
+  expect (trays[1].width - trays[0].width * 0.3).abs() < 0.5
+  expect (tab.bounding_box(css(".block")).width - trays[1].width / 2.0).abs() < 0.5
+  expect tab.texts(blocks_colored(tab, "Stays")) == ["vm"]
 }
 
 // Wide letters, narrow ones, ones with places to break a line, and ones of several code points.

@@ -1,8 +1,8 @@
 // What the page does when "Survive the loss of any one host" is ticked.
 import test_tabs { BrowserTab, css, open_tab }
 import ./helpers {
-  box, change, choose, cover_note, go_to, if_it_fails, open_rows, open_ticked, settle, statuses,
-  steps_left, warehouse,
+  add_host, box, change, choose, cover_note, go_to, if_it_fails, open_rows, open_ticked, settle,
+  statuses, steps_left, warehouse,
 }
 
 with test_tabs
@@ -155,6 +155,22 @@ test "an empty host that's to be filled isn't a standby" {
 
   expect tally(tab) == (1, 1) and statuses(tab)[2..].sorted() == ["Empty", "Standby"]
   expect tab.has_text(css(".detail"), "The planner couldn't empty a.")
+}
+
+test "two standbys are named together, and stay on when a host that's no use as cover is added" {
+  tab = open_ticked([
+    "host,a,32,4,,,keep", "host,b,8,16,,,keep", "host,c,32,4,,,", "host,d,8,16,,,",
+    "machine,x,30,1,a,,", "machine,y,1,14,b,,",
+  ])
+
+  sentence = "c and d stay on for cover, in case another host fails."
+  expect steps_left(tab) == [] and statuses(tab)[2..] == ["Standby", "Standby"]
+  expect tab.has_text(css(".detail"), sentence)
+
+  add_host(tab, "e", "4", "2")
+  expect steps_left(tab) == ["Switch off e"]
+  expect statuses(tab)[2..] == ["Standby", "Standby", "Can switch off"]
+  expect tab.has_text(css(".detail"), sentence)
 }
 
 test "cover costs a room of ten hosts one shutdown" {

@@ -2,7 +2,12 @@
 // its own here, so that the test can choose when a save crosses over.
 import random
 import test_tabs { BrowserTab, TabStorageArea, css, open_tab, wait }
-import ./helpers { open_squeeze, open_ticked, settle, steps_left, tally }
+import ./helpers {
+  change, one_machine, open_saved, open_squeeze, open_ticked, settle, sheet_of, steps_left, tally,
+}
+import ./rules/inventory { HostId, MachineId }
+import ./saving { Saved }
+import ./spreadsheet { read_fleet }
 
 with test_tabs
 
@@ -23,6 +28,27 @@ fn open_behind(saves: Saves) -> BrowserTab {
   tab.reload()
   settle()
   tab
+}
+
+test "a better plan from a replan is saved, so another window and a reload show it" {
+  (x, a, b, c) = (MachineId(0), HostId(0), HostId(1), HostId(2))
+  first = open_saved(Saved {
+    inventory: read_fleet(sheet_of(one_machine)).inventory,
+    steps: [:move(x, c), :shut_down(b), :move(x, a), :shut_down(c)],
+    done: [],
+    needs_planning: false,
+  })
+
+  expect steps_left(first)
+    == ["Move x from b to c temporary stop", "Switch off b", "Move x from c to a", "Switch off c"]
+  second = open_tab("/")
+  change(first, "Replan from here")
+  better: List<Text> = ["Switch off c", "Move x from b to a", "Switch off b"]
+  expect first.is_visible("Found a better plan.")
+  expect steps_left(first) == better and steps_left(second) == better
+  first.reload()
+  settle()
+  expect steps_left(first) == better
 }
 
 test "a window that hears of one tick's copy after the next tick doesn't take that tick back" {
