@@ -30,7 +30,7 @@ view Page() {
   <div on.keydown={if @listener.press(event, @available) is some(chosen) { commands.run(chosen) }}>
     <TopBar/>
     <main>
-      if state.is_save_unreadable and state.is_example {
+      if state.store.is_unreadable and state.is_example {
         <p class="alert warning" role="alert">
           "Your saved fleet couldn't be read, so this is an example. Any change here will replace it."
         </p>
@@ -49,7 +49,7 @@ view Page() {
           :machines => <MachinesScreen/>
         }
       </tabs.Panel>
-      if state.is_unsaved {
+      if state.store.has_unsaved_work {
         <p class="alert danger unsaved" role="alert">
           "Your latest changes aren't saved in this browser, and a reload will lose them. "
           "Use the Fleet menu to export the fleet and download the steps."
