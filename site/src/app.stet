@@ -4,6 +4,7 @@ import widgets/shortcuts
 import widgets/tabs
 import widgets/toasts
 import widgets/tooltips
+import ./changes
 import ./commands
 import ./state
 import ./views/fleet_menu { FleetMenu }
@@ -81,7 +82,7 @@ view TopBar() {
       if state.is_example {
         <span class="example wide-only">
           "This is an example. "
-          <button class="link" on.click={state.start_empty()}>"Enter your own"</button>
+          <button class="link" on.click={changes.start_empty()}>"Enter your own"</button>
         </span>
       }
       <button

@@ -1,6 +1,7 @@
 // The keyboard shortcuts. Ticking a step off has none, since a stray key mustn't say that it's
 // done.
 import widgets/shortcuts { Command }
+import ./planning
 import ./preview
 import ./state
 
@@ -26,6 +27,6 @@ pub fn run(chosen: Action) {
     :play => preview.toggle_playing()
     :look_ahead => preview.go_to(min(preview.position + 1, preview.last_position))
     :look_back => preview.go_to(max(preview.position - 1, 0))
-    :replan => state.replan()
+    :replan => planning.replan()
   }
 }

@@ -2,6 +2,7 @@
 import browser
 import icons { Icon }
 import widgets/menus { Menu, MenuItem }
+import ../changes
 import ../examples { Example }
 import ../outages { steps_to_download }
 import ../spreadsheet
@@ -10,7 +11,9 @@ import ../state
 pub view FleetMenu(on.import, on.help) {
   <Menu class="ghost">
     view label() { "Fleet" <Icon name={icons.chevron_down}/> }
-    <MenuItem on.click={state.start_empty()}><Icon name={icons.file_plus}/>"Start empty"</MenuItem>
+    <MenuItem on.click={changes.start_empty()}>
+      <Icon name={icons.file_plus}/>"Start empty"
+    </MenuItem>
     <MenuItem on.click={on.import()}><Icon name={icons.upload}/>"Import a spreadsheet…"</MenuItem>
     <MenuItem on.click={Files.download(File([spreadsheet.write(state.now)], "fleet.csv"))}>
       <Icon name={icons.download}/>"Export as a spreadsheet"
@@ -23,7 +26,7 @@ pub view FleetMenu(on.import, on.help) {
     </MenuItem>
     <hr/>
     for example in Example.all {
-      <MenuItem on.click={state.open(example.job())}>"Example: {example.label}"</MenuItem>
+      <MenuItem on.click={changes.open(example.job())}>"Example: {example.label}"</MenuItem>
     }
     <hr/>
     <MenuItem on.click={on.help()}><Icon name={icons.keyboard}/>"Keyboard shortcuts"</MenuItem>

@@ -1,3 +1,4 @@
+import ../changes
 import ../rules/demand { amount_text, read_capacity }
 import ../rules/editing { put_host, refuse, refuse_stale_form, remove_host }
 import ../rules/inventory { Host, HostId, Wish }
@@ -30,14 +31,14 @@ pub view HostForm(id: HostId?, on.close) {
       is_off: @saved?.is_off == true and not @turns_on,
     }
 
-    state.revise(it => put_host(edit it, id, host))
+    changes.revise(it => put_host(edit it, id, host))
     on.close()
   }
 
   fn remove() {
     known = id else return
     check_unchanged()
-    state.revise(it => remove_host(edit it, known))
+    changes.revise(it => remove_host(edit it, known))
     on.close()
   }
 

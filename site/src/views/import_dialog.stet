@@ -1,6 +1,7 @@
 import browser
 import uploads
 import widgets/dialog
+import ../changes
 import ../examples { Example }
 import ../rules/editing { refuse }
 import ../rules/job { Job }
@@ -23,7 +24,7 @@ pub view ImportDialog(on.close) {
       return
     }
 
-    state.open(Job(fleet))
+    changes.open(Job(fleet))
     await on.close()
   }
 

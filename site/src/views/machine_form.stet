@@ -1,5 +1,6 @@
 import text_search
 import widgets/combobox { MultiSelect, Option }
+import ../changes
 import ../rules/demand { Resource, day_text, read_day }
 import ../rules/editing { put_machine, refuse, refuse_stale_form, remove_machine, set_backups }
 import ../rules/inventory { HostId, Machine, MachineId }
@@ -50,7 +51,7 @@ pub view MachineForm(id: MachineId?, on.close) {
     }
 
     partners = copy @backups
-    state.revise(it => {
+    changes.revise(it => {
       kept_id = put_machine(edit it, id, machine)
       set_backups(edit it, kept_id, partners)
     })
@@ -61,7 +62,7 @@ pub view MachineForm(id: MachineId?, on.close) {
   fn remove() {
     known = id else return
     check_unchanged()
-    state.revise(it => remove_machine(edit it, known))
+    changes.revise(it => remove_machine(edit it, known))
     on.close()
   }
 

@@ -1,6 +1,7 @@
 import fields
 import icons { Icon }
 import extra/data_table { DataTable, actions_column, column }
+import ../changes
 import ../rules/demand { Resource, hours_in_day, peak }
 import ../rules/inventory { MachineId }
 import ../state
@@ -86,7 +87,7 @@ pub view MachinesScreen() {
             role="switch"
             aria-label="Pin {row.name}"
             checked={row.is_pinned}
-            on.change={state.toggle_pin(row.id)}
+            on.change={changes.toggle_pin(row.id)}
           />
         } else if field == "actions" {
           <button class="ghost icon small" aria-label="Edit {row.name}" on.click={@edited = row.id}>

@@ -1,3 +1,4 @@
+import ../changes
 import ../outages { Assurance }
 import ../outlook { Outlook }
 import ../rules/inventory { fill_limits }
@@ -37,7 +38,7 @@ view Summary() {
     <div class="settings">
       <label class="limit">
         "Fill hosts up to"
-        <select value={state.now.fill_limit} on.change={state.set_fill_limit(value)}>
+        <select value={state.now.fill_limit} on.change={changes.set_fill_limit(value)}>
           for limit in fill_limits { <option value={limit}>"{limit}%"</option> }
         </select>
       </label>
@@ -45,7 +46,7 @@ view Summary() {
         <input
           type="checkbox"
           checked={state.now.needs_cover}
-          on.change={state.set_needs_cover(checked)}
+          on.change={changes.set_needs_cover(checked)}
         />
         "Survive the loss of any one host"
       </label>

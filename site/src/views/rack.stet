@@ -2,6 +2,7 @@
 // so that one can slide from shelf to shelf.
 import icons { Icon }
 import unicode
+import ../changes
 import ../preview
 import ../rules/demand { Resource }
 import ../rules/inventory { HostId, MachineId }
@@ -137,7 +138,7 @@ view MachineBlock(block: Block) {
     aria-label="Pin {machine.name}, {if block.is_arriving { "arriving on" } else { "on" }} {host.name}"
     aria-pressed={machine.is_pinned}
     data-tip="{machine.name}: {preview.resource.quantity(block.amount)}.{backup_note}"
-    on.click={state.toggle_pin(block.machine)}
+    on.click={changes.toggle_pin(block.machine)}
     on.pointerenter={@pointed = block.machine}
     on.pointerleave={@pointed = none}
   >

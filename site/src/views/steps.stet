@@ -1,6 +1,8 @@
 // The numbered list of steps. Only the first that's left can be started or ticked off, since each
 // is safe only after those before it. A later one can be brought to the top, if the rules allow.
 import icons { Icon }
+import ../changes
+import ../planning
 import ../preview
 import ../rules/fleet { Step }
 import ../rules/job { Instruction }
@@ -28,7 +30,7 @@ pub view Steps() {
       if @total > 0 {
         <span class="muted tally">"{@done.size} of {@total} done"</span>
       }
-      <button class="small" disabled={@is_planning} on.click={state.replan()}>
+      <button class="small" disabled={@is_planning} on.click={planning.replan()}>
         <Icon name={icons.refresh_cw}/>"Replan from here"
       </button>
     </header>
@@ -81,7 +83,7 @@ pub view Steps() {
 
 // The focus goes to the step and not to "Mark done", which a second Enter would press.
 fn do_next(at: Size) {
-  if not state.do_next(at) { return }
+  if not changes.do_next(at) { return }
   Window.focus(next_step_id)
   Window.scroll_into_view(next_step_id)
 }
@@ -116,7 +118,7 @@ view Actions(step: Step) {
   <fieldset class="actions" aria-label="Next step" disabled={state.current.needs_planning}>
     if @is_moving { <p>"It's moving now, and counts against both hosts."</p> }
     if @advice is some(advice) { <p class="advice">{advice}</p> }
-    <button class="primary small" on.click={if event.click_count < 2 { state.tick_off() }}>
+    <button class="primary small" on.click={if event.click_count < 2 { changes.tick_off() }}>
       <Icon name={icons.check}/>"Mark done"
     </button>
     if step is :move(machine, _) {
@@ -124,7 +126,7 @@ view Actions(step: Step) {
         class="small"
         on.click={
           if event.click_count > 1 { return }
-          if @is_moving { state.cancel_move() } else { state.start_move() }
+          if @is_moving { changes.cancel_move() } else { changes.start_move() }
         }
       >
         if @is_moving { "Cancel move" } else { "Mark started" }
@@ -132,7 +134,7 @@ view Actions(step: Step) {
       <button
         class="ghost small"
         data-tip="Pin it where it is, and plan again"
-        on.click={if event.click_count < 2 { state.set_pinned(machine, true) }}
+        on.click={if event.click_count < 2 { changes.set_pinned(machine, true) }}
       >
         <Icon name={icons.pin}/>"Can't move"
       </button>
