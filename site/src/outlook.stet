@@ -3,9 +3,11 @@ import ./outages { Assurance }
 import ./planner/bound { is_unbeatable, needs_hosts }
 import ./rules/cover { Cover, has_every_list }
 import ./rules/demand { Resource, hours_in_day }
-import ./rules/inventory { HostId, Inventory }
+import ./rules/fleet { Fleet, Step }
+import ./rules/inventory { Inventory }
 import ./rules/job { Job }
-import ./rules/plan { Plan, can_spare, outcome }
+import ./rules/plan { Plan, outcome }
+import ./standby { Standby, standby_of }
 
 // A longer list of names is cut short.
 const most_names = 6
@@ -53,22 +55,23 @@ pub fn Outlook.new(job: Job) -> Outlook {
   }
 
   is_best = is_unbeatable(job.plan.fleet, end.running_count())
+  left_on = standbys(last, [], :for_good)
   sentences = [
     proposal(job),
-    waiting_for_cover(job.plan),
-    standing_by(end),
-    missed_wishes(end),
+    waiting_for_cover(standbys(job.plan.fleet, job.plan.steps, :until_its_turn)),
+    standing_by(left_on),
+    missed_wishes(last),
     verdict(job, is_best),
   ]
   Outlook {
-    headline: headline(job, end, is_best),
+    headline: headline(job, end, is_best, not left_on.is_empty()),
     detail: sentences.filter(it => not it.is_empty()).join(" "),
     figures,
     assurance: Assurance(last, not job.plan.steps.is_empty()),
   }
 }
 
-fn headline(job: Job, end: Inventory, is_best: Bool) -> Text {
+fn headline(job: Job, end: Inventory, is_best: Bool, has_standby: Bool) -> Text {
   running_at_end = end.running_count()
   running_now = job.plan.fleet.inventory.running_count()
   off = job.plan.fleet.inventory.hosts.size - running_now
@@ -78,7 +81,7 @@ fn headline(job: Job, end: Inventory, is_best: Bool) -> Text {
     "All done: {off.with_noun("host", "hosts")} switched off"
   } else if is_best {
     all_are_needed
-  } else if end.hosts.any((id, _) => is_standby(end, id)) {
+  } else if has_standby {
     "No way was found to switch off a host"
   } else {
     "No way was found to empty a host"
@@ -127,38 +130,34 @@ fn clearing_stops(job: Job) -> Text {
   "{subject} there to clear the temporary {noun} on {listed(hosts)}."
 }
 
-// The empty hosts whose shutdown has been put off.
-fn waiting_for_cover(planned: Plan) -> Text {
-  now = planned.fleet.inventory
-  waiting = now.hosts.filter((id, _) => {
-    is_standby(now, id) and planned.steps.has(:shut_down(id)) and not can_spare(planned.fleet, id)
-  })
+// The names of the hosts that are this kind of standby.
+fn standbys(fleet: Fleet, future: [Step], kind: Standby) -> List<Text> {
+  fleet.inventory.hosts
+    .filter((id, _) => standby_of(fleet, id, future) == kind)
+    .map((_, host) => host.name)
+}
 
-  match waiting.map((_, host) => host.name) {
+fn waiting_for_cover(names: [Text]) -> Text {
+  match names {
     [] => ""
     [name] => "{name} stays on for cover until its turn."
-    names => "{listed(names)} stay on for cover until their turn."
+    else => "{listed(names)} stay on for cover until their turn."
   }
 }
 
-fn standing_by(end: Inventory) -> Text {
-  match end.hosts.filter((id, _) => is_standby(end, id)).map((_, host) => host.name) {
+fn standing_by(names: [Text]) -> Text {
+  match names {
     [] => ""
     [name] => "{name} stays on for cover, in case another host fails."
-    names => "{listed(names)} stay on for cover, in case another host fails."
+    else => "{listed(names)} stay on for cover, in case another host fails."
   }
 }
 
-fn is_standby(inventory: Inventory, id: HostId) -> Bool {
-  inventory.needs_cover
-    and inventory.is_running(id)
-    and inventory.hosts[id].wish != :keep
-    and inventory.guests(id).is_empty()
-}
-
-fn missed_wishes(end: Inventory) -> Text {
-  missed = end.hosts
-    .filter((id, host) => host.wish == :retire and not host.is_off and not is_standby(end, id))
+fn missed_wishes(end: Fleet) -> Text {
+  missed = end.inventory.hosts
+    .filter(
+      (id, host) => host.wish == :retire and not host.is_off and standby_of(end, id, []) is none
+    )
     .values()
   if missed.is_empty() {
     ""

@@ -5,7 +5,8 @@ import ./rules/demand { Resource }
 import ./rules/fleet { Fleet, Step }
 import ./rules/inventory { HostId, Inventory, MachineId }
 import ./rules/job { Job, last_trip }
-import ./rules/plan { Plan, can_spare, outcome }
+import ./rules/plan { Plan, outcome }
+import ./standby { standby_of }
 import ./usage { Usage }
 
 // A host that's far smaller than the largest is drawn this wide, so that its machines can be seen.
@@ -168,11 +169,10 @@ fn status_of(fleet: Fleet, id: HostId, future: [Step], is_planning: Bool) -> Sta
 
   inventory = fleet.inventory
   host = inventory.hosts[id]
-  is_empty = not inventory.machines.any((_, machine) => machine.is_on(id))
   if host.is_off { return :off }
   if future.has(:shut_down(id)) {
-    if not is_empty { return :emptying }
-    if inventory.needs_cover and not can_spare(fleet, id) { return :standby }
+    if inventory.has_guests(id) { return :emptying }
+    if standby_of(fleet, id, future) is not none { return :standby }
     return if future.any(step => step is :move(_, to) and to == id) { :needed } else { :ready }
   }
 
@@ -181,25 +181,14 @@ fn status_of(fleet: Fleet, id: HostId, future: [Step], is_planning: Bool) -> Sta
     return :pinned
   }
 
-  if not is_empty { return :running }
+  if inventory.has_guests(id) { return :running }
 
-  // Only the need for cover makes a finished plan leave a host empty and running.
-  is_left_empty = not is_planning and is_empty_after(future, id)
-  if inventory.needs_cover and is_left_empty { :standby } else { :vacant }
+  // While the page is planning, a shutdown may yet be found for it.
+  if not is_planning and standby_of(fleet, id, future) is not none { :standby } else { :vacant }
 }
 
 spec fn is_never_sent_to(steps: [Step], host: HostId) -> Bool {
   every step in steps {
     if step is :move(_, to) { to != host }
   }
-}
-
-// True if each machine that the steps send to the host moves again.
-fn is_empty_after(steps: [Step], host: HostId) -> Bool {
-  for at, step in steps {
-    :move(id, to) = step else continue
-    if to == host and not steps[at + 1..].any(later => later.moves(id)) { return false }
-  }
-
-  true
 }

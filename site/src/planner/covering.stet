@@ -1,7 +1,8 @@
 // Keeps every running host covered, by changing where machines end and when hosts are switched off.
 import ../rules/cover { is_covered }
 import ../rules/fleet { Fleet, Step }
-import ../rules/plan { replay }
+import ../rules/inventory { HostId }
+import ../rules/plan { after_shutdown, switch_off_idle }
 import ./board { Board, Puzzle, slot_count }
 import ./packing { Search }
 import ./restarts { find_places }
@@ -140,31 +141,22 @@ fn spare_moves(puzzle: Puzzle, take goal: Board, is_open: [Bool], edit search: S
 // Puts off each shutdown until the page would find cover after it, trying again at each later one
 // and at the end. A host that's then empty goes too, unless it's needed as a standby.
 pub fn time_shutdowns(take fleet: Fleet, steps: [Step]) -> List<Step>? {
-  var timed = List<Step>(), waiting = List<Step>()
+  var timed = List<Step>(), waiting = List<HostId>()
   for step in steps {
-    if step is :move(_, _) {
+    :shut_down(host) = step else {
       fleet.carry_out(step) catch _ { return none }
       timed.push(step)
       continue
     }
 
-    waiting.push(step)
-    while waiting.first() is some(first) and shut_down_if_covered(edit fleet, first) {
-      timed.push(waiting.remove(0))
+    waiting.push(host)
+    while waiting.first() is some(first) {
+      fleet = after_shutdown(fleet, first) else break
+      timed.push(:shut_down(waiting.remove(0)))
     }
   }
 
-  empty = fleet.inventory.hosts.keys().filter(id => fleet.inventory.guests(id).is_empty())
-  for step in waiting + empty.map(id => Step.shut_down(id)) {
-    if shut_down_if_covered(edit fleet, step) { timed.push(step) }
-  }
-
+  hosts = waiting + fleet.inventory.hosts.keys()
+  timed.append(switch_off_idle(edit fleet, hosts))
   if timed.any(step => step is :shut_down(_)) and not is_covered(fleet) { none } else { timed }
-}
-
-fn shut_down_if_covered(edit fleet: Fleet, step: Step) -> Bool {
-  after = replay(fleet, [step]) else return false
-  if not is_covered(after) { return false }
-  fleet = after
-  true
 }

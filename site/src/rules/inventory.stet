@@ -100,6 +100,10 @@ pub fn Inventory.guests(self, host: HostId) -> List<MachineId> {
   @machines.keys().filter(id => @machines[id].is_on(host))
 }
 
+pub fn Inventory.has_guests(self, host: HostId) -> Bool {
+  @machines.any((_, machine) => machine.is_on(host))
+}
+
 pub fn Inventory.backup_names(self, id: MachineId) -> List<Text> {
   @backups_of(id).filter(backup => @machines.has(backup)).map(backup => @machines[backup].name)
 }

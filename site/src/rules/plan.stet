@@ -5,6 +5,8 @@ import ./fleet { Fleet, Step }
 import ./inventory { HostId, Inventory, MachineId }
 import ./safety { is_safe }
 
+part plan/shutdowns
+
 pub type Plan { pub readonly fleet: Fleet, pub readonly steps: List<Step> }
   claim outcome(@fleet, @steps) is not none
   claim spares_retiring_hosts(@fleet.inventory, @steps)
@@ -60,60 +62,6 @@ pub fn Plan.final_inventory(self) -> Inventory {
   claim outcome(@fleet, @steps) is some(end) and identical(result, end.inventory)
 
   @fleet_after(@steps.size).inventory
-}
-
-// The shutdowns that could follow the last step. Marked hosts go first, in case cover needs one of
-// the idle hosts to stay.
-pub fn Plan.last_shutdowns(self) -> List<Step> {
-  claim every step in result { step is :shut_down(_) }
-  claim every id, host in @fleet.inventory.hosts {
-    if is_plan(@fleet, @steps + [Step.shut_down(id)]) {
-      result.first() is some(:shut_down(first))
-        and (host.wish != :retire or @fleet.inventory.hosts.get(first)?.wish == :retire)
-    }
-  }
-
-  hosts = @fleet.inventory.hosts
-  var end = @fleet_after(@steps.size)
-  prove every id, _ in hosts {
-    if is_plan(@fleet, @steps + [Step.shut_down(id)]) { switched_off(end, id) is not none }
-  } by {
-    takes_one_more_step(@fleet, @steps + [Step.shut_down(id)], @steps.size)
-  }
-
-  marked = hosts.keys().filter(id => hosts[id].wish == :retire)
-  others = hosts.keys().filter(id => hosts[id].wish != :retire)
-  prove every id, host in hosts {
-    if host.wish == :retire { marked.has(id) } else { others.has(id) }
-  }
-
-  first = switch_off_idle(edit end, marked)
-  prove if first.first() is some(step) { step is :shut_down(id) and hosts.get(id)?.wish == :retire }
-  first + switch_off_idle(edit end, others)
-}
-
-// Switches off each of these hosts that can go when its turn comes, and returns those steps.
-fn switch_off_idle(edit current: Fleet, hosts: [HostId]) -> List<Step> {
-  claim every step in result { step is :shut_down(id) and hosts.has(id) }
-  claim if result.is_empty() {
-    identical(current, old current) and every id in hosts { switched_off(current, id) is none }
-  }
-
-  var steps = List<Step>()
-  for id in hosts {
-    current = switched_off(current, id) else continue
-    steps.push(:shut_down(id))
-  }
-
-  steps
-}
-
-// The fleet with this host off, if the rules and the box allow that.
-fn switched_off(current: Fleet, host: HostId) -> Fleet? {
-  // This saves copying the fleet for each host that's in use.
-  if current.inventory.machines.any((_, machine) => machine.is_on(host)) { return none }
-  after = try after_step(copy current, :shut_down(host))
-  if after.inventory.needs_cover and not is_covered(after) { none } else { after }
 }
 
 // What's left if the move under way is canceled, and the move that would undo it is left out. This
@@ -214,11 +162,6 @@ pub fn replay(start: Fleet, steps: [Step]) -> Fleet? {
   }
 
   current
-}
-
-// True if the host could be switched off now, and that would leave the rest covered.
-pub fn can_spare(current: Fleet, host: HostId) -> Bool {
-  after_step(current, :shut_down(host)) is some(after) and is_covered(after)
 }
 
 fn after_step(take current: Fleet, step: Step) -> Fleet? {

@@ -46,7 +46,8 @@ spec fn restarted_load(
   end.machines.keys().sum(id => restarted_share(end, list, id, host, resource, hour))
 }
 
-fn switched_off(take inventory: Inventory, host: HostId) -> Inventory {
+// The host no longer counts as running. Unlike a shutdown, this leaves its machines on it.
+fn with_host_down(take inventory: Inventory, host: HostId) -> Inventory {
   if inventory.hosts.has(host) { inventory.hosts[host].is_off = true }
   inventory
 }
@@ -119,7 +120,7 @@ proof fn a_failure_leaves_enough_room(
   claim count < end.running_count()
 
   failed = if end.is_running(largest) { largest } else { end.machines.values()[0].host }
-  after = switched_off(end, failed)
+  after = with_host_down(end, failed)
   steps_keep_the_unpinned_demand(start, end, resource, hour)
   prove every offer in offers {
     if after.is_running(offer.host) { is_restart_offer(end, offer, resource, hour) }
