@@ -1,3 +1,4 @@
+import random
 import ../rules/fleet { Fleet }
 import ../rules/inventory { Host, HostId, MachineId, Wish }
 import ../rules/job { Job }
