@@ -39,15 +39,18 @@ pub fn Saved.restore(self) -> Job? {
   }
 
   start = Fleet(@inventory) catch _ { return none }
-  stops = @stops else @stops_by_name()
-  if Plan.checked(start, @steps) is some(kept) {
-    return Job { plan: kept, done: @done, needs_planning: @needs_planning, stops }
-  }
+  kept = Plan.keeping(start, @steps)
+  are_dropped = kept.steps != @steps
 
   // Steps that can't be taken mean a damaged save. Ones that just fill a retiring host, lose cover,
-  // or put off the move that's under way, are dropped.
-  _ = try replay(start, @steps)
-  Job { plan: Plan.under_way(start), done: @done, needs_planning: true, stops }
+  // or put off the move that's under way, are planned again.
+  if are_dropped and replay(kept.fleet, @steps) is none { return none }
+  Job {
+    plan: kept,
+    done: @done,
+    needs_planning: @needs_planning or are_dropped,
+    stops: @stops else @stops_by_name(),
+  }
 }
 
 // An earlier version of the page saved no stops, but its finished steps show them.

@@ -1,6 +1,6 @@
 // Which empty hosts stay on for cover. The rack asks about the moment on show, and the summary
 // about now and about the end of the plan.
-import ./rules/fleet { Fleet, Step }
+import ./rules/fleet { Fleet, Step, is_temporary_stop }
 import ./rules/inventory { HostId }
 import ./rules/plan { after_shutdown }
 
@@ -25,8 +25,7 @@ pub fn standby_of(fleet: Fleet, id: HostId, future: [Step]) -> Standby? {
 // True if each machine that the steps send to the host moves again.
 fn is_empty_after(steps: [Step], host: HostId) -> Bool {
   for at, step in steps {
-    :move(id, to) = step else continue
-    if to == host and not steps[at + 1..].any(later => later.moves(id)) { return false }
+    if step is :move(_, to) and to == host and not is_temporary_stop(steps, at) { return false }
   }
 
   true

@@ -7,6 +7,11 @@ pub type Step = move(machine: MachineId, to: HostId) | shut_down(host: HostId)
 
 pub fn Step.moves(self, machine: MachineId) -> Bool { self is :move(moved, _) and moved == machine }
 
+// True if the step at this place is a move, and its machine moves again later.
+pub fn is_temporary_stop(steps: [Step], at: Size) -> Bool {
+  steps[at] is :move(machine, _) and steps[at + 1..].any(later => later.moves(machine))
+}
+
 pub type Refusal = unknown | pinned | busy | not_running | no_room | meets_backup | not_empty | kept
 
 // Only this file can change the inventory, and each function here is proved to leave it safe.

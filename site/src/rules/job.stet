@@ -1,7 +1,7 @@
 // A consolidation in progress: the steps that have been ticked off, and the plan for the rest.
 import ./cover { Cover, has_every_list }
 import ./editing { approve }
-import ./fleet { Fleet, Step, is_carried_out, is_placed }
+import ./fleet { Fleet, Step, is_carried_out, is_placed, is_temporary_stop }
 import ./inventory { HostId, Inventory, MachineId }
 import ./plan {
   Plan, brought_forward, is_needless_return, is_plan, keeps_what_works, may_go_first,
@@ -37,7 +37,7 @@ pub fn Job.revise(edit self, inventory: Inventory) {
 
   revised = approve(inventory)
   @stops = @stops_in(inventory)
-  @plan = Plan.checked(revised, @plan.steps) else Plan.under_way(revised)
+  @plan = Plan.keeping(revised, @plan.steps)
   @needs_planning = true
 }
 
@@ -146,8 +146,7 @@ pub fn Job.cancel_move(edit self) {
   var canceled = copy @plan.fleet
   canceled.cancel_move(machine)
   @stops = @stops_in(canceled.inventory)
-  @plan = @plan.without_round_trip()
-    else (Plan.checked(canceled, @plan.steps) else Plan.under_way(canceled))
+  @plan = @plan.without_round_trip() else Plan.keeping(canceled, @plan.steps)
   @needs_planning = true
 }
 
@@ -190,7 +189,7 @@ pub fn Job.stops_to_clear(self) -> List<Stop> {
 fn Job.stops_in(self, inventory: Inventory) -> List<Stop> {
   var stops = copy @stops
   if @plan.steps.first() is some(:move(machine, host))
-      and @plan.steps[1..].any(later => later.moves(machine))
+      and is_temporary_stop(@plan.steps, 0)
       and not stops.has(Stop { machine, host }) {
     stops.push(Stop { machine, host })
   }
@@ -238,7 +237,7 @@ pub fn Job.remaining(self) -> List<Instruction> {
         machine: inventory.machines[machine].name,
         from: inventory.hosts[replace(edit places[machine], to)].name,
         to: inventory.hosts[to].name,
-        is_temporary: @plan.steps[at + 1..].any(later => later.moves(machine)),
+        is_temporary: is_temporary_stop(@plan.steps, at),
       })
     })
   }

@@ -1,7 +1,7 @@
 // A fleet, and a series of steps that is known to work on it. The planner only proposes steps, so
 // nothing that it gets wrong can reach the page.
 import ./cover { is_covered }
-import ./fleet { Fleet, Step }
+import ./fleet { Fleet, Step, is_temporary_stop }
 import ./inventory { HostId, Inventory, MachineId }
 import ./safety { is_safe }
 
@@ -54,7 +54,14 @@ pub fn Plan.under_way(take start: Fleet) -> Plan {
   Plan { fleet: start, steps: [step] }
 }
 
-// The plan has the earlier steps if they still work, and otherwise just the move that's under way.
+// Has the earlier steps if they still work, and otherwise just the move that's under way.
+pub fn Plan.keeping(take start: Fleet, earlier: [Step]) -> Plan {
+  claim identical(result.fleet, start) and keeps_what_works(earlier, result)
+  claim (result.steps == earlier) == is_plan(start, earlier)
+
+  Plan.checked(start, earlier) else Plan.under_way(start)
+}
+
 pub spec fn keeps_what_works(earlier: [Step], plan: Plan) -> Bool {
   if is_plan(plan.fleet, earlier) {
     plan.steps == earlier

@@ -7,7 +7,7 @@ fn fills_retiring_host(inventory: Inventory, steps: [Step]) -> Bool {
   for at, step in steps {
     :move(id, to) = step else continue
     if inventory.hosts.get(to)?.wish != :retire { continue }
-    if steps[at + 1..].any(later => later.moves(id)) { continue }
+    if is_temporary_stop(steps, at) { continue }
     if inventory.machines.get(id)?.moving_to != to { return true }
     if steps[..at].any(earlier => earlier.moves(id)) { return true }
   }
