@@ -1,8 +1,8 @@
 import test_tabs { BrowserTab, css, open_tab }
 import ./examples { Example }
 import ./helpers {
-  box, change, choose, go_to, open_ticked, import_text, open_rows, open_squeeze, problem, settle,
-  sheet_of, squeeze_steps, steps_done, steps_left,
+  box, change, go_to, import_text, open_rows, open_squeeze, open_ticked, problem, settle, sheet_of,
+  squeeze_steps, steps_done, steps_left, use_menu, with_standby,
 }
 
 with test_tabs
@@ -46,7 +46,7 @@ test "measured figures are imported, with demand rounded up and capacity down" {
   ]))
 
   expect steps_left(tab) == ["Move dns from esx1 to esx2", "Switch off esx1"]
-  choose(tab, "Export as a spreadsheet")
+  use_menu(tab, "Export as a spreadsheet")
   expect tab.downloads()[0].text().lines()[1..] == [
     "host,esx1,255.87,32,,,", "host,esx2,255.87,32,,,",
     "machine,dns,0.13,0.34,esx1,,", "machine,db,64,8,esx2,,pinned",
@@ -97,7 +97,7 @@ test "work is replaced only after a yes, and even then can be brought back" {
   import_text(tab, Example.server_room.sheet)
   tab.click("Cancel")
   expect steps_done(tab).size == 1
-  choose(tab, "Start empty")
+  use_menu(tab, "Start empty")
   tab.click("Replace")
   expect tab.texts(css("h1")) == ["Start with your hosts"]
   tab.click("Undo")
@@ -107,8 +107,8 @@ test "work is replaced only after a yes, and even then can be brought back" {
 test "the downloads show how far the job has got" {
   tab = open_squeeze()
   tab.click("Mark done")
-  choose(tab, "Download the steps")
-  choose(tab, "Export as a spreadsheet")
+  use_menu(tab, "Download the steps")
+  use_menu(tab, "Export as a spreadsheet")
   files = tab.downloads().map(file => file.text())
   expect files[0].lines() == [
     "1. [x] Move shop from south to relic (temporary stop)",
@@ -129,7 +129,7 @@ test "the downloads show how far the job has got" {
 test "a move that's under way outlasts an export and an import" {
   tab = open_squeeze()
   tab.click("Mark started")
-  choose(tab, "Export as a spreadsheet")
+  use_menu(tab, "Export as a spreadsheet")
   other = open_tab("/", browser: "colleague")
   import_text(other, tab.downloads()[0].text())
   expect other.texts(css(".peak-memory")) == ["80%", "75%", "84%"]
@@ -199,7 +199,7 @@ test "an export brings its fill limit to a new browser, and one Undo takes it aw
   tab = open_at_80()
   replace_with(tab, near_limit)
   expect tab.value("Fill hosts up to") == "80" and tab.is_visible("There are no steps to take.")
-  choose(tab, "Export as a spreadsheet")
+  use_menu(tab, "Export as a spreadsheet")
   exported = tab.downloads()[0].text()
 
   other = open_tab("/", browser: "colleague")
@@ -215,7 +215,7 @@ test "the import dialog gives the limit that a file without one would take" {
   tab = open_squeeze()
   limit = each("100%", "75%")
   tab.type("Fill hosts up to", limit)
-  choose(tab, "Import a spreadsheet…")
+  use_menu(tab, "Import a spreadsheet…")
   expect tab.has_text(css("dialog"), "A file without one takes the page's limit, which is {limit}.")
 }
 
@@ -238,7 +238,7 @@ test "a file's limit replaces the page's, unless the file is refused" {
 
 test "an export begins with a byte-order mark, and leaves its names alone" {
   tab = open_rows(["host,Zürich,8,2,,,", "machine,007,1,1,Zürich,,"])
-  choose(tab, "Export as a spreadsheet")
+  use_menu(tab, "Export as a spreadsheet")
   exported = tab.downloads()[0].body
   expect exported[..3] == [0xef, 0xbb, 0xbf]
   expect exported[3..].utf8_lossy().lines() == [
@@ -250,15 +250,10 @@ test "an export begins with a byte-order mark, and leaves its names alone" {
   ]
 }
 
-const with_standby: List<Str> = [
-  "host,a,32,16,,,", "host,b,32,16,,,", "host,c,32,16,,,", "host,d,32,16,,,retire",
-  "machine,x,20,1,a,,", "machine,y,20,1,b,,", "machine,z,20,1,c,,",
-]
-
 test "an export brings the box to a new browser, and one Undo takes it away" {
   set_time_limit(2m)
   tab = open_ticked(with_standby)
-  choose(tab, "Export as a spreadsheet")
+  use_menu(tab, "Export as a spreadsheet")
   exported = tab.downloads()[0].text()
   expect exported.lines()[8..]
     == ["setting,survive_host_loss,,,,,yes", "setting,fill_limit,,,,,100%"]
@@ -282,7 +277,7 @@ test "a file without the box's row leaves the box as the import dialog said" {
   tab = open_rows(near_limit)
   is_ticked = each(false, true)
   if is_ticked { change(tab, box) }
-  choose(tab, "Import a spreadsheet…")
+  use_menu(tab, "Import a spreadsheet…")
   expect tab.has_text(
     css("dialog"),
     "as it is, which is {if is_ticked { "ticked" } else { "unticked" }}.",

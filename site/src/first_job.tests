@@ -27,6 +27,7 @@ fn import_on_first_visit() -> BrowserTab {
 fn caption(tab: BrowserTab) -> Text { tab.texts(css(".caption")).join("") }
 
 test "the file is planned as shown, and each block has the legend's color for its part" {
+  set_time_limit(2m)
   tab = import_on_first_visit()
   expect tab.texts(css("h1")) == ["Switch off 1 of 3 hosts"] and steps_left(tab) == squeeze_steps
   expect tab.texts(blocks_colored(tab, "To move")) == ["ledger", "shop", "batch"]

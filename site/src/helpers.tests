@@ -43,6 +43,18 @@ pub const one_machine: List<Str> = [
   "host,a,32,16,,,keep", "host,b,32,16,,,", "host,c,32,16,,,", "machine,x,4,1,b,,",
 ]
 
+// Each of b, c and d sends its one machine to a, and is switched off.
+pub const four_hosts: List<Str> = [
+  "host,a,32,16,,,keep", "host,b,32,16,,,", "host,c,32,16,,,", "host,d,32,16,,,",
+  "machine,x,4,1,b,,", "machine,y,4,1,c,,", "machine,z,4,1,d,,",
+]
+
+// No two machines fit on one host, so only d, which is empty and marked, can cover the others.
+pub const with_standby: List<Str> = [
+  "host,a,32,16,,,", "host,b,32,16,,,", "host,c,32,16,,,", "host,d,32,16,,,retire",
+  "machine,x,20,1,a,,", "machine,y,20,1,b,,", "machine,z,20,1,c,,",
+]
+
 pub fn steps_left(tab: BrowserTab) -> List<Text> { tab.texts(css(".to-do .wording")) }
 pub fn steps_done(tab: BrowserTab) -> List<Text> { tab.texts(css(".done .wording")) }
 pub fn tally(tab: BrowserTab) -> Text { tab.texts(css(".tally")).join("") }
@@ -65,14 +77,15 @@ pub fn add_host(tab: BrowserTab, name: Str, memory: Str, cores: Str) {
 
 pub fn problem(tab: BrowserTab) -> Text { tab.texts(css("dialog .alert")).join("") }
 
-pub fn choose(tab: BrowserTab, item: Str) {
+// Picks an item from the Fleet menu.
+pub fn use_menu(tab: BrowserTab, item: Str) {
   tab.click("Fleet")
   tab.click(item)
   settle()
 }
 
 pub fn import_text(tab: BrowserTab, text: Str) {
-  choose(tab, "Import a spreadsheet…")
+  use_menu(tab, "Import a spreadsheet…")
   tab.add_file("fleet.csv", "text/csv", text.bytes)
   tab.drop_files(css(".drop-zone"), ["fleet.csv"])
   settle()

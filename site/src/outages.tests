@@ -1,17 +1,13 @@
 // What the page says about a host's failure.
 import test_tabs { css }
-import ./helpers { choose, cover_note, if_it_fails, open_rows, settle, steps_left }
+import ./helpers { cover_note, if_it_fails, open_rows, settle, steps_left, use_menu, with_standby }
 
 with test_tabs
 
 const three_kept: List<Str> = ["host,a,32,16,,,keep", "host,b,32,16,,,keep", "host,c,32,16,,,keep"]
 
 test "the summary names the hosts that the plan leaves with no cover" {
-  tab = open_rows([
-    "host,a,32,16,,,", "host,b,32,16,,,", "host,c,32,16,,,", "host,d,32,16,,,retire",
-    "machine,x,20,1,a,,", "machine,y,20,1,b,,", "machine,z,20,1,c,,",
-  ])
-
+  tab = open_rows(with_standby)
   expect steps_left(tab) == ["Switch off d"]
   expect cover_note(tab) == ["After this plan, no cover was found for a, b and c."]
   tab.click("Mark done")
@@ -55,7 +51,7 @@ test "the download ends with a list for each host that the plan leaves running" 
     ]
   )
 
-  choose(tab, "Download the steps")
+  use_menu(tab, "Download the steps")
   expect tab.downloads()[0].text().lines() == [
     "1. [ ] Move y from c to d", "2. [ ] Switch off c", "",
     "If a fails after this plan:", "x is pinned, and stays down", "",

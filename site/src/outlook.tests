@@ -1,7 +1,7 @@
 import test_tabs { css }
 import ./examples { Example }
 import ./helpers { go_to, open_rows, open_squeeze, open_with, settle, steps_left }
-import ./planner/planner { propose }
+import ./planner/judging { plan_again }
 import ./rules/editing { set_pinned }
 import ./rules/fleet { Fleet, Step }
 import ./rules/inventory { HostId, MachineId }
@@ -136,19 +136,17 @@ fn jobs_after(job: Job) -> List<Job> {
     jobs.push(pinned)
   }
 
-  jobs.map(it => planned(it))
-}
-
-fn planned(take job: Job) -> Job {
-  if job.needs_planning {
-    _ = job.adopt(propose(job.plan, must_leave: job.must_leave()))
+  for edit next in jobs {
+    if next.needs_planning { plan_again(edit next) }
   }
 
-  job
+  jobs
 }
 
 test "wherever the tight squeeze gets to, the summary says so just when steps only clear a stop" {
-  var waiting: List<Job> = [planned(Example.tight_squeeze.job())], seen = List<Plan>(), clearing = 0
+  var first = Example.tight_squeeze.job()
+  plan_again(edit first)
+  var waiting: List<Job> = [first], seen = List<Plan>(), clearing = 0
   while waiting.pop() is some(job) {
     if seen.has(job.plan) { continue }
     seen.push(job.plan)

@@ -3,8 +3,8 @@ import json
 import random
 import test_tabs { BrowserTab, TabStorageArea, css, open_blank_tab, open_tab, role, wait }
 import ./helpers {
-  choose, go_to, import_text, open_rows, open_squeeze, settle, sheet_of, squeeze_steps, steps_left,
-  tally,
+  four_hosts, go_to, import_text, open_rows, open_squeeze, settle, sheet_of, squeeze_steps,
+  steps_left, tally, use_menu,
 }
 import ./examples { Example }
 import ./saving { Saved }
@@ -81,11 +81,6 @@ test "so does one that was saved by a version of the page that had no revisions"
 const warning = "Your latest changes aren't saved in this browser, and a reload will lose them. "
   + "Use the Fleet menu to export the fleet and download the steps."
 
-const four_hosts: List<Str> = [
-  "host,a,32,16,,,keep", "host,b,32,16,,,", "host,c,32,16,,,", "host,d,32,16,,,",
-  "machine,x,4,1,b,,", "machine,y,4,1,c,,", "machine,z,4,1,d,,",
-]
-
 test "while storage is full, every screen warns, and the work can be taken away" {
   tab = open_rows(four_hosts)
   tab.set_storage_full(true)
@@ -102,7 +97,7 @@ test "while storage is full, every screen warns, and the work can be taken away"
   }
 
   expect tally(tab) == "3 of 6 done"
-  for item in ["Download the steps", "Export as a spreadsheet"] { choose(tab, item) }
+  for item in ["Download the steps", "Export as a spreadsheet"] { use_menu(tab, item) }
   expect tab.downloads()[0].text().lines().count(line => line.contains("[x]")) == 3
   expect tab.downloads()[1].text().lines()[5..8]
     == ["machine,x,4,1,a,,", "machine,y,4,1,a,,", "machine,z,4,1,d,,"]

@@ -1,8 +1,8 @@
 // What the page does when "Survive the loss of any one host" is ticked.
 import test_tabs { BrowserTab, css, open_tab }
 import ./helpers {
-  add_host, box, change, choose, cover_note, go_to, if_it_fails, open_rows, open_ticked, settle,
-  statuses, steps_left, warehouse,
+  add_host, box, change, cover_note, go_to, if_it_fails, open_rows, open_ticked, settle, statuses,
+  steps_left, use_menu, warehouse, with_standby,
 }
 
 with test_tabs
@@ -12,13 +12,14 @@ const covered_after = "After this plan, any one host can fail."
 
 fn summary(tab: BrowserTab) -> List<Text> { tab.texts(css("h1, .detail")) }
 
-// How many moves are left, and how many shutdowns.
-fn tally(tab: BrowserTab) -> (Int, Int) {
+// How many of each are left.
+fn moves_and_shutdowns(tab: BrowserTab) -> (Int, Int) {
   steps = steps_left(tab)
   (steps.count(it => it.starts_with("Move")), steps.count(it => it.starts_with("Switch off")))
 }
 
 test "the box is unticked on a first visit, and another tab follows a tick" {
+  set_time_limit(2m)
   tab = open_tab("/")
   other = open_tab("/")
   expect not tab.is_checked(box)
@@ -37,10 +38,10 @@ test "a tick keeps a second host, can be undone, and switches no host back on" {
   first = steps_left(tab)
   left =
     ["a", "b", "c", "d"].first_where(it => not first.has("Switch off {it}")) else panic("one runs")
-  expect tally(tab) == (3, 3)
+  expect moves_and_shutdowns(tab) == (3, 3)
     and cover_note(tab) == ["After this plan, no cover was found for {left}."]
   change(tab, box)
-  expect tally(tab) == (2, 2) and cover_note(tab) == [covered_after]
+  expect moves_and_shutdowns(tab) == (2, 2) and cover_note(tab) == [covered_after]
   expect summary(tab)[1].ends_with("No plan could switch off more.")
   tab.click("Undo")
   expect steps_left(tab) == first and not tab.is_checked(box)
@@ -54,7 +55,7 @@ test "a tick keeps a second host, can be undone, and switches no host back on" {
 test "a restart may pass the fill limit, but not the capacity in any hour" {
   tab = open_ticked(abc + ["machine,x,16,12 office,a,,", "machine,y,16,12 night,b,,"], 50)
   expect steps_left(tab) == ["Switch off c"] and statuses(tab)[2] == "Can switch off"
-  choose(tab, "Download the steps")
+  use_menu(tab, "Download the steps")
   expect tab.downloads()[0].text().lines()[2..] == [
     "If a fails after this plan:",
     "Restart x on b",
@@ -73,11 +74,7 @@ test "a restart may pass the fill limit, but not the capacity in any hour" {
 }
 
 test "a marked host stays on as a standby, though the others have enough room between them" {
-  tab = open_ticked(
-    abc
-      + ["host,d,32,16,,,retire", "machine,x,20,1,a,,", "machine,y,20,1,b,,", "machine,z,20,1,c,,"]
-  )
-
+  tab = open_ticked(with_standby)
   expect steps_left(tab) == [] and statuses(tab)[3] == "Standby"
   expect ["a", "b", "c"].flat_map(host => if_it_fails(tab, host))
     == ["Restart x on d", "Restart y on d", "Restart z on d"]
@@ -153,7 +150,7 @@ test "an empty host that's to be filled isn't a standby" {
     "machine,x,4,1,a,y,pinned", "machine,y,4,1,b,,",
   ])
 
-  expect tally(tab) == (1, 1) and statuses(tab)[2..].sorted() == ["Empty", "Standby"]
+  expect moves_and_shutdowns(tab) == (1, 1) and statuses(tab)[2..].sorted() == ["Empty", "Standby"]
   expect tab.has_text(css(".detail"), "The planner couldn't empty a.")
 }
 
@@ -176,10 +173,10 @@ test "two standbys are named together, and stay on when a host that's no use as 
 test "cover costs a room of ten hosts one shutdown" {
   set_time_limit(2m)
   tab = open_ticked([warehouse()], 90)
-  expect tally(tab) == (28, 4) and cover_note(tab) == [covered_after]
+  expect moves_and_shutdowns(tab) == (28, 4) and cover_note(tab) == [covered_after]
   expect summary(tab)[1].ends_with("No plan could switch off more.")
   change(tab, box)
-  expect tally(tab) == (35, 5)
+  expect moves_and_shutdowns(tab) == (35, 5)
   steps = steps_left(tab)
   left = List.filled_by(10, at => "rack-{at + 1}").filter(it => not steps.has("Switch off {it}"))
   expect cover_note(tab)

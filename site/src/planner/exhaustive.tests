@@ -12,6 +12,7 @@ import ../rules/safety { find_breach }
 import ../rules/samples { sample }
 import ../saving { Saved, read_saved }
 import ./bound { fewest_hosts, is_unbeatable }
+import ./judging { merit, plan_again }
 import ./planner { propose }
 
 fn random_inventory(edit rng: Rng) -> Inventory {
@@ -303,11 +304,6 @@ test "a job that's planned again at every moment leaves no newcomer on a marked 
   expect stops >= 20
 }
 
-fn plan_again(edit job: Job) {
-  is_adopted = job.adopt(propose(job.plan, must_leave: job.must_leave()))
-  expect is_adopted
-}
-
 // The machines that end on a marked host which they weren't on at the start, though an unmarked one
 // could take them if it were left running.
 fn stranded(start: Fleet, planned: Plan) -> List<MachineId> {
@@ -456,11 +452,6 @@ test "a step goes first just when it safely can, and every step then reads as it
   }
 
   expect taken >= 100 and refused >= 100
-}
-
-fn merit(planned: Plan) -> (Int, Int, Int) {
-  off = planned.final_inventory().hosts.values().filter(host => host.is_off)
-  (off.count(host => host.wish == :retire), off.size, -planned.steps.size)
 }
 
 test "a fleet of 40 hosts and 400 machines is packed as tightly as it can be" {

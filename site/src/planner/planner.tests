@@ -2,10 +2,8 @@ import random
 import ../rules/fleet { Fleet }
 import ../rules/inventory { Host, HostId, MachineId, Wish }
 import ../rules/job { Job }
-import ../rules/samples { sample }
-
-fn move(machine: Int, to: Int) -> Step { :move(MachineId(machine), HostId(to)) }
-fn off(host: Int) -> Step { :shut_down(HostId(host)) }
+import ../rules/samples { move, off, sample }
+import ./judging { merit }
 
 fn steps_for(inventory: Inventory) -> List<Step> {
   start = Fleet(inventory)
@@ -118,12 +116,6 @@ fn exact_fit(edit rng: random.Rng, needs_cover: Bool) -> Job {
   job
 }
 
-// Marked hosts switched off, hosts in all, and then fewer steps.
-fn merit(inventory: Inventory, steps: [Step]) -> (Int, Int, Int) {
-  hosts = inventory.hosts.filter((id, _) => steps.has(:shut_down(id)))
-  (hosts.count((_, host) => host.wish == :retire), hosts.size, -steps.size)
-}
-
 test "a host that's added or switched back on, at any point of a job, costs no better plan" {
   set_time_limit(5m)
   var rng = random.new(each(0..4))
@@ -139,7 +131,7 @@ test "a host that's added or switched back on, at any point of a job, costs no b
     inventory.hosts[id] = Host { name: "new", memory: 800 + rng.below(2400), processors: 800, wish }
     job.revise(inventory)
     expect job.adopt(propose(job.plan))
-    expect Plan.checked(Fleet(inventory), longer) is not none
-    expect merit(inventory, job.plan.steps) >= merit(inventory, longer)
+    extended = Plan.checked(Fleet(inventory), longer) else panic("the longer plan works")
+    expect merit(job.plan) >= merit(extended)
   }
 }

@@ -1,12 +1,10 @@
 import ./editing { Problem, remove_machine, set_pinned }
 import ./inventory { HostId, MachineId }
-import ./samples { sample }
-
-fn move(machine: Int, to: Int) -> Step { :move(MachineId(machine), HostId(to)) }
+import ./samples { move, off, sample }
 
 fn swap() -> Job {
   var job = Job(Fleet(sample([10, 10, 10], [(0, 6), (1, 6)])))
-  _ = job.adopt([move(0, 2), move(1, 0), move(0, 1), :shut_down(HostId(2))])
+  _ = job.adopt([move(0, 2), move(1, 0), move(0, 1), off(2)])
   job
 }
 
@@ -47,8 +45,7 @@ test "steps that put off a move under way, or leave it out, aren't adopted" {
   var job = Job(Fleet(sample([10, 10, 10], [(0, 6)])))
   _ = job.adopt([move(0, 1)])
   job.start_move()
-  off = Step.shut_down(HostId(2))
-  is_adopted = job.adopt([off, move(0, 1)][..each(0..3)])
+  is_adopted = job.adopt([off(2), move(0, 1)][..each(0..3)])
   expect not is_adopted and job.plan.steps == [move(0, 1)]
 }
 
@@ -81,12 +78,12 @@ test "a stop is forgotten once its machine has left, turned back or been removed
 
 test "a chosen step goes first, and all else stays as it was" {
   var job = Job(Fleet(sample([10, 10, 10], [(1, 1), (1, 1), (2, 1), (2, 1)])))
-  _ = job.adopt([move(0, 0), move(1, 0), :shut_down(HostId(1)), move(2, 0), move(3, 0)])
+  _ = job.adopt([move(0, 0), move(1, 0), off(1), move(2, 0), move(3, 0)])
   job.tick_off()
   before = copy job
   is_chosen = job.do_next(2)
   expect is_chosen
-  expect job.plan.steps == [move(2, 0), move(1, 0), :shut_down(HostId(1)), move(3, 0)]
+  expect job.plan.steps == [move(2, 0), move(1, 0), off(1), move(3, 0)]
   expect job.plan.fleet == before.plan.fleet and Job { ..job, plan: before.plan } == before
 }
 

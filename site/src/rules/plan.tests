@@ -1,12 +1,10 @@
 import ./inventory { HostId, MachineId }
-import ./samples { sample }
-
-fn move(machine: Int, to: Int) -> Step { :move(MachineId(machine), HostId(to)) }
+import ./samples { move, off, sample }
 
 test "two machines can trade places only by way of a third host" {
   start = Fleet(sample([10, 10, 10], [(0, 6), (1, 6)]))
   expect Plan.checked(start, [move(0, 1), move(1, 0)]) is none
-  expect Plan.checked(start, [move(0, 2), move(1, 0), :shut_down(HostId(2)), move(0, 1)]) is none
+  expect Plan.checked(start, [move(0, 2), move(1, 0), off(2), move(0, 1)]) is none
 
   var plan = Plan.checked(start, [move(0, 2), move(1, 0), move(0, 1)]) else panic("it's safe")
   expect plan.fleet_after(3).inventory == sample([10, 10, 10], [(1, 6), (0, 6)])
@@ -32,8 +30,6 @@ test "a move under way may end on a marked host, but the machine can't be sent t
   expect Plan.under_way(start).steps == [move(0, 2)]
   expect Plan.checked(start, [move(0, 2), move(0, 1), move(0, 2)]) is none
 }
-
-fn off(host: Int) -> Step { :shut_down(HostId(host)) }
 
 test "with the box ticked, there has to be cover after each shutdown, and at the end" {
   // m0 can restart only on h3, or on h1 once m1 has left it.

@@ -1,6 +1,7 @@
-// Short ways to build inventories in tests. Sizes are in whole gigabytes and cores, and ids are
-// positions.
+// Short ways to build inventories and steps in tests. Sizes are in whole gigabytes and cores, and
+// ids are positions.
 import ./demand { steady, whole }
+import ./fleet { Step }
 import ./inventory { Host, HostId, Inventory, Machine, MachineId }
 
 // Each machine is given as its host and its memory. It needs one of its host's eight cores.
@@ -21,3 +22,6 @@ pub fn sample(hosts: [Int], machines: [(Int, Int)], backups: [(Int, Int)] = []) 
 
   built
 }
+
+pub fn move(machine: Int, to: Int) -> Step { :move(MachineId(machine), HostId(to)) }
+pub fn off(host: Int) -> Step { :shut_down(HostId(host)) }

@@ -1,20 +1,15 @@
 // What "Do this next" does on the page.
 import test_tabs { BrowserTab, css, open_blank_tab, open_tab }
 import ./helpers {
-  box, change, choose, cover_note, go_to, open_rows, open_squeeze, open_with, sheet_of, warehouse,
-  settle, squeeze_steps, statuses, steps_done, steps_left,
+  box, change, cover_note, four_hosts, go_to, open_rows, open_squeeze, open_with, settle, sheet_of,
+  squeeze_steps, statuses, steps_done, steps_left, use_menu, warehouse,
 }
 import ./rules/job { Job }
 import ./spreadsheet { read_fleet }
 
 with test_tabs
 
-const without_z: List<Str> = [
-  "host,a,32,16,,,keep", "host,b,32,16,,,", "host,c,32,16,,,", "host,d,32,16,,,",
-  "machine,x,4,1,b,,", "machine,y,4,1,c,,",
-]
-
-const with_z: List<Str> = without_z + ["machine,z,4,1,d,,"]
+const without_z: List<Str> = four_hosts.filter(row => not row.starts_with("machine,z"))
 
 const move_x = "Move x from b to a"
 const move_y = "Move y from c to a"
@@ -34,7 +29,7 @@ const z_first: List<Text> = [move_z, move_x, "Switch off b", move_y, "Switch off
 fn button_on(step: Str) -> Text { "Do this next: {step}" }
 
 test "a chosen step goes to the top, and nothing else changes" {
-  tab = open_rows(with_z)
+  tab = open_rows(four_hosts)
   summary = tab.texts(css(".summary"))
   expect steps_left(tab) == first_order
   expect tab.texts(css(".choose")) == List.filled(5, "Do this next")
@@ -53,10 +48,10 @@ test "a chosen step goes to the top, and nothing else changes" {
 }
 
 test "the order is downloaded, and outlasts a reload, an edit and a replan" {
-  tab = open_rows(with_z)
+  tab = open_rows(four_hosts)
   other = open_tab("/")
   for control in [button_on(move_z), "Mark done", button_on(move_y)] { tab.click(control) }
-  choose(tab, "Download the steps")
+  use_menu(tab, "Download the steps")
   expect tab.downloads()[0].text().lines()[..6] == [
     "1. [x] Move z from d to a",
     "2. [ ] Move y from c to a",
@@ -103,7 +98,7 @@ test "an empty host can still be switched off when its shutdown is put behind a 
 }
 
 test "a double click counts once, and the chosen move can then fail" {
-  tab = open_rows(with_z)
+  tab = open_rows(four_hosts)
   tab.double_click(button_on(move_z))
   expect steps_left(tab) == z_first and steps_done(tab) == [] and tab.is_visible("Mark started")
   expect tab.count(css(".toast")) == 0
@@ -117,7 +112,7 @@ test "a double click counts once, and the chosen move can then fail" {
 }
 
 test "a step can be chosen with the box ticked" {
-  tab = open_rows(with_z + ["host,e,32,16,,,keep"])
+  tab = open_rows(four_hosts + ["host,e,32,16,,,keep"])
   change(tab, box)
   var others = steps_left(tab)
   chosen = others.remove(others.find_where(it => it.starts_with("Move z")) else panic("z moves"))
@@ -144,7 +139,7 @@ test "the rack goes back to now, and plays the new order" {
 }
 
 test "no step can be chosen while the page is planning" {
-  tab = open_rows(with_z)
+  tab = open_rows(four_hosts)
   tab.click("Replan from here")
   expect tab.is_disabled(button_on(move_z))
   settle()
@@ -162,7 +157,7 @@ test "a step that can't be next is refused with a reason, and leaves nothing to 
 }
 
 test "a move that's under way stays first, until it's canceled" {
-  tab = open_rows(with_z)
+  tab = open_rows(four_hosts)
   for control in ["Mark started", button_on(move_z)] { tab.click(control) }
   expect tab.is_visible("Step 5 can't be next: x is moving. Finish or cancel its move first.")
   expect steps_left(tab) == first_order
@@ -172,7 +167,7 @@ test "a move that's under way stays first, until it's canceled" {
 }
 
 test "a chosen order gives way once it no longer works" {
-  tab = open_rows(with_z)
+  tab = open_rows(four_hosts)
   tab.click(button_on(move_z))
   change(tab, "Pin y, on c")
   expect not steps_left(tab).has(move_y) and not steps_left(tab).has("Switch off c")
@@ -228,7 +223,7 @@ test "a double click presses nothing that scrolls under the pointer" {
 }
 
 test "a step can be chosen by touch, and a double tap counts once" {
-  open_rows(with_z).close()
+  open_rows(four_hosts).close()
   tab = open_blank_tab()
   tab.add_touch_screen()
   tab.resize(390, 1200)
@@ -241,7 +236,7 @@ test "a step can be chosen by touch, and a double tap counts once" {
 }
 
 test "one tab's Undo can't erase the order that another has chosen" {
-  first = open_rows(with_z)
+  first = open_rows(four_hosts)
   second = open_tab("/")
   first.type("Fill hosts up to", "90")
   settle()
@@ -261,7 +256,7 @@ test "one tab's Undo can't erase the order that another has chosen" {
 }
 
 test "a step that's chosen while another tab is planning stays first" {
-  first = open_rows(with_z)
+  first = open_rows(four_hosts)
   second = open_tab("/")
   first.click("Replan from here")
   second.click(button_on(move_z))
