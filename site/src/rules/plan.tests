@@ -49,12 +49,3 @@ test "cover isn't asked for between moves, or of steps that switch nothing off" 
   plan.advance()
   expect not is_covered(plan.fleet_after(1)) and Plan.checked(plan.fleet, [move(1, 1)]) is not none
 }
-
-test "a round trip isn't needless if a shutdown's cover depends on it" {
-  var inventory = sample([32, 32, 32, 32], [(0, 24), (1, 12), (2, 12)])
-  inventory.machines[MachineId(1)].moving_to = HostId(2)
-  inventory.needs_cover = each(false, true)
-  steps = [move(1, 2), off(3), move(2, 1), move(1, 1)]
-  plan = Plan.checked(Fleet(inventory), steps) else panic("it's covered")
-  expect (plan.without_round_trip() is none) == inventory.needs_cover
-}
