@@ -1,4 +1,4 @@
-import test_tabs { css, open_tab, role, wait }
+import test_tabs { css, open_tab, wait }
 import ./helpers {
   go_to, import_text, one_machine, open_squeeze, settle, sheet_of, squeeze_steps, steps_done,
   steps_left,
@@ -89,26 +89,6 @@ test "undoing a pin while the planner is at work brings back the old plan" {
   tab.click("Undo")
   settle()
   expect steps_left(tab) == squeeze_steps
-}
-
-test "two tabs share the job, and one can't undo the other's work" {
-  first = open_squeeze()
-  second = open_tab("/")
-  first.click("Mark done")
-  first.click("Replan from here")
-  second.click("Mark done")
-  settle()
-  expect steps_left(first) == squeeze_steps[2..] and steps_left(second) == squeeze_steps[2..]
-  expect first.is_disabled("Undo")
-}
-
-test "a save that breaks a rule isn't used" {
-  tab = open_squeeze()
-  saved = tab.stored(:local, "job") else panic("it's saved")
-  tab.store(:local, "job", saved.replace(`"memory":8000`, `"memory":100`))
-  tab.reload()
-  settle()
-  expect tab.has_text(role(:alert), "couldn't be read")
 }
 
 test "the keys look ahead and undo" {

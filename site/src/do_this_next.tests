@@ -12,8 +12,8 @@ with test_tabs
 const without_z: List<Str> = four_hosts.filter(row => not row.starts_with("machine,z"))
 
 const move_x = "Move x from b to a"
-const move_y = "Move y from c to a"
-const move_z = "Move z from d to a"
+pub const move_y = "Move y from c to a"
+pub const move_z = "Move z from d to a"
 
 const first_order: List<Text> = [
   move_x,
@@ -24,9 +24,16 @@ const first_order: List<Text> = [
   "Switch off d",
 ]
 
-const z_first: List<Text> = [move_z, move_x, "Switch off b", move_y, "Switch off c", "Switch off d"]
+pub const z_first: List<Text> = [
+  move_z,
+  move_x,
+  "Switch off b",
+  move_y,
+  "Switch off c",
+  "Switch off d",
+]
 
-fn button_on(step: Str) -> Text { "Do this next: {step}" }
+pub fn button_on(step: Str) -> Text { "Do this next: {step}" }
 
 test "a chosen step goes to the top, and nothing else changes" {
   tab = open_rows(four_hosts)
@@ -233,33 +240,4 @@ test "a step can be chosen by touch, and a double tap counts once" {
   // then.
   for _ in 0..each(1, 2) { tab.tap(css(".to-do:nth-child(5) .choose")) }
   expect steps_left(tab) == z_first and tab.count(css(".toast")) == 0
-}
-
-test "one tab's Undo can't erase the order that another has chosen" {
-  first = open_rows(four_hosts)
-  second = open_tab("/")
-  first.type("Fill hosts up to", "90")
-  settle()
-  second.click("Replan from here")
-  settle()
-  expect not first.is_disabled("Undo")
-
-  second.click(button_on(move_z))
-  settle()
-  expect steps_left(first) == z_first and first.is_disabled("Undo")
-  first.click(button_on(move_y))
-  settle()
-  expect steps_left(second)[..2] == [move_y, move_z] and second.is_disabled("Undo")
-  first.click("Undo")
-  settle()
-  expect steps_left(second) == z_first
-}
-
-test "a step that's chosen while another tab is planning stays first" {
-  first = open_rows(four_hosts)
-  second = open_tab("/")
-  first.click("Replan from here")
-  second.click(button_on(move_z))
-  settle()
-  expect steps_left(first) == z_first and steps_left(second) == z_first
 }

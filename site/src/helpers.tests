@@ -1,6 +1,6 @@
 // What the page tests share.
 import json
-import test_tabs { BrowserTab, css, open_blank_tab, role, wait }
+import test_tabs { BrowserTab, TabStorageArea, css, open_blank_tab, role, wait }
 import ./examples { Example }
 import ./rules/fleet { Fleet }
 import ./rules/inventory { FillLimit, Inventory }
@@ -133,3 +133,10 @@ pub fn warehouse() -> Text {
 
   rows.join("\n")
 }
+
+// Where the browser keeps the job's main copy, and its crash copy.
+pub const storage_areas: List<TabStorageArea> = [:local, :unsent]
+
+pub const unsaved_warning =
+  "Your latest changes aren't saved in this browser, and a reload will lose them. "
+    + "Use the Fleet menu to export the fleet and download the steps."

@@ -1,5 +1,5 @@
 // What the page does when "Survive the loss of any one host" is ticked.
-import test_tabs { BrowserTab, css, open_tab }
+import test_tabs { BrowserTab, css }
 import ./helpers {
   add_host, box, change, cover_note, go_to, if_it_fails, open_rows, open_ticked, settle, statuses,
   steps_left, use_menu, warehouse, with_standby,
@@ -16,15 +16,6 @@ fn summary(tab: BrowserTab) -> List<Text> { tab.texts(css("h1, .detail")) }
 fn moves_and_shutdowns(tab: BrowserTab) -> (Int, Int) {
   steps = steps_left(tab)
   (steps.count(it => it.starts_with("Move")), steps.count(it => it.starts_with("Switch off")))
-}
-
-test "the box is unticked on a first visit, and another tab follows a tick" {
-  set_time_limit(2m)
-  tab = open_tab("/")
-  other = open_tab("/")
-  expect not tab.is_checked(box)
-  change(tab, box)
-  expect other.is_checked(box) and cover_note(other)[0] == covered_after
 }
 
 test "a tick keeps a second host, can be undone, and switches no host back on" {

@@ -1,9 +1,11 @@
-// Two windows on one job, where one hears late of what the other has saved. Each has a browser of
-// its own here, so that the test can choose when a save crosses over.
+// Two tabs or windows on one job. A form that another tab has overtaken is tested with the other
+// forms, in hosts.tests and machines.tests.
 import random
-import test_tabs { BrowserTab, TabStorageArea, css, open_tab, wait }
+import test_tabs { BrowserTab, css, open_tab, wait }
+import ./do_this_next { button_on, move_y, move_z, z_first }
 import ./helpers {
-  change, one_machine, open_saved, open_squeeze, open_ticked, settle, sheet_of, steps_left, tally,
+  box, change, cover_note, four_hosts, one_machine, open_rows, open_saved, open_squeeze,
+  open_ticked, settle, sheet_of, squeeze_steps, steps_left, storage_areas, tally, unsaved_warning,
 }
 import ./rules/inventory { HostId, MachineId }
 import ./saving { Saved }
@@ -11,23 +13,24 @@ import ./spreadsheet { read_fleet }
 
 with test_tabs
 
-const areas: List<TabStorageArea> = [:local, :unsent]
-
-// What the browser holds in each of those areas.
-type Saves = List<Text?>
-
-fn saves_of(tab: BrowserTab) -> Saves { areas.map(area => tab.stored(area, "job")) }
-
-fn deliver(tab: BrowserTab, saves: Saves, is_heard: Bool = true) {
-  for at, area in areas { tab.store(area, "job", saves[at], is_heard: is_heard) }
+test "two tabs share the job, and one can't undo the other's work" {
+  first = open_squeeze()
+  second = open_tab("/")
+  first.click("Mark done")
+  first.click("Replan from here")
+  second.click("Mark done")
+  settle()
+  expect steps_left(first) == squeeze_steps[2..] and steps_left(second) == squeeze_steps[2..]
+  expect first.is_disabled("Undo")
 }
 
-fn open_behind(saves: Saves) -> BrowserTab {
-  tab = open_tab("/", browser: "behind")
-  deliver(tab, saves, is_heard: false)
-  tab.reload()
-  settle()
-  tab
+test "the box is unticked on a first visit, and another tab follows a tick" {
+  set_time_limit(2m)
+  tab = open_tab("/")
+  other = open_tab("/")
+  expect not tab.is_checked(box)
+  change(tab, box)
+  expect other.is_checked(box) and cover_note(other)[0] == "After this plan, any one host can fail."
 }
 
 test "a better plan from a replan is saved, so another window and a reload show it" {
@@ -49,6 +52,93 @@ test "a better plan from a replan is saved, so another window and a reload show 
   first.reload()
   settle()
   expect steps_left(first) == better
+}
+
+test "one tab's Undo can't erase the order that another has chosen" {
+  first = open_rows(four_hosts)
+  second = open_tab("/")
+  first.type("Fill hosts up to", "90")
+  settle()
+  second.click("Replan from here")
+  settle()
+  expect not first.is_disabled("Undo")
+
+  second.click(button_on(move_z))
+  settle()
+  expect steps_left(first) == z_first and first.is_disabled("Undo")
+  first.click(button_on(move_y))
+  settle()
+  expect steps_left(second)[..2] == [move_y, move_z] and second.is_disabled("Undo")
+  first.click("Undo")
+  settle()
+  expect steps_left(second) == z_first
+}
+
+test "a step that's chosen while another tab is planning stays first" {
+  first = open_rows(four_hosts)
+  second = open_tab("/")
+  first.click("Replan from here")
+  second.click(button_on(move_z))
+  settle()
+  expect steps_left(first) == z_first and steps_left(second) == z_first
+}
+
+test "a tab with unsaved work keeps it, and doesn't replace the ticks that another has saved" {
+  tab = open_rows(four_hosts)
+  other = open_tab("/")
+  settle()
+  tab.set_storage_full(true)
+  tab.click("Mark done")
+  tab.set_storage_full(false)
+  for _ in 0..3 { other.click("Mark done") }
+  tab.click("Mark done")
+  expect tally(tab) == "2 of 6 done" and tab.is_visible(unsaved_warning)
+  tab.reload()
+  expect tally(tab) == "3 of 6 done"
+    and not tab.is_visible(unsaved_warning)
+    and other.is_enabled("Undo")
+}
+
+test "forty ticks all last, and can be undone, with a second window open" {
+  set_time_limit(2m)
+  hosts = List.filled_by(8, at => "host,h{at},512,64,,,")
+  machines = List.filled_by(80, at => {
+    "machine,m{at},8,1,h{at % 8},{if at % 2 == 1 { "m{at - 1}" } else { "" }},"
+  })
+
+  first = open_ticked([hosts.join("\n"), machines.join("\n")], fill_limit: 90)
+  idle = open_tab("/")
+  settle()
+  for done in 1..=40 {
+    first.click(css(".next .primary"))
+    wait(500ms)
+    expect tally(first) == "{done} of 55 done" and tally(idle) == tally(first)
+  }
+
+  idle.reload()
+  expect tally(idle) == "40 of 55 done"
+  for _ in 0..40 { first.press("control+z") }
+  expect tally(first) == "0 of 55 done"
+}
+
+// From here on, one window hears late of what the other has saved. Each has a browser of its own,
+// so that the test can choose when a save crosses over.
+
+// What the browser holds in each of the storage areas.
+type Saves = List<Text?>
+
+fn saves_of(tab: BrowserTab) -> Saves { storage_areas.map(area => tab.stored(area, "job")) }
+
+fn deliver(tab: BrowserTab, saves: Saves, is_heard: Bool = true) {
+  for at, area in storage_areas { tab.store(area, "job", saves[at], is_heard: is_heard) }
+}
+
+fn open_behind(saves: Saves) -> BrowserTab {
+  tab = open_tab("/", browser: "behind")
+  deliver(tab, saves, is_heard: false)
+  tab.reload()
+  settle()
+  tab
 }
 
 test "a window that hears of one tick's copy after the next tick doesn't take that tick back" {
@@ -136,7 +226,7 @@ test "a window that's left alone saves nothing, however far behind it is, and th
         // The next save to one area reaches the idle window, which may not hear of it.
         at = rng.below(2)
         reached[at] = min(reached[at] + 1, saves.size - 1)
-        idle.store(areas[at], "job", saves[reached[at]][at], is_heard: rng.chance(0.75))
+        idle.store(storage_areas[at], "job", saves[reached[at]][at], is_heard: rng.chance(0.75))
       }
     }
 
@@ -152,25 +242,3 @@ test "a window that's left alone saves nothing, however far behind it is, and th
 }
 
 fn can_tick(tab: BrowserTab) -> Bool { tab.is_visible("Mark done") and tab.is_enabled("Mark done") }
-
-test "forty ticks all last, and can be undone, with a second window open" {
-  set_time_limit(2m)
-  hosts = List.filled_by(8, at => "host,h{at},512,64,,,")
-  machines = List.filled_by(80, at => {
-    "machine,m{at},8,1,h{at % 8},{if at % 2 == 1 { "m{at - 1}" } else { "" }},"
-  })
-
-  first = open_ticked([hosts.join("\n"), machines.join("\n")], fill_limit: 90)
-  idle = open_tab("/")
-  settle()
-  for done in 1..=40 {
-    first.click(css(".next .primary"))
-    wait(500ms)
-    expect tally(first) == "{done} of 55 done" and tally(idle) == tally(first)
-  }
-
-  idle.reload()
-  expect tally(idle) == "40 of 55 done"
-  for _ in 0..40 { first.press("control+z") }
-  expect tally(first) == "0 of 55 done"
-}

@@ -1,15 +1,25 @@
-// What becomes of the saved job when something goes wrong in the browser.
+// What becomes of one tab's saved job when something goes wrong in the browser. Two tabs are in
+// two_tabs.tests, and what a save holds is in saving.tests.
 import json
 import random
-import test_tabs { BrowserTab, TabStorageArea, css, open_blank_tab, open_tab, role, wait }
+import test_tabs { BrowserTab, css, open_blank_tab, open_tab, role, wait }
 import ./helpers {
   four_hosts, go_to, import_text, open_rows, open_squeeze, settle, sheet_of, squeeze_steps,
-  steps_left, tally, use_menu,
+  steps_left, storage_areas, tally, unsaved_warning, use_menu,
 }
 import ./examples { Example }
 import ./saving { Saved }
 
 with test_tabs
+
+test "a save that breaks a rule isn't used" {
+  tab = open_squeeze()
+  saved = tab.stored(:local, "job") else panic("it's saved")
+  tab.store(:local, "job", saved.replace(`"memory":8000`, `"memory":100`))
+  tab.reload()
+  settle()
+  expect tab.has_text(role(:alert), "couldn't be read")
+}
 
 test "a save that can't be read is still there, and still reported, after a reload" {
   tab = open_squeeze()
@@ -47,8 +57,7 @@ test "only a change of hers replaces a save, whatever is wrong with it" {
 
 // A browser that's killed loses its latest writes. Those to :unsent come back after the page opens.
 fn crash_after(tab: BrowserTab, work: fn()) {
-  areas: List<TabStorageArea> = [:local, :unsent]
-  on_disk = areas.filter_map(area => tab.stored(area, "job").map(text => (area, text)))
+  on_disk = storage_areas.filter_map(area => tab.stored(area, "job").map(text => (area, text)))
   work()
   settle()
   recovered = tab.stored(:unsent, "job")
@@ -78,22 +87,19 @@ test "so does one that was saved by a version of the page that had no revisions"
   expect steps_left(tab) == squeeze_steps[1..]
 }
 
-const warning = "Your latest changes aren't saved in this browser, and a reload will lose them. "
-  + "Use the Fleet menu to export the fleet and download the steps."
-
 test "while storage is full, every screen warns, and the work can be taken away" {
   tab = open_rows(four_hosts)
   tab.set_storage_full(true)
-  expect not tab.is_visible(warning)
+  expect not tab.is_visible(unsaved_warning)
   for _ in 0..3 {
     tab.click("Mark done")
-    expect tab.texts(role(:alert)) == [warning]
+    expect tab.texts(role(:alert)) == [unsaved_warning]
   }
 
   wait(1m)
   for screen in ["Hosts", "Machines", "Plan"] {
     go_to(tab, screen)
-    expect tab.is_visible(warning)
+    expect tab.is_visible(unsaved_warning)
   }
 
   expect tally(tab) == "3 of 6 done"
@@ -104,7 +110,7 @@ test "while storage is full, every screen warns, and the work can be taken away"
 
   tab.set_storage_full(false)
   tab.click("Mark done")
-  expect not tab.is_visible(warning)
+  expect not tab.is_visible(unsaved_warning)
   tab.reload()
   expect tally(tab) == "4 of 6 done"
 }
@@ -114,27 +120,13 @@ test "if nothing can ever be saved, a fleet can still be imported and worked thr
   tab.set_storage_full(true)
   tab.visit("/")
   settle()
-  expect not tab.is_visible(warning)
+  expect not tab.is_visible(unsaved_warning)
   import_text(tab, sheet_of(four_hosts))
-  expect steps_left(tab).size == 6 and tab.is_visible(warning)
+  expect steps_left(tab).size == 6 and tab.is_visible(unsaved_warning)
   tab.click("Mark done")
   expect tally(tab) == "1 of 6 done"
   tab.click("Undo")
-  expect tally(tab) == "0 of 6 done" and tab.is_visible(warning)
-}
-
-test "a tab with unsaved work keeps it, and doesn't replace the ticks that another has saved" {
-  tab = open_rows(four_hosts)
-  other = open_tab("/")
-  settle()
-  tab.set_storage_full(true)
-  tab.click("Mark done")
-  tab.set_storage_full(false)
-  for _ in 0..3 { other.click("Mark done") }
-  tab.click("Mark done")
-  expect tally(tab) == "2 of 6 done" and tab.is_visible(warning)
-  tab.reload()
-  expect tally(tab) == "3 of 6 done" and not tab.is_visible(warning) and other.is_enabled("Undo")
+  expect tally(tab) == "0 of 6 done" and tab.is_visible(unsaved_warning)
 }
 
 test "the warning is in sight from the button that she pressed" {
@@ -170,8 +162,8 @@ test "whatever she does as storage fills and empties, she's warned just while it
     tab.set_storage_full(false)
     reopened = open_tab("/")
     settle()
-    expect tab.is_visible(warning) or job_on_show(reopened) == job_on_show(tab)
-    if job_on_show(tab) != before and not is_full { expect not tab.is_visible(warning) }
+    expect tab.is_visible(unsaved_warning) or job_on_show(reopened) == job_on_show(tab)
+    if job_on_show(tab) != before and not is_full { expect not tab.is_visible(unsaved_warning) }
     reopened.close()
   }
 }
