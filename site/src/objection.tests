@@ -1,5 +1,5 @@
 import ./rules/fleet { Fleet, Step }
-import ./rules/inventory { HostId, Inventory, MachineId }
+import ./rules/inventory { Inventory }
 import ./rules/samples { move, off, sample }
 
 // Four steps are done already, so the first that's left is step 5.

@@ -1,5 +1,5 @@
 // What the page says about a host's failure.
-import test_tabs { css }
+import test_tabs
 import ./helpers { cover_note, if_it_fails, open_rows, settle, steps_left, use_menu, with_standby }
 
 with test_tabs
