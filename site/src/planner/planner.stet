@@ -26,6 +26,8 @@ pub fn propose(current: Plan, seed: Int = 0, must_leave: [MachineId] = []) -> Li
     every id in must_leave { is_sent_on(current.fleet.inventory, result, id) }
   }
 
+  // The search starts afresh, so it can miss that the old steps leave a host idle. That makes them
+  // a candidate twice: as they are, and with such hosts switched off at the end.
   kept = current.steps
   found = search_from(current, seed, must_leave)
   extended = kept + current.last_shutdowns()
