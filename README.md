@@ -1,6 +1,6 @@
 # Server Consolidation Planner
 
-This web page helps an administrator switch off half-empty servers. You describe your hosts and the virtual machines on them. The page proposes hosts to empty, and gives you numbered steps that never overload a host along the way. You carry out the steps yourself, and tick them off as you go.
+This web page helps an administrator switch off half-empty servers. You describe your hosts and their virtual machines. The page proposes hosts to empty, and numbered steps that never overload a host. You carry them out yourself, and tick them off.
 
 The page runs in your browser, keeps your work there, and has no server. It's written in Stet, whose pages are experimental.
 
@@ -48,7 +48,7 @@ Now take the steps in order, and press **Mark done** after each. For a move that
 - A running host has *cover* if its machines could restart on the other hosts, should it fail. Its *restart list* says where each would go.
 - *The box* is the checkbox "Survive the loss of any one host". Ticking it asks for plans that keep every running host covered.
 
-The sections below give the rules by subject. Those that are called **proved** hold for every input, as far as each one says. **Everything else is only tested,** including that each button calls the right rule, and that the page shows its answer.
+The sections below give the rules by subject. Those that are called **proved** hold for every input, as far as each one says. **Everything else is only tested,** including that each button calls the right rule, and how the page words and shows its answer.
 
 ## The fleet
 
@@ -76,7 +76,7 @@ These are **proved** of edits:
 - Adding, changing, pinning or removing a machine or a host does just that, and leaves the rest of the fleet as it was. A machine's backups become just those that were chosen and still exist.
 - Such an edit is refused exactly when it would break a safety rule, when its name is blank, taken or has a semicolon, when what it changes has been removed, when a form pins a moving machine or puts it elsewhere, or when a host to remove isn't empty.
 
-Which names count as blank, or as the same, is only tested. Names are the same if they differ only in case, spacing, invisible characters or how an accent was typed.
+Which names count as blank or taken is only tested. Names are the same if they differ only in case, spacing, invisible characters or how an accent was typed.
 
 A form also refuses a figure that it can't read, and a backup that's typed but not picked. It's refused too if another tab has changed its machine or host since it was opened, other than by taking steps. Its typing is lost then, and on Escape or a reload.
 
@@ -104,14 +104,14 @@ A temporary stop on a marked host stays temporary, even if an edit spoils the pl
 
 Only the first step that's left can be started or ticked off. If its move fails, **Can't move** pins the machine and looks for another way. **Undo** takes back a tick, an edit or a change of order, up to 100 changes ago. The Fleet menu lists the keyboard shortcuts. These are **proved**:
 
-- Each step names its machine, the host that it's on when its turn comes, and the host that it goes to, or else the host to switch off. It's a "temporary stop" just when that machine moves again later. Making a numbered sentence of those parts is only tested.
+- Each step names its machine, the host that it's on when its turn comes, and the host that it goes to, or else the host to switch off. It's a "temporary stop" just when that machine moves again later. Making a sentence of those parts is only tested.
 - Ticking off a step carries out the first one and no other, and changes no step's wording or place in the list.
 - Starting or canceling a move changes nothing in the fleet but where the first step's machine is moving to.
 - "Can't move" is never refused.
 
 ### Canceling a move
 
-A move that's under way is canceled only if you choose, but the page may advise it, as in "Canceling this move would save moving shop back." The wording and its place beside the step are only tested. These are **proved**:
+A move that's under way is canceled only if you choose, but the page may advise it, as in "Canceling this move would save moving shop back." These are **proved**:
 
 - There's such advice exactly when the moving machine's next move returns it to the host that it's leaving, and the rules and the box allow all the other steps, in order, once the move is canceled.
 - **Cancel move** then drops that move and its return, and keeps the other steps in order. They leave each machine where the longer plan would have.
@@ -136,7 +136,7 @@ A restart list may pass the fill limit, and may use a marked host. A pinned mach
 
 With up to five hosts and ten machines, a list is found whenever there is one. Beyond that it may be missed, and the host is then treated as having no cover. So "No cover was found" doesn't mean that there's none.
 
-The summary always has its note on cover, for the end of the plan, or for now if no steps are left. It names the hosts with no cover, and warns of pinned machines that would stay down. A running host's chart has its list for the moment on show, and the downloaded steps end with the list of each host that the plan leaves running.
+The summary always has a note on cover, for the end of the plan, or for now if no steps are left. It names the hosts with no cover, and warns of pinned machines that would stay down. A running host's chart has its list for the moment on show, and the downloaded steps end with the list of each host that the plan leaves running.
 
 With the box ticked, the planner may move machines between hosts that stay, or put off a shutdown. If nothing can be switched off, it makes no moves merely for cover, but it still finishes a move under way and clears a temporary stop on a marked host.
 
@@ -146,7 +146,7 @@ The box belongs to the fleet, as the fill limit does, so changing it is an edit.
 
 ### The rack
 
-Each shelf shows its host's whole name, on several lines if need be, but a name of over 64 characters keeps just its first and last 32. The name opens a chart of the host's day, with a slider for each hour's figures. **Show names** lists each host's machines by their whole names, which pin them too.
+Each shelf shows its host's whole name, unless that has over 64 characters, when it shows the first and last 32. The name opens a chart of the host's day, with a slider for each hour's figures. **Show names** lists each host's machines by their whole names, which pin them too.
 
 Of a host's status, these are **proved**, though that either shows when it should is only tested:
 
@@ -176,7 +176,7 @@ Two settings may be given, anywhere after the headings:
 
 The first is `yes` or `no`. The second is a limit that the page offers, written as `80`, `80%`, `80 %` or `80.00%`. Any other value, an unknown setting, a setting given twice, or anything in the row's other four cells is refused. So an older version of the page may refuse a newer export. A file without one of the rows takes the page's setting, which the dialog gives beforehand. One Undo brings back the old fleet and its settings.
 
-An export ends with both settings, and keeps a move that's under way, as `south; moving to relic` in the machine's host cell. It doesn't keep the steps, or which stops are temporary. It begins with a byte-order mark, so that a spreadsheet program can tell how its accents are written. Such a program may turn a name like `007`, which the export leaves as it is, into a number or a date, so check the names before you save the file there.
+Importing an export gives back the same fleet and settings. An export ends with the two settings, and keeps a move that's under way, as `south; moving to relic` in the machine's host cell. It doesn't keep the steps, or which stops are temporary. It begins with a byte-order mark, so that a spreadsheet program can tell how its accents are written. Such a program may turn a name like `007`, which the export leaves as it is, into a number or a date, so check the names before you save the file there.
 
 ## Saving
 
@@ -184,7 +184,7 @@ The browser keeps each change that you make, even through a crash. It's **proved
 
 If a change can't be saved, because storage is full or blocked, every screen warns you until the job on show has been saved. Each later change tries again. Meanwhile the page works as usual, and the Fleet menu can export the fleet and download the steps. Recovery after a crash needs room for a second copy of the job, and there's no warning if only that copy doesn't fit.
 
-Saved steps are planned again if they would fill a marked host, lose cover that's asked for, or put off a move under way. A save that can't be read, such as one with two moves under way, is left as it is until you change something. Meanwhile the page says so, and shows an example. A save that was altered by hand isn't checked for repeated names, and if it has a fill limit that the page doesn't offer, its export can't be imported.
+Saved steps that can be taken, but break a rule for plans or cover, are planned again. A save that can't be read, such as one with two moves under way, is left as it is until you change something. Meanwhile the page says so, and shows an example. A save that was altered by hand isn't checked for repeated names, and if it has a fill limit that the page doesn't offer, its export can't be imported.
 
 ### Several tabs
 
@@ -206,15 +206,11 @@ Changes that you make in two tabs at the same instant can still clash, since a b
 
 ## How the unproved parts are tested
 
-- The search for a plan may miss a host, or take more moves than it needs. It's compared with an exhaustive search on 600 small random fleets: 200 plain, 200 with marked hosts, and 200 with a host off and a move under way. On all but one, it empties as many hosts in as few moves. With the box ticked, it does so on all of 200 more, though it can miss a plan that needs a long rearrangement.
-- The bound behind "No plan could switch off more" is exact on 498 of those 600 fleets, and on 130 of the 200 with the box ticked.
-- The search for a restart list is compared with an exhaustive one on 300 crowded fleets of five hosts and ten machines, and tried on 100 where the machines have to fill the other hosts exactly.
-- Temporary stops on marked hosts are checked by replanning at every moment of 1,000 small random jobs, and in 15 more after each pin, removal or kept host that could spoil the plan.
-- "Do this next" is compared with a slow model at each later step of 300 small random jobs.
-- Saving is tried in six random sessions as storage fills and empties, and in ten where an idle tab hears of each save late or never.
-- Generated fleets are exported and imported, and come back the same, settings included. Each flag is tried in each cell of a small file.
-- The shelves are measured in Chromium for cuts, overlaps and scale, with names in several scripts, at widths from 390 pixels.
-- The planner is tried on up to 200 hosts and 1,000 machines. In Chromium, 40 hosts with 400 machines took a second or two. With 100 hosts and 1,000 machines, planning took seven seconds, or up to 20 with the box ticked, and "Do this next" took about one, or under two with the box ticked.
+The search for a plan may miss a host, or take more moves than it needs. It's compared with an exhaustive search on 600 small random fleets, some with marked hosts or a move under way. On all but one, it empties as many hosts in as few moves, and on 498 the page can tell that no plan empties more. With the box ticked, those figures are 200 and 130 out of 200, though a plan that needs a long rearrangement can be missed.
+
+The search for a restart list is compared with an exhaustive one on 300 crowded fleets, and "Do this next" with a slow model on 300 jobs. Other random tests replan at every moment of 1,000 jobs, export and import fleets, fill the storage, and delay saves between tabs. The shelves are measured in Chromium, at widths from 390 pixels.
+
+The planner is tried on up to 200 hosts and 1,000 machines. In Chromium, with 100 hosts and 1,000 machines, planning took seven seconds and "Do this next" about one. With the box ticked, they took up to 20 seconds and about two.
 
 ## For programmers
 
@@ -234,6 +230,6 @@ The code is in `site/src`.
 | `scene.stet`, `outlook.stet`, `standby.stet` | The rack's layout, the summary, and the standby hosts that both show. |
 | `views/` | The screens. |
 
-Each `.tests` file is named for its module or subject, and `first_job.tests` runs the job shown above. The shared helpers are in `helpers.tests`, `rules/samples.tests`, `planner/random_fleets.tests` and `planner/judging.tests`. Run `slow/two_windows.mjs` by hand. It ticks off 40 steps of a large job beside a slowed window in Chromium, and then kills the browser.
+Each `.tests` file is named for its module or subject, and `first_job.tests` runs the job shown above. The shared helpers are in `helpers.tests`, `rules/samples.tests`, `planner/random_fleets.tests` and `planner/judging.tests`. Run `slow/two_windows.mjs` by hand to try a slowed second window and a killed browser.
 
 The page uses Stet's look, data tables, dialogs, menus, tabs, toasts, tooltips, shortcuts, MultiSelect, uploads, icons and undo. It leaves out `extra/sortable`, since a step can only be sent to the top, and only if that's safe, and the rack's blocks are placed to scale. It leaves out `extra/panes`, since the page scrolls as a whole and its columns stack on a phone.
