@@ -78,7 +78,7 @@ These are **proved** of edits:
 
 Which names count as blank or taken is only tested. Names are the same if they differ only in case, spacing, invisible characters or how an accent was typed.
 
-A form also refuses a figure that it can't read, and a backup that's typed but not picked. It's refused too if another tab has changed its machine or host since it was opened, other than by taking steps. Its typing is lost then, and on Escape or a reload.
+A form also refuses a figure that it can't read, and a backup that's typed but not picked. It's refused too if another tab has changed its machine or host since it was opened, other than by taking steps. What you typed is lost in that last case, and on Escape or a reload.
 
 ## Plans
 
